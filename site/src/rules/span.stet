@@ -1,0 +1,39 @@
+// A moment is a whole second on the records' own clock, counted from the start of 1970.
+
+pub const minute = 60
+pub const hour = 60 * minute
+pub const day = 24 * hour
+
+// The seconds that begin at `from` and stop short of `to`.
+pub data Span { from: Int, to: Int } where from <= to
+
+pub fn Span.at(moment: Int) -> Span { Span { from: moment, to: moment } }
+
+pub fn Span.day_of(moment: Int) -> Span {
+  midnight = moment.floor_div(day) * day
+  Span { from: midnight, to: midnight + day }
+}
+
+pub fn Span.seconds(self) -> Int { @to - @from }
+
+pub fn Span.has(self, moment: Int) -> Bool { @from <= moment < @to }
+
+pub fn Span.covers(self, other: Span) -> Bool { @from <= other.from and other.to <= @to }
+
+pub fn Span.overlaps(self, other: Span) -> Bool { max(@from, other.from) < min(@to, other.to) }
+
+// Returns the shortest span that covers both.
+pub fn Span.joined(self, other: Span) -> Span {
+  Span { from: min(@from, other.from), to: max(@to, other.to) }
+}
+
+// Returns the part that's inside `bounds`, which is empty if the two don't overlap.
+pub fn Span.within(self, bounds: Span) -> Span {
+  claim bounds.covers(result)
+  claim every moment: Int { result.has(moment) == (@has(moment) and bounds.has(moment)) }
+
+  Span { from: @from.clamp(bounds.from, bounds.to), to: @to.clamp(bounds.from, bounds.to) }
+}
+
+expect Span.day_of(day + 5) == Span { from: day, to: 2 * day }
+expect not Span { from: 0, to: 5 }.overlaps(Span { from: 5, to: 9 })
