@@ -1,0 +1,89 @@
+// Distances are whole tenths of a mile, as on a real odometer. So the figures on the page add up
+// exactly, with nothing left to round.
+import ./span { Span }
+
+pub data Reading { moment: Int, tenths: Int }
+
+// What the odometer read at every moment, which is known at its readings and estimated between
+// them.
+pub type Odometer { pub readonly readings: List<Reading> }
+  claim @readings.size >= 1
+  claim every later in 0..@readings.size {
+    every earlier in 0..later { @readings[later].can_follow(@readings[earlier]) }
+  }
+
+pub fn Reading.can_follow(self, earlier: Reading) -> Bool {
+  earlier.moment < @moment and earlier.tenths <= @tenths
+}
+
+pub fn Odometer.new(first: Reading) -> Odometer { Odometer { readings: [first] } }
+
+// Returns none if there are no readings, or if they're out of order.
+pub fn Odometer.from_readings(readings: [Reading]) -> Odometer? {
+  claim if result is some(odometer) { odometer.readings == readings }
+
+  var odometer = Odometer(try readings.first())
+  for reading in readings[1..] {
+    if not reading.can_follow(odometer.last()) { return none }
+    odometer.add(reading)
+  }
+
+  odometer
+}
+
+pub fn Odometer.add(edit self, reading: Reading) {
+  require reading.can_follow(@last())
+
+  @readings.push(reading)
+}
+
+pub fn Odometer.first(self) -> Reading { @readings[0] }
+
+pub fn Odometer.last(self) -> Reading { @readings[@readings.size - 1] }
+
+pub fn Odometer.span(self) -> Span { Span { from: @first().moment, to: @last().moment } }
+
+// The car is taken to keep a steady speed from each reading to the next.
+pub fn Odometer.at(self, moment: Int) -> Int {
+  claim every reading in @readings {
+    if reading.moment == moment { result == reading.tenths }
+  }
+
+  next = @readings.partition_point(reading => reading.moment <= moment)
+  if next == 0 { return @first().tenths }
+  if next == @readings.size { return @last().tenths }
+  interpolate(@readings[next - 1], @readings[next], moment)
+}
+
+fn interpolate(start: Reading, end: Reading, moment: Int) -> Int {
+  require end.can_follow(start) and start.moment <= moment < end.moment
+  claim start.tenths <= result <= end.tenths
+
+  start.tenths + (end.tenths - start.tenths) * (moment - start.moment) / (end.moment - start.moment)
+}
+
+pub proof fn never_runs_backward(odometer: Odometer, earlier: Int, later: Int) {
+  require earlier <= later
+  claim odometer.at(earlier) <= odometer.at(later)
+}
+
+pub fn Odometer.distance(self, span: Span) -> Int {
+  claim result >= 0
+
+  proof never_runs_backward(self, span.from, span.to)
+  @at(span.to) - @at(span.from)
+}
+
+// Returns the times, in order, when the odometer stood still for `shortest` seconds or more.
+pub fn Odometer.stops(self, shortest: Int) -> List<Span> {
+  var stops = List<Span>(), arrival = @first()
+  for index, reading in @readings {
+    if reading.tenths > arrival.tenths { arrival = reading }
+    is_leaving = @readings.get(index + 1)?.tenths != reading.tenths
+    if is_leaving and reading.moment - arrival.moment >= shortest {
+      stops.push(Span { from: arrival.moment, to: reading.moment })
+    }
+  }
+
+  stops
+}
