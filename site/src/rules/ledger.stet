@@ -1,0 +1,85 @@
+// Resolves a car's odometer and its overlapping trip records into one unbroken row of stretches.
+import ./category {
+  Category, category_at, category_holds_between_events, next_event, true_category,
+}
+import ./odometer { Odometer }
+import ./span { Span, minute }
+import ./trip { Trip }
+
+// Anything shorter is taken for a wait in traffic.
+const shortest_parking = 5 * minute
+
+// Parking isn't a category, since it has no miles. It's time with no job and a still odometer.
+pub data Stretch { span: Span, category: Category, is_parked: Bool }
+
+pub type Ledger {
+  pub readonly odometer: Odometer,
+  pub readonly trips: List<Trip>,
+  pub readonly longest_wait: Int,
+  pub readonly stretches: List<Stretch>,
+}
+  claim tiles(@stretches, @odometer.first().moment, @odometer.last().moment)
+  claim every stretch in @stretches { is_true(stretch, @trips, @longest_wait) }
+
+// Each stretch begins where the one before it ends, with no gap and no overlap.
+pub spec fn tiles(stretches: [Stretch], from: Int, to: Int) -> Bool {
+  boundary(stretches, from, stretches.size) == to and every index in 0..stretches.size {
+    stretches[index].span.from == boundary(stretches, from, index)
+  }
+}
+
+// Where the first `count` stretches end.
+pub spec fn boundary(stretches: [Stretch], from: Int, count: Int) -> Int {
+  if 0 < count <= stretches.size { stretches[count - 1].span.to } else { from }
+}
+
+pub spec fn is_true(stretch: Stretch, trips: [Trip], longest_wait: Int) -> Bool {
+  every moment in stretch.span.from..stretch.span.to {
+    true_category(trips, longest_wait, moment) == stretch.category
+  }
+}
+
+pub fn Ledger.new(take odometer: Odometer, take trips: List<Trip>, longest_wait: Int) -> Ledger {
+  claim result.odometer == odometer and result.trips == trips
+  claim result.longest_wait == longest_wait
+
+  whole = odometer.span()
+  stops = odometer.stops(shortest_parking)
+  var stretches = List<Stretch>(), now = whole.from
+  while now < whole.to {
+    stretch = first_stretch(Span { from: now, to: whole.to }, trips, longest_wait, stops)
+    now = stretch.span.to
+    stretches.push(stretch)
+  }
+
+  Ledger { odometer, trips, longest_wait, stretches }
+}
+
+// A stretch lasts until something happens to a job, or until the car parks or drives off.
+fn first_stretch(rest: Span, trips: [Trip], longest_wait: Int, stops: [Span]) -> Stretch {
+  require rest.from < rest.to
+  claim rest.from == result.span.from < result.span.to <= rest.to
+  claim is_true(result, trips, longest_wait)
+
+  from = rest.from
+  category = category_at(trips, longest_wait, from)
+  var to = next_event(trips, from, rest.to), is_parked = false
+  proof category_holds_between_events(trips, longest_wait, from, to)
+
+  has_no_job = category is :cruising | :unexplained
+  if has_no_job and stops.first_where(stop => from < stop.to) is some(next_stop) {
+    is_parked = next_stop.has(from)
+    to = min(to, if is_parked { next_stop.to } else { next_stop.from })
+  }
+
+  Stretch { span: Span { from, to }, category, is_parked }
+}
+
+pub fn Ledger.span(self) -> Span { @odometer.span() }
+
+// Returns the stretches that overlap `span`, cut to fit it.
+pub fn Ledger.stretches_in(self, span: Span) -> List<Stretch> {
+  @stretches
+    .filter(stretch => stretch.span.overlaps(span))
+    .map(stretch => Stretch { ..stretch, span: stretch.span.within(span) })
+}
