@@ -2,7 +2,12 @@
 // exactly, with nothing left to round.
 import ./span { Span }
 
-pub data Reading { moment: Int, tenths: Int }
+// An odometer has six digits and a tenth, and a date has a year of four digits. Within those
+// limits, no estimate between two readings can overflow.
+pub type Mileage = Int where 0 <= it <= 9_999_999
+pub type Second = Int where 0 <= it <= 253_402_300_799
+
+pub data Reading { moment: Second, tenths: Mileage }
 
 // What the odometer read at every moment, which is known at its readings and estimated between
 // them.
@@ -44,7 +49,7 @@ pub fn Odometer.last(self) -> Reading { @readings[@readings.size - 1] }
 pub fn Odometer.span(self) -> Span { Span { from: @first().moment, to: @last().moment } }
 
 // The car is taken to keep a steady speed from each reading to the next.
-pub fn Odometer.at(self, moment: Int) -> Int {
+pub fn Odometer.at(self, moment: Int) -> Mileage {
   claim every reading in @readings {
     if reading.moment == moment { result == reading.tenths }
   }
