@@ -1,0 +1,92 @@
+// Fills in the odometer where one pair of readings spans both work and time off. A steady speed
+// would be wrong there: with one reading a day, it would have the car driving all night.
+import ./ledger { Ledger }
+import ./odometer { Odometer, Reading }
+import ./span { Span, minute }
+import ./trip { Trip }
+
+// Time on duty can account for up to a mile a minute.
+const seconds_a_tenth = 6
+
+// Readings that are further apart than this say little about any one trip.
+pub const sparse_gap = 30 * minute
+
+pub fn resolve(measured: Odometer, trips: List<Trip>, longest_wait: Int) -> Ledger {
+  claim result.trips == trips and result.longest_wait == longest_wait
+  claim result.span() == measured.span()
+
+  // No estimate ever contradicts a reading that was given.
+  claim every reading in measured.readings { result.odometer.at(reading.moment) == reading.tenths }
+
+  shifts = find_shifts(Ledger(measured, trips, longest_wait))
+  Ledger(with_estimates(measured, shifts), trips, longest_wait)
+}
+
+fn find_shifts(ledger: Ledger) -> List<Span> {
+  var shifts = List<Span>()
+  for stretch in ledger.stretches {
+    if stretch.category == :unexplained { continue }
+    if shifts.last()?.to == stretch.span.from {
+      shifts[shifts.size - 1].to = stretch.span.to
+    } else {
+      shifts.push(stretch.span)
+    }
+  }
+
+  shifts
+}
+
+fn with_estimates(measured: Odometer, shifts: [Span]) -> Odometer {
+  claim result.first() == measured.first() and result.last() == measured.last()
+  claim every reading in measured.readings { result.readings.has(reading) }
+
+  var odometer = Odometer(measured.first())
+  for index in 1..measured.readings.size {
+    next = measured.readings[index]
+    for estimate in estimates_between(odometer.last(), next, shifts) { odometer.add(estimate) }
+    odometer.add(next)
+  }
+
+  odometer
+}
+
+// Returns a reading for each moment between the two at which a shift begins or ends.
+fn estimates_between(start: Reading, end: Reading, shifts: [Span]) -> List<Reading> {
+  var estimates = List<Reading>()
+  for shift in shifts {
+    for moment in [shift.from, shift.to] {
+      if start.moment < moment < end.moment {
+        estimates.push(estimate_at(moment, start, end, shifts))
+      }
+    }
+  }
+
+  estimates
+}
+
+// The time on duty gets as many of the miles as it can account for, and time off gets the rest.
+fn estimate_at(moment: Int, start: Reading, end: Reading, shifts: [Span]) -> Reading {
+  (on_duty, off_duty) = split_by_duty(Span { from: start.moment, to: end.moment }, shifts)
+  (on_so_far, off_so_far) = split_by_duty(Span { from: start.moment, to: moment }, shifts)
+  distance = end.tenths - start.tenths
+  even_share = distance * on_duty / (on_duty + off_duty)
+  worked = (on_duty / seconds_a_tenth).clamp(even_share, distance)
+  driven = worked * on_so_far / on_duty + (distance - worked) * off_so_far / off_duty
+  Reading { moment, tenths: start.tenths + driven }
+}
+
+fn split_by_duty(span: Span, shifts: [Span]) -> (Int, Int) {
+  on_duty = shifts.sum(shift => shift.within(span).seconds())
+  (on_duty, span.seconds() - on_duty)
+}
+
+// Returns how much of the distance in `span` was driven between readings that are far apart.
+pub fn sparse_distance(measured: Odometer, ledger: Ledger, span: Span) -> Int {
+  var tenths = 0
+  for index in 1..measured.readings.size {
+    gap = Span { from: measured.readings[index - 1].moment, to: measured.readings[index].moment }
+    if gap.seconds() > sparse_gap { tenths += ledger.odometer.distance(gap.within(span)) }
+  }
+
+  tenths
+}
