@@ -2,7 +2,7 @@
 // would be wrong there: with one reading a day, it would have the car driving all night.
 import ./ledger { Ledger }
 import ./odometer { Odometer, Reading }
-import ./span { Span, minute }
+import ./span { Span, joined_up, minute }
 import ./trip { Trip }
 
 // Time on duty can account for up to a mile a minute.
@@ -23,17 +23,7 @@ pub fn resolve(measured: Odometer, trips: List<Trip>, longest_wait: Int) -> Ledg
 }
 
 fn find_shifts(ledger: Ledger) -> List<Span> {
-  var shifts = List<Span>()
-  for stretch in ledger.stretches {
-    if stretch.category == :unexplained { continue }
-    if shifts.last()?.to == stretch.span.from {
-      shifts[shifts.size - 1].to = stretch.span.to
-    } else {
-      shifts.push(stretch.span)
-    }
-  }
-
-  shifts
+  joined_up(ledger.stretches.filter(it => it.category != :unexplained).map(it => it.span))
 }
 
 fn with_estimates(measured: Odometer, shifts: [Span]) -> Odometer {

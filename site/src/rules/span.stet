@@ -35,5 +35,15 @@ pub fn Span.within(self, bounds: Span) -> Span {
   Span { from: @from.clamp(bounds.from, bounds.to), to: @to.clamp(bounds.from, bounds.to) }
 }
 
+// Makes one span of each run in which a span begins just where the one before it ends.
+pub fn joined_up(spans: [Span]) -> List<Span> {
+  var runs = List<Span>()
+  for span in spans {
+    if runs.last()?.to == span.from { runs[runs.size - 1].to = span.to } else { runs.push(span) }
+  }
+
+  runs
+}
+
 expect Span.day_of(day + 5) == Span { from: day, to: 2 * day }
 expect not Span { from: 0, to: 5 }.overlaps(Span { from: 5, to: 9 })

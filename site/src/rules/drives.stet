@@ -1,0 +1,57 @@
+// Finds the empty drives, and the trips that led to them.
+import ./ledger { Ledger, Stretch }
+import ./span { Span, hour, joined_up }
+import ./trip { Trip }
+
+// Parking for this long ends a drive, so that the way home and the way back count as two.
+const long_stop = 2 * hour
+
+// `last_trip` is the latest one to drop off a passenger, and `next_trip` is the one whose pickup
+// ends the drive.
+pub data EmptyDrive { span: Span, last_trip: Trip?, next_trip: Trip? }
+
+// This is false for a drive that begins after a long stop, or before the first ride.
+pub fn EmptyDrive.starts_at_drop_off(self) -> Bool { @last_trip?.ended == @span.from }
+
+pub fn empty_drives(ledger: Ledger) -> List<EmptyDrive> {
+  rides = ledger.trips.filter(trip => trip.ride().seconds() > 0).sorted_by(trip => trip.ended)
+  empty_spans(ledger.stretches)
+    .filter(span => ledger.odometer.distance(span) > 0)
+    .map(span => EmptyDrive {
+      span,
+      last_trip: rides.last_where(trip => trip.ended <= span.from),
+      next_trip: rides.first_where(trip => trip.pickup == span.to),
+    })
+}
+
+fn empty_spans(stretches: [Stretch]) -> List<Span> {
+  joined_up(stretches.filter(stretch => not ends_a_drive(stretch)).map(stretch => stretch.span))
+}
+
+fn ends_a_drive(stretch: Stretch) -> Bool {
+  stretch.category == :carrying or (stretch.is_parked and stretch.span.seconds() >= long_stop)
+}
+
+// `part` is as much of the drive as is selected, and `tenths` is how far that is.
+pub data RankedDrive { drive: EmptyDrive, part: Span, tenths: Int }
+
+// Ranks the drives by their miles inside the selection. A tie goes to the earlier one.
+pub fn longest(
+  ledger: Ledger,
+  drives: [EmptyDrive],
+  selection: Span,
+  count: Size,
+) -> List<RankedDrive> {
+  claim every index in 1..result.size { result[index - 1].tenths >= result[index].tenths }
+
+  var ranked = List<RankedDrive>()
+  for drive in drives {
+    part = drive.span.within(selection)
+    tenths = ledger.odometer.distance(part)
+    if tenths > 0 { ranked.push(RankedDrive { drive, part, tenths }) }
+  }
+
+  ranked.sort_by(it => -it.tenths)
+  ranked.truncate(count)
+  ranked
+}
