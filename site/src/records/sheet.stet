@@ -1,0 +1,87 @@
+// Splits pasted text into rows, and finds its columns by their headings.
+import csv
+import ./times { is_time }
+
+// Something that's wrong with a line. Most such lines are left out, and the rest are just doubtful.
+pub data Problem { line: Size, message: Text, is_left_out: Bool = true }
+
+// A heading matches one of `names` whatever its case, spaces and punctuation.
+pub data Column { names: List<Text>, is_required: Bool = true }
+
+// A row has a cell for each column that was asked for, in that order.
+pub data Row { line: Size, cells: List<Text> }
+
+pub data Sheet { rows: List<Row> = [], problems: List<Problem> = [] }
+
+// Text that has no headings is taken to have `columns` in order.
+pub fn Sheet.read(text: Str, columns: [Column]) -> Sheet {
+  Sheet { rows, problems } = split(text)
+  var sheet = Sheet { problems }
+  first = rows.first() else return sheet
+  has_headings = not first.cells.any(cell => is_time(cell))
+  headings = if has_headings { first.cells } else { columns.map(column => column.names[0]) }
+  places = columns.map(column => find_column(headings, column))
+  for index, column in columns {
+    if column.is_required and places[index] is none {
+      sheet.problems.push(Problem {
+        line: first.line,
+        message: "No column is headed “{column.names[0]}”.",
+      })
+
+      return sheet
+    }
+  }
+
+  for row in rows[if has_headings { 1 } else { 0 }..] {
+    // An unquoted 48,213.4 is two cells, and mustn't be read as 48.
+    if (row.cells.find_last_where(cell => not cell.is_empty()) else 0) >= headings.size {
+      sheet.problems.push(Problem {
+        line: row.line,
+        message: "It has more than {headings.size} cells.",
+      })
+
+      continue
+    }
+
+    cells = places.map(place => cell_at(row, place) else "")
+    sheet.rows.push(Row { line: row.line, cells })
+  }
+
+  sheet
+}
+
+fn cell_at(row: Row, place: Int?) -> Text? { try row.cells.get(try place) }
+
+// Each line is read by itself, so that a stray quote can't swallow the lines after it.
+fn split(text: Str) -> Sheet {
+  separator = csv.guess_separator(text)
+  leniency = csv.Leniency { quotes: :allow_stray, trim_around_quotes: true }
+  var sheet = Sheet {}
+  for index, line in text.lines() {
+    found = csv.rows(csv.repair(line, separator, leniency), separator) catch _ {
+      sheet.problems.push(Problem { line: index + 1, message: "Its quotes don't pair up." })
+      continue
+    }
+
+    cells: List<Text> = found.flat_map(row => row.map(cell => Text(cell.trim())))
+    if cells.any(cell => not cell.is_empty()) { sheet.rows.push(Row { line: index + 1, cells }) }
+  }
+
+  sheet
+}
+
+fn find_column(headings: [Text], column: Column) -> Int? {
+  column.names.filter_map(name => headings.find_where(it => simplified(it) == name)).first()
+}
+
+// Makes "Drop-off time", "dropoff_at" and "DROPOFF" the same.
+fn simplified(heading: Str) -> Text {
+  letters = heading.lower_ascii().bytes.filter(byte => byte is 'a'..='z').utf8_lossy()
+  for ending in ["datetime", "timestamp", "time", "at"] {
+    if letters.strip_suffix(ending) is some(stem) {
+      return if stem.is_empty() { "time" } else { stem }
+    }
+  }
+
+  letters
+}

@@ -1,0 +1,28 @@
+// This is 2026-06-01 at 18:05.
+const evening = 1_780_337_100
+
+test "the usual ways to write a time all agree" {
+  cell = each(
+    "2026-06-01 18:05",
+    "2026-06-01T18:05:00.4",
+    "2026-06-01 6:05 pm",
+    "6/1/2026, 6:05:00 PM",
+    "6/1/26 18:05",
+    "2026/06/01 18:05",
+  )
+  expect TimeStyle {}.read(cell) == evening
+}
+
+test "what isn't a time is refused" {
+  expect not is_time(each("", "18:05", "2026152", "2026-06-31 10:00", "1899-12-30 00:00", "T-1"))
+}
+
+test "one date that can only be day first decides for them all" {
+  expect TimeStyle.guess(["1/6/2026 18:05", "13/6/2026 9:00"]).read("1/6/2026 18:05") == evening
+}
+
+test "times with offsets are moved to the first one's clock" {
+  style = TimeStyle.guess(["2026-06-01T09:00-05:00", "2026-06-01T23:05Z"])
+  expect style.read("2026-06-01T23:05Z") == evening
+  expect style.read("2026-06-01 18:05") == evening
+}
