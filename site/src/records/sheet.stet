@@ -11,6 +11,8 @@ pub data Column { names: List<Text>, is_required: Bool = true }
 // A row has a cell for each column that was asked for, in that order.
 pub data Row { line: Size, cells: List<Text> }
 
+pub fn Row.problem(self, message: Str) -> Problem { Problem { line: @line, message } }
+
 pub data Sheet { rows: List<Row> = [], problems: List<Problem> = [] }
 
 // Text that has no headings is taken to have `columns` in order.
@@ -23,10 +25,7 @@ pub fn Sheet.read(text: Str, columns: [Column]) -> Sheet {
   places = columns.map(column => find_column(headings, column))
   for index, column in columns {
     if column.is_required and places[index] is none {
-      sheet.problems.push(Problem {
-        line: first.line,
-        message: "No column is headed “{column.names[0]}”.",
-      })
+      sheet.problems.push(first.problem("No column is headed “{column.names[0]}”."))
 
       return sheet
     }
@@ -35,10 +34,7 @@ pub fn Sheet.read(text: Str, columns: [Column]) -> Sheet {
   for row in rows[if has_headings { 1 } else { 0 }..] {
     // An unquoted 48,213.4 is two cells, and mustn't be read as 48.
     if (row.cells.find_last_where(cell => not cell.is_empty()) else 0) >= headings.size {
-      sheet.problems.push(Problem {
-        line: row.line,
-        message: "It has more than {headings.size} cells.",
-      })
+      sheet.problems.push(row.problem("It has more than {headings.size} cells."))
 
       continue
     }

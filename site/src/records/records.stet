@@ -1,0 +1,60 @@
+// Turns the two texts that someone pastes into an odometer and its trips.
+import json { Json }
+import ../rules/odometer { Odometer }
+import ../rules/trip { Trip }
+import ./readings
+import ./sheet { Problem, Sheet }
+import ./times { TimeStyle, offset_in }
+import ./trips
+
+pub data Records { car: Text = "", readings: Text = "", trips: Text = "" }
+pub Records is Json
+
+// There's no odometer unless at least two readings could be used.
+pub data Parsed {
+  odometer: Odometer?,
+  trips: List<Trip>,
+  reading_problems: List<Problem>,
+  trip_problems: List<Problem>,
+  mixes_clocks: Bool,
+}
+
+pub fn Records.parse(self) -> Parsed {
+  var reading_sheet = Sheet.read(@readings, readings.columns)
+  var trip_sheet = Sheet.read(@trips, trips.columns)
+  time_cells =
+    trip_sheet.rows.flat_map(trips.time_cells) + reading_sheet.rows.map(row => row.cells[0])
+  style = TimeStyle.guess(time_cells)
+  found_readings = readings.read(reading_sheet.rows, style, edit reading_sheet.problems)
+  found_trips = trips.read(trip_sheet.rows, style, edit trip_sheet.problems)
+  Parsed {
+    odometer: if found_readings.size < 2 { none } else { Odometer.from_readings(found_readings) },
+    trips: found_trips,
+    reading_problems: reading_sheet.problems.sorted_by(problem => problem.line),
+    trip_problems: trip_sheet.problems.sorted_by(problem => problem.line),
+    mixes_clocks: time_cells.any(cell => offset_in(cell) is not none)
+      and time_cells.any(cell => offset_in(cell) is none and style.read(cell) is not none),
+  }
+}
+
+// Returns what someone should know before trusting figures from these records.
+pub fn Parsed.cautions(self) -> List<Text> {
+  var cautions = List<Text>()
+  odometer = @odometer else return cautions
+  outside = @trips.count(trip => not odometer.span().covers(trip.job()))
+  if @trips.is_empty() {
+    cautions.push("There are no trips, so every mile is unexplained.")
+  }
+
+  if outside > 0 {
+    cautions.push(
+      "{outside.with_noun("trip runs", "trips run")} outside the readings, where no miles can be counted."
+    )
+  }
+
+  if @mixes_clocks {
+    cautions.push("Only some times have a zone. The rest are taken to be in the first zone given.")
+  }
+
+  cautions
+}

@@ -1,0 +1,99 @@
+fn problems(found: [Problem]) -> List<Text> { found.map(it => "{it.line}: {it.message}") }
+
+// Each mileage is read an hour after the one before it.
+fn hourly(mileages: List<Text>) -> Parsed {
+  var text = ""
+  for index, mileage in mileages { text.add("2026-06-01 {index}:00\t{mileage}\n") }
+  Records { readings: text }.parse()
+}
+
+fn tenths(parsed: Parsed) -> List<Int> {
+  (parsed.odometer?.readings else []).map(it => Int(it.tenths))
+}
+
+// A "@" stands for the date.
+fn with_trips(lines: List<Text>) -> Parsed {
+  text = lines.join("\n").replace("@", "2026-06-01 ")
+  Records { readings: "2026-06-01 08:00,0\n2026-06-01 12:00,50", trips: text }.parse()
+}
+
+test "mileages are read to the nearest tenth, however they're written" {
+  expect tenths(hourly(["999,5", "1,002", "1,010.26", "1020 mi"])) == [9995, 10020, 10103, 10200]
+  expect hourly(["-1", "", "1.234,5", "NaN", "1000000", "9 km"]).reading_problems.size == 6
+}
+
+test "one mistyped reading costs only itself" {
+  parsed = hourly(["100", "1100", "120", "13", "140"])
+  expect tenths(parsed) == [1000, 1200, 1400]
+  expect parsed.reading_problems.map(it => it.line) == [2, 4]
+}
+
+test "readings may be unsorted or repeated, but a moment keeps just one" {
+  text = "2026-06-03,30\n2026-06-01,10\n2026-06-02,20\n2026-06-01,10\n2026-06-02,21"
+  parsed = Records { readings: text }.parse()
+  expect tenths(parsed) == [100, 200, 300]
+  expect problems(parsed.reading_problems) == ["5: It's out of step with the readings around it."]
+}
+
+test "an impossible jump is kept, and pointed out" {
+  parsed = hourly(["100", "120", "1400"])
+  expect tenths(parsed) == [1000, 1200, 14000]
+  expect problems(parsed.reading_problems)
+    == ["3: It jumps 1,280 miles, which is faster than a car can go."]
+}
+
+type Digit = Int where 0 <= it <= 9
+
+test "as many readings are kept as a slow search can keep" (digits: [Digit; 8]) {
+  var best = List<Int>()
+  for index, digit in digits {
+    var length = 1
+    for earlier in 0..index {
+      if digits[earlier] <= digit { length = max(length, best[earlier] + 1) }
+    }
+
+    best.push(length)
+  }
+
+  most = best.max() else 0
+  expect tenths(hourly(digits.map(digit => "{digit}"))).size == if most < 2 { 0 } else { most }
+}
+
+test "a trip may be canceled, hailed in the street, or nameless" {
+  parsed = with_trips(["A,@9:00,,@9:04", ",,@8:00,@8:30", "C,@10:00,,,,,@10:02"])
+  summary = parsed.trips.map(it => "{it.name} {it.approach().seconds()} {it.ride().seconds()}")
+  expect summary == ["Line 2 0 1800", "A 240 0", "C 120 0"]
+  expect parsed.trip_problems.is_empty() and parsed.cautions().is_empty()
+}
+
+test "a trip that can't have happened is left out, with the reason" {
+  parsed = with_trips([
+    "A,@9:00,@9:05,@9:30",
+    "A,@9:00,@9:05,@9:30",
+    "B,@9:10,@9:05,@9:30",
+    "C,@9:00,@9:35,@9:30",
+    "D,@9:00,@9:05,2026-06-02 9:30",
+    "E,@9:00,@9:05",
+    "F,@9:00,soon,@9:30",
+    "G,2026-06-01,@9:05,@9:30",
+    "H,@9:00,,@8:00",
+  ])
+  expect parsed.trips.size == 1
+  expect problems(parsed.trip_problems) == [
+    "2: It repeats line 1.",
+    "3: It's picked up before it's accepted.",
+    "4: It's dropped off before it's picked up.",
+    "5: It lasts a day or more.",
+    "6: It has no drop-off time.",
+    "7: “soon” isn't a date and time.",
+    "8: “2026-06-01” has no time of day.",
+    "9: It ends before it's accepted.",
+  ]
+}
+
+test "trips beyond the readings, and mixed clocks, each get a caution" {
+  expect with_trips(["A,@11:00Z,@11:30Z,@12:10Z"]).cautions() == [
+    "1 trip runs outside the readings, where no miles can be counted.",
+    "Only some times have a zone. The rest are taken to be in the first zone given.",
+  ]
+}

@@ -1,0 +1,63 @@
+// Reads trip records.
+import ../rules/span { day }
+import ../rules/trip { Trip }
+import ./sheet { Column, Problem, Row }
+import ./times { TimeStyle }
+
+pub const columns: List<Column> = [
+  Column { names: ["trip", "tripid", "id", "job", "jobid", "ride", "rideid"], is_required: false },
+  Column { names: ["accepted", "accept", "dispatched", "assigned"] },
+  Column { names: ["pickup", "pickedup", "start", "started"] },
+  Column { names: ["dropoff", "droppedoff", "end", "ended", "completed"] },
+  Column { names: ["from", "origin", "pickupaddress", "pickuplocation"], is_required: false },
+  Column { names: ["to", "destination", "dropoffaddress", "dropofflocation"], is_required: false },
+  Column { names: ["canceled", "cancelled"], is_required: false },
+]
+
+pub fn time_cells(row: Row) -> List<Text> { [1, 2, 3, 6].map(column => row.cells[column]) }
+
+// Returns the trips in the order that they were accepted.
+pub fn read(rows: [Row], style: TimeStyle, edit problems: List<Problem>) -> List<Trip> {
+  var trips = List<Trip>(), first_lines = Map<List<Text>, Size>()
+  for row in rows {
+    trip = read_row(row, style) catch problem {
+      problems.push(problem)
+      continue
+    }
+
+    first_line = first_lines.get_or_insert(row.cells, row.line)
+    if first_line == row.line {
+      trips.push(trip)
+    } else {
+      problems.push(row.problem("It repeats line {first_line}."))
+    }
+  }
+
+  trips.sorted_by(trip => trip.accepted)
+}
+
+fn read_row(row: Row, style: TimeStyle) -> Trip {
+  [accepted_at, pickup, drop_off, canceled] =
+    time_cells(row).map(cell => read_time(row, cell, style)) else panic("a row has four times")
+  ended = (if drop_off is none { canceled } else { drop_off })
+    else fail row.problem("It has no drop-off time.")
+
+  // A passenger who hails the car in the street is picked up without being fetched.
+  accepted = accepted_at else pickup else fail row.problem("It has no accepted or pickup time.")
+  arrival = pickup else ended
+  if ended < accepted { fail row.problem("It ends before it's accepted.") }
+  if arrival < accepted { fail row.problem("It's picked up before it's accepted.") }
+  if ended < arrival { fail row.problem("It's dropped off before it's picked up.") }
+
+  // One mistyped date would otherwise turn days of empty driving into carrying.
+  if ended - accepted >= day { fail row.problem("It lasts a day or more.") }
+  name = if row.cells[0].is_empty() { "Line {row.line}" } else { row.cells[0] }
+  Trip { name, accepted, pickup, ended, origin: row.cells[4], destination: row.cells[5] }
+}
+
+fn read_time(row: Row, cell: Str, style: TimeStyle) -> Int? {
+  if cell.is_empty() { return none }
+  moment = style.read(cell) else fail row.problem("“{cell}” isn't a date and time.")
+  if not cell.has(':') { fail row.problem("“{cell}” has no time of day.") }
+  moment
+}
