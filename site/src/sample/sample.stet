@@ -1,5 +1,5 @@
 // The records that come with the page. They're text, and are read just as pasted ones are.
-import zone
+import ../format
 import ../records/records { Records }
 import ../rules/odometer { Odometer }
 import ../rules/span { minute }
@@ -41,4 +41,4 @@ fn trip_log(trips: [Trip]) -> Text {
   text
 }
 
-fn stamp(moment: Int) -> Text { zone.format("%F %T", Moment.from_ms(moment * 1000)) }
+fn stamp(moment: Int) -> Text { format.stamp("%F %T", moment) }
