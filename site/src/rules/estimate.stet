@@ -1,5 +1,5 @@
-// Fills in the odometer where one pair of readings spans both work and time off. A steady speed
-// would be wrong there: with one reading a day, it would have the car driving all night.
+// Fills in the odometer where two readings are far apart, and span both work and time off. A steady
+// speed would be wrong there: with one reading a day, it would have the car driving all night.
 import ./ledger { Ledger }
 import ./odometer { Odometer, Reading }
 import ./span { Span, joined_up, minute }
@@ -43,6 +43,7 @@ fn with_estimates(measured: Odometer, shifts: [Span]) -> Odometer {
 // Returns a reading for each moment between the two at which a shift begins or ends.
 fn estimates_between(start: Reading, end: Reading, shifts: [Span]) -> List<Reading> {
   var estimates = List<Reading>()
+  if end.moment - start.moment <= sparse_gap { return estimates }
   for shift in shifts {
     for moment in [shift.from, shift.to] {
       if start.moment < moment < end.moment {

@@ -18,8 +18,13 @@ test "an hour's shift accounts for 60 miles, and the rest are unexplained" {
 }
 
 test "a car that's fast throughout keeps a steady speed" {
-  ledger = resolve(odometer_of([(0, 0), (10, 130)]), [trip_of("A", 0, 0, 9)], 0)
-  expect totals(ledger) == [117, 0, 0, 13]
+  ledger = resolve(odometer_of([(0, 0), (100, 1300)]), [trip_of("A", 0, 0, 90)], 0)
+  expect totals(ledger) == [1170, 0, 0, 130]
+}
+
+test "between close readings, the drive home isn't credited to the last ride" {
+  ledger = resolve(odometer_of([(0, 0), (30, 150)]), [trip_of("A", 0, 0, 10)], 0)
+  expect totals(ledger) == [50, 0, 0, 100]
 }
 
 test "only the miles between readings over half an hour apart are sparse" {

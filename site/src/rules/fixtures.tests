@@ -43,7 +43,7 @@ pub fn generated_odometer(legs: [Leg]) -> Odometer {
   var odometer = Odometer(Reading { moment: 2 * minute, tenths: 500 })
   for leg in legs {
     last = odometer.last()
-    moment = last.moment + (leg.minutes + 1) * minute
+    moment = last.moment + (leg.minutes * leg.minutes / 3 + 1) * minute
     odometer.add(Reading { moment, tenths: last.tenths + leg.tenths * leg.tenths })
   }
 

@@ -12,17 +12,17 @@ pub fn month() -> Records {
   driver = drive_a_month()
   Records {
     car: "Sample car",
-    readings: tracker_log(driver.odometer),
+    readings: tracker_log(driver.odometer, tracker_interval),
     trips: trip_log(driver.trips),
   }
 }
 
 // Like a real tracker, this knows nothing of trips, and goes quiet while the car stands still.
-fn tracker_log(odometer: Odometer) -> Text {
+fn tracker_log(odometer: Odometer, interval: Int) -> Text {
   whole = odometer.span()
   var text = "time,odometer\n"
-  for moment in whole.from..=whole.to by tracker_interval {
-    is_still = odometer.at(moment - tracker_interval) == odometer.at(moment + tracker_interval)
+  for moment in whole.from..=whole.to by interval {
+    is_still = odometer.at(moment - interval) == odometer.at(moment + interval)
     if is_still and whole.from < moment < whole.to { continue }
     tenths = odometer.at(moment)
     text.add("{stamp(moment)},{tenths / 10}.{tenths % 10}\n")
@@ -42,3 +42,27 @@ fn trip_log(trips: [Trip]) -> Text {
 }
 
 fn stamp(moment: Int) -> Text { format.stamp("%F %T", moment) }
+
+// This is short enough to check by hand. The car covers half a mile a minute whenever it moves.
+pub fn morning() -> Records {
+  readings = """
+    time,odometer
+    2026-06-01 08:00,1000.0
+    2026-06-01 08:30,1015.0
+    2026-06-01 09:00,1030.0
+    2026-06-01 09:20,1040.0
+    2026-06-01 09:40,1040.0
+    2026-06-01 10:00,1050.0
+    2026-06-01 10:20,1060.0
+    2026-06-01 11:20,1060.0
+    """
+  trips = """
+    trip,accepted,pickup,dropoff,from,to
+    A,2026-06-01 08:04,2026-06-01 08:10,2026-06-01 08:30,Harbor,Downtown
+    B,2026-06-01 08:15,2026-06-01 08:20,2026-06-01 08:40,Stadium,Old Town
+    C,2026-06-01 08:36,2026-06-01 08:48,2026-06-01 09:00,University,Airport
+    D,2026-06-01 09:42,,2026-06-01 09:45,Airport,
+    E,2026-06-01 09:50,2026-06-01 09:52,2026-06-01 10:08,Downtown,Harbor
+    """
+  Records { car: "Example morning", readings, trips }
+}

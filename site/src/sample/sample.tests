@@ -12,9 +12,19 @@ test "the sample reads back whole, with shared rides and jobs that are accepted 
   expect trips.any(a => trips.any(b => a.ride().has(b.accepted) and b.ride().from > a.ended))
 }
 
-test "readings five minutes apart give the miles that were truly carried, to within 2%" {
-  parsed = month().parse()
+test "with a reading at every turn, the miles that were truly carried are found exactly" {
+  driver = drive_a_month()
+  ledger = resolve(driver.odometer, driver.trips, hour)
+  expect Tally(ledger, ledger.span()).carrying == driver.carried
+}
+
+// Rides are faster than the driving around them, so a steady speed between readings undercounts
+// them.
+test "the miles carried are short by under half a percent for each minute between readings" {
+  minutes = each(1, 3, 5, 10)
+  driver = drive_a_month()
+  parsed = Records { ..month(), readings: tracker_log(driver.odometer, minutes * minute) }.parse()
   ledger = resolve(parsed.odometer else panic("the sample has readings"), parsed.trips, hour)
-  truth = drive_a_month().carried
-  expect (Tally(ledger, ledger.span()).carrying - truth).abs() * 50 < truth
+  shortfall = driver.carried - Tally(ledger, ledger.span()).carrying
+  expect 0 <= shortfall * 200 < minutes * driver.carried
 }
