@@ -1,0 +1,23 @@
+import ./records/records { Records }
+import ./rules/drives { EmptyDrive, empty_drives }
+import ./rules/estimate { resolve }
+import ./rules/ledger { Ledger }
+import ./rules/odometer { Odometer }
+
+// One car's records, with all that's worked out from them just once. `measured` has only the
+// readings that were given, where the ledger's odometer has estimates too.
+pub data Month {
+  car: Text,
+  measured: Odometer,
+  ledger: Ledger,
+  drives: List<EmptyDrive>,
+  cautions: List<Text>,
+}
+
+pub fn Month.read(records: Records, longest_wait: Int) -> Month? {
+  parsed = records.parse()
+  measured = try parsed.odometer
+  ledger = resolve(measured, parsed.trips, longest_wait)
+  car = if records.car.is_blank() { "Your car" } else { records.car.trim() }
+  Month { car, measured, ledger, drives: empty_drives(ledger), cautions: parsed.cautions() }
+}

@@ -1,0 +1,45 @@
+// The records that are open, and what's being looked at in them.
+import storage
+import ./month { Month }
+import ./records/records { Records }
+import ./rules/span { hour }
+import ./rules/tally { Tally }
+import ./rules/viewer { Viewer }
+import ./sample/sample
+
+const flip_ms = 700.0
+
+live own_records = storage.slot("records", Records {})
+
+pub var open: Month = Month.read(@own_records.value, hour) else sample_month()
+pub var looking = Viewer(@open.ledger.span(), :hours)
+
+// How far the drawing has turned, from 0 for hours to 1 for miles.
+pub var blend = 0.0
+
+pub live totals = Tally(@open.ledger, @looking.selection)
+
+fn sample_month() -> Month {
+  Month.read(sample.month(), hour) else panic("the sample has readings")
+}
+
+pub fn flip() {
+  @looking.flip()
+  turn_drawing()
+}
+
+action turn_drawing() {
+  restart if running
+
+  (start, goal) = (@blend, if @looking.axis == :miles { 1.0 } else { 0.0 })
+  if not Window.matches_media("(prefers-reduced-motion: reduce)") {
+    first_frame = await Window.next_frame()
+    loop {
+      progress = (await Window.next_frame() - first_frame) / flip_ms
+      if progress >= 1.0 { break }
+      @blend = start + (goal - start) * progress * progress * (3.0 - 2.0 * progress)
+    }
+  }
+
+  @blend = goal
+}

@@ -1,0 +1,27 @@
+import icons { Icon }
+import ../rules/axis { Axis }
+import ../state
+import ./strip { Strip }
+
+pub view Overview() {
+  <section class="overview" aria-label="All the records">
+    <div class="toolbar">
+      <AxisSwitch/>
+    </div>
+    <Strip id="whole" label="All the records" window={state.looking.whole} narrowest={0.006}/>
+  </section>
+}
+
+view AxisSwitch() {
+  <div class="segmented" role="group" aria-label="Axis">
+    for axis in Axis.all {
+      <button
+        aria-pressed={axis == state.looking.axis}
+        on.click={if axis != state.looking.axis { state.flip() }}
+      >
+        <Icon name={if axis == :hours { icons.clock } else { icons.gauge }}/>
+        {axis.label}
+      </button>
+    }
+  </div>
+}

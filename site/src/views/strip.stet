@@ -1,0 +1,65 @@
+import ../drawing/columns { columns_in, outline }
+import ../drawing/ruler
+import ../format
+import ../rules/category { Category }
+import ../rules/span { Span }
+import ../state
+import ./placed { Placed, percentage }
+
+// `narrowest` is the share of the strip's width below which stretches share a column.
+pub view Strip(id: HtmlName, label: Str, window: Span, narrowest: F64) {
+  <div class="strip">
+    <Days window={window}/>
+    <div class="road" id={id}>
+      <Colors label={label} window={window} narrowest={narrowest}/>
+      <Parking window={window}/>
+    </div>
+    <Ticks window={window} key={state.looking.axis}/>
+  </div>
+}
+
+view Colors(label: Str, window: Span, narrowest: F64) {
+  live shown = columns_in(state.open.ledger, window, narrowest)
+
+  <svg
+    viewBox="0 0 {columns.width} {columns.height}"
+    preserveAspectRatio="none"
+    role="img"
+    aria-label="{label}, by {state.looking.axis.name}"
+  >
+    for category in Category.all {
+      <path class="is-{category.name}" d={outline(@shown, category, state.blend)}/>
+    }
+  </svg>
+}
+
+// Parked time has no width on the axis of miles, so these marks show where it has been folded away.
+view Parking(window: Span) {
+  live stops = state.open.ledger.stretches_in(window)
+    .filter(it => it.is_parked and it.span.seconds() * 200 > window.seconds())
+
+  for stop in @stops key stop.span.from {
+    <Placed class="parking" span={stop.span} window={window}/>
+  }
+}
+
+view Days(window: Span) {
+  <div class="days" aria-hidden="true">
+    for day in ruler.days(window) key day.from {
+      <Placed span={day} window={window}>
+        <span class="weekday">{format.stamp("%a ", day.from)}</span>
+        <span class="month">{format.stamp("%b ", day.from)}</span>
+        <b>{format.stamp("%-d", day.from)}</b>
+      </Placed>
+    }
+  </div>
+}
+
+view Ticks(window: Span) {
+  <div class="ticks" aria-hidden="true">
+    for index, tick in ruler.ticks(state.looking.axis, state.open.ledger.odometer, window)
+        key index {
+      <div style.left="{percentage(tick.position)}%"><span>{tick.label}</span></div>
+    }
+  </div>
+}
