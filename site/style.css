@@ -2,5 +2,6 @@
 @import "./styles/page.css";
 @import "./styles/summary.css";
 @import "./styles/strip.css";
+@import "./styles/selection.css";
 
 @palette { color: #0f8f86; gray: cool; buttons: ink }

@@ -1,3 +1,4 @@
+import widgets/tooltips
 import ./format
 import ./state
 import ./views/overview { Overview }
@@ -8,6 +9,7 @@ view Page() {
     <Masthead/>
     <Summary/>
     <Overview/>
+    <tooltips.Tooltips/>
   </main>
 }
 

@@ -28,3 +28,32 @@ pub fn flip_to(tab: BrowserTab, axis: Str) {
 
 // The paid share, the four categories and the odometer's difference.
 pub fn figures(tab: BrowserTab) -> Text { tab.texts(css(".summary strong")).join(" | ") }
+
+pub fn selected(tab: BrowserTab) -> Text { tab.texts(css("#period")).join("") }
+
+// A position runs from 0 at the left of a strip to 1 at its right.
+pub fn point(tab: BrowserTab, position: F64, strip: Str = "#whole") {
+  tab.point_at(css(strip), position * tab.bounding_box(css(strip)).width, 30.0)
+}
+
+pub fn drag(tab: BrowserTab, from: F64, to: F64, strip: Str = "#whole") {
+  point(tab, from, strip: strip)
+  tab.pointer_down()
+  point(tab, to, strip: strip)
+  tab.pointer_up()
+}
+
+// Both times are on the example morning.
+pub fn select_times(tab: BrowserTab, start: Str, end: Str) {
+  tab.click(css("#period"))
+  tab.type("Start", "2026-06-01T{start}")
+  tab.type("End", "2026-06-01T{end}")
+  tab.click("Select")
+}
+
+// Where an element is drawn along a strip, in whole percents.
+pub fn drawn_at(tab: BrowserTab, target: Str, strip: Str = "#whole") -> (F64, F64) {
+  (frame, box) = (tab.bounding_box(css(strip)), tab.bounding_box(target))
+  left = (box.x - frame.x) / frame.width
+  ((100.0 * left).round(), (100.0 * (left + box.width / frame.width)).round())
+}

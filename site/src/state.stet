@@ -2,7 +2,7 @@
 import storage
 import ./month { Month }
 import ./records/records { Records }
-import ./rules/span { hour }
+import ./rules/span { Span, hour }
 import ./rules/tally { Tally }
 import ./rules/viewer { Viewer }
 import ./sample/sample
@@ -22,6 +22,10 @@ pub live totals = Tally(@open.ledger, @looking.selection)
 fn sample_month() -> Month {
   Month.read(sample.month(), hour) else panic("the sample has readings")
 }
+
+pub fn select(span: Span) { @looking.select(span) }
+
+pub fn select_all() { select(@looking.whole) }
 
 pub fn flip() {
   @looking.flip()

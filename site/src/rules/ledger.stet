@@ -3,7 +3,7 @@ import ./category {
   Category, category_at, category_holds_between_events, next_event, true_category,
 }
 import ./odometer { Odometer }
-import ./span { Span, minute }
+import ./span { Span, joined_up, minute }
 import ./trip { Trip }
 
 // Anything shorter is taken for a wait in traffic.
@@ -82,4 +82,15 @@ pub fn Ledger.stretches_in(self, span: Span) -> List<Stretch> {
   @stretches
     .filter(stretch => stretch.span.overlaps(span))
     .map(stretch => Stretch { ..stretch, span: stretch.span.within(span) })
+}
+
+// Returns the stretch at `moment`, joined with those of its neighbors that look the same.
+pub fn Ledger.run_at(self, moment: Int) -> Stretch {
+  require @span().has(moment)
+
+  found = @stretches.first_where(it => it.span.has(moment)) else panic("the stretches have no gaps")
+  alike = @stretches.filter(it => it.category == found.category and it.is_parked == found.is_parked)
+  span = joined_up(alike.map(it => it.span)).first_where(it => it.has(moment))
+    else panic("a stretch is like itself")
+  Stretch { ..found, span }
 }

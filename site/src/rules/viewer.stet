@@ -1,7 +1,7 @@
 // What someone is looking at. It's all kept as moments, and never as miles or pixels, which is why
 // a flip can't lose the time that the car spent parked.
 import ./axis { Axis }
-import ./span { Span, minute }
+import ./span { Span, day, minute }
 
 const narrowest_window = 20 * minute
 
@@ -33,6 +33,16 @@ pub fn Viewer.select(edit self, span: Span) {
   claim @selection == if span.overlaps(@whole) { span.within(@whole) } else { old @selection }
 
   if span.overlaps(@whole) { @selection = span.within(@whole) }
+}
+
+pub fn Viewer.is_all_selected(self) -> Bool { @selection == @whole }
+
+pub fn Viewer.next_day(self) -> Span {
+  Span.day_of(if @is_all_selected() { @whole.from } else { @selection.from + day })
+}
+
+pub fn Viewer.previous_day(self) -> Span {
+  Span.day_of(if @is_all_selected() { @whole.to - 1 } else { @selection.from - day })
 }
 
 // Shows `span` in the close-up, with a margin on each side.

@@ -19,3 +19,10 @@ test "records that are shorter than the narrowest window are shown whole" {
   viewer.zoom_in()
   expect viewer.window == minutes(0, 5) and not viewer.can_zoom_in()
 }
+
+test "the next day after everything is the first, and the one before it is the last" {
+  var viewer = Viewer(minutes(600, 4000), :hours)
+  expect (viewer.next_day(), viewer.previous_day()) == (minutes(0, 1440), minutes(2880, 4320))
+  viewer.select(minutes(1440, 2880))
+  expect (viewer.next_day(), viewer.previous_day()) == (minutes(2880, 4320), minutes(0, 1440))
+}

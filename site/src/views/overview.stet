@@ -1,12 +1,19 @@
 import icons { Icon }
+import ../pointer
 import ../rules/axis { Axis }
 import ../state
+import ./period { Period }
 import ./strip { Strip }
 
 pub view Overview() {
   <section class="overview" aria-label="All the records">
     <div class="toolbar">
       <AxisSwitch/>
+      <Period/>
+      <p class="hint">
+        "Drag along the strip to select, or click "
+        if pointer.clicks_select_days(state.looking.whole) { "a day." } else { "a stretch." }
+      </p>
     </div>
     <Strip id="whole" label="All the records" window={state.looking.whole} narrowest={0.006}/>
   </section>

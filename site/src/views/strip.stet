@@ -1,18 +1,30 @@
 import ../drawing/columns { columns_in, outline }
 import ../drawing/ruler
 import ../format
+import ../pointer
 import ../rules/category { Category }
 import ../rules/span { Span }
 import ../state
 import ./placed { Placed, percentage }
+import ./selection { Readout, Selection }
 
 // `narrowest` is the share of the strip's width below which stretches share a column.
 pub view Strip(id: HtmlName, label: Str, window: Span, narrowest: F64) {
   <div class="strip">
     <Days window={window}/>
-    <div class="road" id={id}>
+    <div
+      class="road"
+      id={id}
+      on.pointerdown={pointer.press(event, window)}
+      on.pointermove={pointer.move(event, window)}
+      on.pointerup={pointer.lift(event, window)}
+      on.pointercancel={pointer.cancel()}
+      on.pointerleave={pointer.leave()}
+    >
       <Colors label={label} window={window} narrowest={narrowest}/>
       <Parking window={window}/>
+      <Selection window={window}/>
+      <Readout window={window}/>
     </div>
     <Ticks window={window} key={state.looking.axis}/>
   </div>

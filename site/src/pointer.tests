@@ -1,0 +1,90 @@
+import test_tabs { css, open_tab }
+import ./driving { drawn_at, figures, flip_to, open_morning, point, select_times, selected }
+
+with test_tabs
+
+const everything = "Mon Jun 1, 08:00 to 11:20"
+
+test "a drag selects in either direction, and the figures follow it" {
+  tab = open_morning()
+  driving.drag(tab, 0.45, 0.125)
+  expect selected(tab) == "Mon Jun 1, 08:25 to 09:30"
+  expect figures(tab) == "49.1% | 13.5 mi | 4.0 mi | 10.0 mi | 0.0 mi | 27.5 mi"
+  tab.click("Select all")
+  expect selected(tab) == everything
+}
+
+test "a flip keeps a selection that ends while the car is parked" {
+  tab = open_morning()
+  driving.drag(tab, 0.15, 0.45)
+  for (axis, place) in [("Miles", (25.0, 67.0)), ("Hours", (15.0, 45.0))] {
+    flip_to(tab, axis)
+    expect selected(tab) == "Mon Jun 1, 08:30 to 09:30" and tab.is_visible("Parked 10 min")
+    expect drawn_at(tab, css("#whole .selection")) == place
+  }
+}
+
+test "a selection of nothing but parked time survives a flip, and can be widened there" {
+  tab = open_morning()
+  select_times(tab, "09:25", "09:35")
+  flip_to(tab, "Miles")
+  expect selected(tab) == "Mon Jun 1, 09:25 to 09:35" and tab.is_visible("The car didn't move")
+  expect figures(tab) == "– | 0.0 mi | 0.0 mi | 0.0 mi | 0.0 mi | 0.0 mi"
+  driving.drag(tab, 0.667, 0.5)
+  expect selected(tab) == "Mon Jun 1, 09:00 to 09:35"
+}
+
+test "moving one edge along the miles leaves the other at its moment" {
+  tab = open_morning()
+  select_times(tab, "08:30", "09:30")
+  flip_to(tab, "Miles")
+  driving.drag(tab, 0.25, 0.1)
+  expect selected(tab) == "Mon Jun 1, 08:12 to 09:30"
+}
+
+test "a drag past the last mile takes in the parking at the end" {
+  tab = open_morning()
+  flip_to(tab, "Miles")
+  driving.drag(tab, 0.5, 1.01)
+  expect selected(tab) == "Mon Jun 1, 09:00 to 11:20"
+}
+
+test "pointing tells of a whole run of shared rides, and a click selects it" {
+  tab = open_morning()
+  point(tab, 0.125)
+  expect tab.texts(css("#whole .readout")) == ["Carrying 15.0 mi · Mon Jun 1, 08:25 · 1,012.5 mi"]
+  driving.drag(tab, 0.125, 0.126)
+  expect selected(tab) == "Mon Jun 1, 08:10 to 08:40"
+}
+
+test "a click on a month selects a day, and the buttons step from it" {
+  tab = open_tab("/")
+  driving.drag(tab, 0.45, 0.45)
+  expect selected(tab) == "Sun Jun 14, 00:00 to Mon Jun 15, 00:00"
+  expect figures(tab).starts_with("0.0% | 0.0 mi | 0.0 mi | 0.0 mi")
+  tab.click("Previous day")
+  expect selected(tab) == "Sat Jun 13, 00:00 to Sun Jun 14, 00:00"
+}
+
+test "a second finger is ignored, and a canceled touch puts the selection back" {
+  tab = open_morning()
+  width = tab.bounding_box(css("#whole")).width
+  tab.finger_down(css("#whole"), 0.1 * width, 30.0)
+  tab.finger_move(css("#whole"), 0.3 * width, 30.0)
+  tab.finger_down(css("#whole"), 0.8 * width, 30.0, finger: 2)
+  tab.finger_up(finger: 2)
+  expect selected(tab) == "Mon Jun 1, 08:20 to 09:00"
+  tab.cancel_touch()
+  expect selected(tab) == everything
+}
+
+test "typed times that can't be selected are refused, with the reason" {
+  tab = open_morning()
+  select_times(tab, "10:00", "09:00")
+  expect tab.is_visible("The end has to be after the start.")
+  tab.click("Cancel")
+  select_times(tab, "13:00", "14:00")
+  expect tab.is_visible("There are no records for that time.")
+  tab.click("Cancel")
+  expect selected(tab) == everything
+}
