@@ -3,5 +3,6 @@
 @import "./styles/summary.css";
 @import "./styles/strip.css";
 @import "./styles/selection.css";
+@import "./styles/close_up.css";
 
 @palette { color: #0f8f86; gray: cool; buttons: ink }

@@ -1,6 +1,7 @@
 import widgets/tooltips
 import ./format
 import ./state
+import ./views/close_up { CloseUp, Lens }
 import ./views/overview { Overview }
 import ./views/summary { Summary }
 
@@ -9,6 +10,10 @@ view Page() {
     <Masthead/>
     <Summary/>
     <Overview/>
+    <Lens/>
+    <div class="details">
+      <CloseUp/>
+    </div>
     <tooltips.Tooltips/>
   </main>
 }

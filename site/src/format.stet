@@ -1,6 +1,7 @@
 // Writes figures and times for people to read.
 import zone
 import ./rules/span { Span, hour, minute }
+import ./rules/trip { Trip }
 
 pub fn decimal(tenths: Int) -> Text { "{(tenths / 10).with_commas()}.{tenths % 10}" }
 
@@ -28,6 +29,16 @@ pub fn when(moment: Int) -> Text { stamp("%a %b %-d, %H:%M", moment) }
 pub fn period(span: Span) -> Text {
   is_one_day = Span.day_of(span.from).has(span.to)
   "{when(span.from)} to {if is_one_day { clock(span.to) } else { when(span.to) }}"
+}
+
+pub fn route(trip: Trip) -> Text {
+  if trip.pickup is none { return "canceled" }
+  match (trip.origin.is_empty(), trip.destination.is_empty()) {
+    (false, false) => "{trip.origin} → {trip.destination}"
+    (false, true) => "from {trip.origin}"
+    (true, false) => "to {trip.destination}"
+    (true, true) => ""
+  }
 }
 
 expect miles(12_305) == "1,230.5 mi"

@@ -1,8 +1,11 @@
 import ./records/records { Records }
+import ./rules/axis { Axis }
 import ./rules/drives { EmptyDrive, empty_drives }
 import ./rules/estimate { resolve }
 import ./rules/ledger { Ledger }
 import ./rules/odometer { Odometer }
+import ./rules/span { Span, hour }
+import ./rules/viewer { Viewer }
 
 // One car's records, with all that's worked out from them just once. `measured` has only the
 // readings that were given, where the ledger's odometer has estimates too.
@@ -20,4 +23,13 @@ pub fn Month.read(records: Records, longest_wait: Int) -> Month? {
   ledger = resolve(measured, parsed.trips, longest_wait)
   car = if records.car.is_blank() { "Your car" } else { records.car.trim() }
   Month { car, measured, ledger, drives: empty_drives(ledger), cautions: parsed.cautions() }
+}
+
+// Everything is selected, and the close-up shows the first few hours of work.
+pub fn Month.first_view(self, axis: Axis) -> Viewer {
+  whole = @ledger.span()
+  start = @ledger.trips.first_where(trip => whole.has(trip.accepted))?.accepted else whole.from
+  var viewer = Viewer(whole, axis)
+  viewer.frame(@ledger.trimmed(Span { from: start, to: start + 5 * hour }))
+  viewer
 }

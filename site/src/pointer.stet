@@ -44,6 +44,9 @@ pub fn lift(event: PointerEvent, window: Span) {
   if @drag is some(drag) and drag.pointer_id == event.id {
     if not drag.has_moved { state.select(clicked(moment(event, window), window)) }
     @drag = none
+
+    // The close-up holds still while it's the one that's being selected in.
+    if window == state.looking.whole { state.frame_selection() }
   }
 }
 

@@ -12,7 +12,7 @@ const flip_ms = 700.0
 live own_records = storage.slot("records", Records {})
 
 pub var open: Month = Month.read(@own_records.value, hour) else sample_month()
-pub var looking = Viewer(@open.ledger.span(), :hours)
+pub var looking: Viewer = @open.first_view(:hours)
 
 // How far the drawing has turned, from 0 for hours to 1 for miles.
 pub var blend = 0.0
@@ -26,6 +26,19 @@ fn sample_month() -> Month {
 pub fn select(span: Span) { @looking.select(span) }
 
 pub fn select_all() { select(@looking.whole) }
+
+pub fn frame_selection() { @looking.frame(@open.ledger.trimmed(@looking.selection)) }
+
+pub fn select_and_frame(span: Span) {
+  select(span)
+  frame_selection()
+}
+
+pub fn zoom_in() { @looking.zoom_in() }
+
+pub fn zoom_out() { @looking.zoom_out() }
+
+pub fn pan(steps: Int) { @looking.pan(steps) }
 
 pub fn flip() {
   @looking.flip()

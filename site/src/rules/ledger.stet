@@ -94,3 +94,10 @@ pub fn Ledger.run_at(self, moment: Int) -> Stretch {
     else panic("a stretch is like itself")
   Stretch { ..found, span }
 }
+
+// Leaves off any parking at the two ends of `span`, unless that's all there is.
+pub fn Ledger.trimmed(self, span: Span) -> Span {
+  active = @stretches_in(span).filter(it => not it.is_parked)
+  first = active.first() else return span
+  first.span.joined(active[active.size - 1].span)
+}

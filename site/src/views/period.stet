@@ -5,6 +5,7 @@ import ../format
 import ../records/times { TimeStyle }
 import ../rules/span { Span }
 import ../state
+import ./icon_button { IconButton }
 
 const field_pattern = "%Y-%m-%dT%H:%M"
 
@@ -29,15 +30,13 @@ pub view Period() {
 }
 
 view DayButton(label: Str, day: Span, children: view()) {
-  <button
-    class="icon"
-    aria-label={label}
-    data-tip={label}
+  <IconButton
+    label={label}
     disabled={not day.overlaps(state.looking.whole)}
-    on.click={state.select(day)}
+    on.click={state.select_and_frame(day)}
   >
     children()
-  </button>
+  </IconButton>
 }
 
 view PeriodDialog(on.close) {
@@ -51,7 +50,7 @@ view PeriodDialog(on.close) {
       return
     }
 
-    state.select(span)
+    state.select_and_frame(span)
     on.close()
   }
 

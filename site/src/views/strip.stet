@@ -25,6 +25,11 @@ pub view Strip(id: HtmlName, label: Str, window: Span, narrowest: F64) {
       <Parking window={window}/>
       <Selection window={window}/>
       <Readout window={window}/>
+      if state.looking.axis == :miles and state.open.ledger.odometer.distance(window) == 0 {
+        <p class="standstill">
+          "The car stood still for these {format.duration(window.seconds())}, so they have no miles."
+        </p>
+      }
     </div>
     <Ticks window={window} key={state.looking.axis}/>
   </div>
