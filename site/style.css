@@ -4,5 +4,6 @@
 @import "./styles/strip.css";
 @import "./styles/selection.css";
 @import "./styles/close_up.css";
+@import "./styles/drives.css";
 
 @palette { color: #0f8f86; gray: cool; buttons: ink }

@@ -2,6 +2,7 @@ import widgets/tooltips
 import ./format
 import ./state
 import ./views/close_up { CloseUp, Lens }
+import ./views/empty_drives { LongestDrives }
 import ./views/overview { Overview }
 import ./views/summary { Summary }
 
@@ -13,6 +14,7 @@ view Page() {
     <Lens/>
     <div class="details">
       <CloseUp/>
+      <LongestDrives/>
     </div>
     <tooltips.Tooltips/>
   </main>

@@ -2,12 +2,14 @@
 import storage
 import ./month { Month }
 import ./records/records { Records }
+import ./rules/drives
 import ./rules/span { Span, hour }
 import ./rules/tally { Tally }
 import ./rules/viewer { Viewer }
 import ./sample/sample
 
 const flip_ms = 700.0
+const drives_listed = 5
 
 live own_records = storage.slot("records", Records {})
 
@@ -18,6 +20,9 @@ pub var looking: Viewer = @open.first_view(:hours)
 pub var blend = 0.0
 
 pub live totals = Tally(@open.ledger, @looking.selection)
+
+pub live longest_drives =
+  drives.longest(@open.ledger, @open.drives, @looking.selection, drives_listed)
 
 fn sample_month() -> Month {
   Month.read(sample.month(), hour) else panic("the sample has readings")
@@ -32,6 +37,11 @@ pub fn frame_selection() { @looking.frame(@open.ledger.trimmed(@looking.selectio
 pub fn select_and_frame(span: Span) {
   select(span)
   frame_selection()
+}
+
+pub fn show(span: Span) {
+  @looking.frame(span)
+  Window.scroll_into_view("close-up")
 }
 
 pub fn zoom_in() { @looking.zoom_in() }

@@ -14,6 +14,7 @@ main { --close-up-width: 66%; --lens: light-dark(#e6edf3, #1a222c) }
 .close-up h3 { margin: 0.8rem 0 0.5rem; font-size: 0.85rem }
 .close-up h3 small { margin-left: 0.4rem; color: var(--muted-foreground); font-size: 0.75rem; font-weight: 400 }
 .window-buttons { display: flex; gap: 0.25rem }
+.window-buttons button:not(:hover) { background: var(--card) }
 
 .lanes { min-height: 3.6rem; max-height: 12rem; overflow: hidden auto }
 .lanes p { color: var(--muted-foreground) }

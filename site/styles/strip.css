@@ -25,7 +25,7 @@
 @container (width < 2.6rem) { .days .weekday { display: none } }
 @container (width < 1rem) { .days b { display: none } }
 
-.ticks { animation: appear 0.7s ease-in }
+.ticks { z-index: 1; animation: appear 0.7s ease-in }
 .ticks > div { position: absolute; right: 0; height: 100%; border-left: 1px solid var(--parked); container-type: inline-size }
 @container (width < 3.6rem) { .ticks span { display: none } }
 

@@ -13,6 +13,12 @@ pub data EmptyDrive { span: Span, last_trip: Trip?, next_trip: Trip? }
 // This is false for a drive that begins after a long stop, or before the first ride.
 pub fn EmptyDrive.starts_at_drop_off(self) -> Bool { @last_trip?.ended == @span.from }
 
+// The drive, along with the rides that touch its two ends.
+pub fn EmptyDrive.with_its_trips(self) -> Span {
+  first_ride = if @starts_at_drop_off() { @last_trip?.ride() } else { none }
+  @span.joined(first_ride else @span).joined(@next_trip?.ride() else @span)
+}
+
 pub fn empty_drives(ledger: Ledger) -> List<EmptyDrive> {
   rides = ledger.trips.filter(trip => trip.ride().seconds() > 0).sorted_by(trip => trip.ended)
   empty_spans(ledger.stretches)

@@ -5,6 +5,7 @@ import ../pointer
 import ../rules/category { Category }
 import ../rules/span { Span }
 import ../state
+import ./empty_drives { DrivePins }
 import ./placed { Placed, percentage }
 import ./selection { Readout, Selection }
 
@@ -23,6 +24,7 @@ pub view Strip(id: HtmlName, label: Str, window: Span, narrowest: F64) {
     >
       <Colors label={label} window={window} narrowest={narrowest}/>
       <Parking window={window}/>
+      <DrivePins window={window}/>
       <Selection window={window}/>
       <Readout window={window}/>
       if state.looking.axis == :miles and state.open.ledger.odometer.distance(window) == 0 {
