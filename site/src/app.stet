@@ -1,9 +1,11 @@
+import icons { Icon }
 import widgets/tooltips
 import ./format
 import ./state
 import ./views/close_up { CloseUp, Lens }
 import ./views/empty_drives { LongestDrives }
 import ./views/overview { Overview }
+import ./views/paste
 import ./views/summary { Summary }
 
 view Page() {
@@ -16,13 +18,13 @@ view Page() {
       <CloseUp/>
       <LongestDrives/>
     </div>
+    <paste.PasteDialog/>
     <tooltips.Tooltips/>
   </main>
 }
 
 view Masthead() {
-  whole = state.looking.whole
-  dates = "{format.stamp("%b %-d", whole.from)} to {format.stamp("%b %-d, %Y", whole.to - 1)}"
+  dates = format.dates(state.looking.whole)
   trips = state.open.ledger.trips.size.with_noun("trip", "trips")
 
   <header class="masthead">
@@ -30,5 +32,9 @@ view Masthead() {
       <h1>"Empty Miles Strip"</h1>
       <p>"{state.open.car} · {dates} · {trips}"</p>
     </hgroup>
+    <button class="ghost" on.click={state.open_sample()}>"Sample month"</button>
+    <button class="primary" on.click={paste.open()}>
+      <Icon name={icons.clipboard_paste}/>"Paste records"
+    </button>
   </header>
 }

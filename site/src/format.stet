@@ -31,6 +31,12 @@ pub fn period(span: Span) -> Text {
   "{when(span.from)} to {if is_one_day { clock(span.to) } else { when(span.to) }}"
 }
 
+pub fn dates(span: Span) -> Text {
+  (first, last) = (stamp("%b %-d, %Y", span.from), stamp("%b %-d, %Y", span.to - 1))
+  if first == last { return last }
+  "{first.strip_suffix(stamp(", %Y", span.to - 1)) else first} to {last}"
+}
+
 pub fn route(trip: Trip) -> Text {
   if trip.pickup is none { return "canceled" }
   match (trip.origin.is_empty(), trip.destination.is_empty()) {

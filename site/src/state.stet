@@ -12,6 +12,7 @@ const flip_ms = 700.0
 const drives_listed = 5
 
 live own_records = storage.slot("records", Records {})
+pub live saved_records = @own_records.value
 
 pub var open: Month = Month.read(@own_records.value, hour) else sample_month()
 pub var looking: Viewer = @open.first_view(:hours)
@@ -26,6 +27,25 @@ pub live longest_drives =
 
 fn sample_month() -> Month {
   Month.read(sample.month(), hour) else panic("the sample has readings")
+}
+
+pub fn open_sample() { open_month(sample_month()) }
+
+// Returns false, and changes nothing, if the records have too few readings to draw.
+pub fn open_records(records: Records) -> Bool {
+  open_month(Month.read(records, hour) else return false)
+  @own_records.set(records)
+  true
+}
+
+pub fn forget_records() {
+  @own_records.set(Records {})
+  open_sample()
+}
+
+fn open_month(take month: Month) {
+  @looking = month.first_view(@looking.axis)
+  @open = month
 }
 
 pub fn select(span: Span) { @looking.select(span) }

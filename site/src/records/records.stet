@@ -10,6 +10,8 @@ import ./trips
 pub data Records { car: Text = "", readings: Text = "", trips: Text = "" }
 pub Records is Json
 
+pub fn Records.is_blank(self) -> Bool { @readings.is_blank() and @trips.is_blank() }
+
 // There's no odometer unless at least two readings could be used.
 pub data Parsed {
   odometer: Odometer?,
@@ -35,6 +37,10 @@ pub fn Records.parse(self) -> Parsed {
     mixes_clocks: time_cells.any(cell => offset_in(cell) is not none)
       and time_cells.any(cell => offset_in(cell) is none and style.read(cell) is not none),
   }
+}
+
+pub fn Parsed.lines_left_out(self) -> Int {
+  (@reading_problems + @trip_problems).count(it => it.is_left_out)
 }
 
 // Returns what someone should know before trusting figures from these records.

@@ -1,0 +1,153 @@
+// The dialog in which someone gives the page their own records.
+import uploads
+import extra/code_view { CodeField, Mark }
+import widgets/dialog
+import ../format
+import ../records/records { Parsed, Records }
+import ../records/sheet { Problem }
+import ../sample/sample
+import ../state
+
+const problems_listed = 50
+
+// The draft outlasts the dialog, so that a stray click outside it loses nothing.
+var draft = Records {}
+var is_open = false
+
+pub fn open() {
+  if @draft.is_blank() { @draft = state.saved_records }
+  @is_open = true
+}
+
+fn forget() {
+  state.forget_records()
+  @draft = Records {}
+}
+
+pub view PasteDialog() {
+  if @is_open {
+    <dialog.Dialog class="paste" aria-label="Paste one car's records" on.close={@is_open = false}>
+      <PasteForm/>
+    </dialog.Dialog>
+  }
+}
+
+view PasteForm() {
+  live readings = @draft.readings
+  live trips = @draft.trips
+  live parsed = Records { readings: @readings, trips: @trips }.parse()
+
+  <form on.submit={if state.open_records(@draft) { @is_open = false }}>
+    <hgroup>
+      <h2>"Paste one car's records"</h2>
+      <p>
+        "Copy them from a spreadsheet or a CSV file, with their headings. They stay in this browser."
+      </p>
+    </hgroup>
+    <div class="sheets">
+      <SheetField
+        label="Odometer readings"
+        text={edit @draft.readings}
+        found={readings_found(@parsed)}
+        problems={@parsed.reading_problems}
+      >
+        "Needs "
+        <b>"time"</b>
+        " and "
+        <b>"odometer"</b>
+        ", in miles. A reading every few minutes is best."
+      </SheetField>
+      <SheetField
+        label="Trip records"
+        text={edit @draft.trips}
+        found={trips_found(@parsed)}
+        problems={@parsed.trip_problems}
+      >
+        "Needs the times " <b>"accepted"</b> ", " <b>"pickup"</b> " and " <b>"dropoff"</b>
+        ", and may have " <b>"trip"</b> ", " <b>"from"</b> " and " <b>"to"</b>
+        ". For a canceled job, leave pickup blank, and put the time that it ended under dropoff."
+      </SheetField>
+    </div>
+    <label>"Car (optional)" <input value={edit @draft.car}/></label>
+    <footer>
+      if not state.saved_records.is_blank() {
+        <button type="button" class="ghost" on.click={forget()}>"Forget my records"</button>
+      }
+      if @draft.is_blank() {
+        <button type="button" on.click={@draft = sample.morning()}>"Fill in an example"</button>
+      }
+      <button type="button" on.click={@is_open = false}>"Close"</button>
+      <button class="primary" disabled={@parsed.odometer is none}>
+        left_out = @parsed.lines_left_out()
+        if left_out == 0 {
+          "Draw the strip"
+        } else {
+          "Draw it without {left_out.with_noun("line", "lines")}"
+        }
+      </button>
+    </footer>
+  </form>
+}
+
+view SheetField(label: Str, edit text: Text, found: Str, problems: [Problem], children: view()) {
+  var is_unreadable = false
+
+  action open_file(file: File) {
+    queue if running
+
+    contents = await Files.read_text(file)
+    @is_unreadable = contents is none
+    if contents is some(read) { @text = read }
+  }
+
+  <uploads.DropZone class="sheet-field" on.files={for file in value { open_file(file) }}>
+    <div class="toolbar">
+      <h3>{label}</h3>
+      <uploads.FileButton
+        class="small"
+        aria-label="Open a file of {label.lower_ascii()}"
+        multiple={false}
+        on.files={for file in value { open_file(file) }}
+      >
+        "Open a file"
+      </uploads.FileButton>
+    </div>
+    <CodeField aria-label={label} value={edit @text} marks={marks(@text, problems)}/>
+    <small class="muted">children()</small>
+    if @is_unreadable {
+      <p class="danger" role="alert">"That file isn't text. Save it as CSV in UTF-8."</p>
+    }
+    if not @text.is_blank() { <p class="found" role="status">{found}</p> }
+    <ProblemList problems={problems}/>
+  </uploads.DropZone>
+}
+
+view ProblemList(problems: [Problem]) {
+  <ul class="problems">
+    for problem in listed(problems) key problem.line {
+      <li class={if problem.is_left_out { "danger" } else { "warning" }}>
+        "Line {problem.line}: {problem.message}"
+      </li>
+    }
+    if problems.size > problems_listed { <li>"And {problems.size - problems_listed} more."</li> }
+  </ul>
+}
+
+fn listed(problems: [Problem]) -> [Problem] { problems[..min(problems.size, problems_listed)] }
+
+fn marks(text: Str, problems: [Problem]) -> List<Mark> {
+  lines = text.lines()
+  listed(problems)
+    .filter_map(it => Mark { line: it.line, start: 0, end: (try lines.get(it.line - 1)).size })
+}
+
+fn readings_found(parsed: Parsed) -> Text {
+  odometer = parsed.odometer else return "At least two readings are needed."
+  distance = format.miles(odometer.distance(odometer.span()))
+  "{odometer.readings.size.with_commas()} readings over {distance}, {format.dates(odometer.span())}"
+}
+
+fn trips_found(parsed: Parsed) -> Text {
+  canceled = parsed.trips.count(trip => trip.pickup is none)
+  "{parsed.trips.size.with_noun("trip", "trips")}, {canceled} canceled"
+}

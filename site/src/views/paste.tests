@@ -1,0 +1,77 @@
+import test_tabs { BrowserTab, css, open_tab }
+import ../driving { figures, open_morning, select_times, selected }
+
+with test_tabs
+
+const readings = "Odometer\tTime\n100\t6/2/2026 9:00 AM\n110\t6/2/2026 9:20 AM"
+const trips = "accepted,pickup,dropoff\n2026-06-02 09:00,2026-06-02 09:04,2026-06-02 09:18"
+const answer = "70.0% | 7.0 mi | 2.0 mi | 0.0 mi | 1.0 mi | 10.0 mi"
+
+fn paste(tab: BrowserTab, reading_text: Str, trip_text: Str) {
+  tab.click("Paste records")
+  tab.type("Odometer readings", reading_text)
+  tab.type("Trip records", trip_text)
+}
+
+test "pasted records replace what was open and selected, and outlast a reload" {
+  tab = open_morning()
+  select_times(tab, "08:20", "08:40")
+  paste(tab, readings, trips)
+  expect tab.texts(css(".found")) == ["2 readings over 10.0 mi, Jun 2, 2026", "1 trip, 0 canceled"]
+  tab.click("Draw the strip")
+  expect figures(tab) == answer and selected(tab) == "Tue Jun 2, 09:00 to 09:20"
+  tab.reload()
+  expect figures(tab) == answer
+}
+
+test "bad lines are named, and the rest can be drawn" {
+  tab = open_morning()
+  paste(tab, "{readings}\nlots\t6/2/2026 9:30 AM", "{trips}\n2026-06-02 09:19")
+  expect tab.texts(css(".problems li"))
+    == ["Line 4: “lots” isn't a mileage.", "Line 3: It has no drop-off time."]
+  tab.click("Draw it without 2 lines")
+  expect figures(tab) == answer
+}
+
+test "records in the wrong boxes can't be drawn, and the draft is kept for another try" {
+  tab = open_morning()
+  paste(tab, trips, readings)
+  expect tab.is_visible("Line 1: No column is headed “time”.")
+    and tab.is_disabled(css(".paste .primary"))
+  tab.click("Close")
+  expect figures(tab).starts_with("48.3%")
+  tab.click("Paste records")
+  expect tab.value("Trip records") == readings
+}
+
+test "a dropped file fills its box, unless it isn't text" {
+  tab = open_morning()
+  tab.click("Paste records")
+  tab.add_file("trips.csv", "text/csv", trips.bytes)
+  tab.add_file("trips.xlsx", "application/zip", [0xff, 0xfe])
+  tab.drop_files(css(".sheet-field:last-child"), ["trips.csv"])
+  tab.drop_files(css(".sheet-field:last-child"), ["trips.xlsx"])
+  expect tab.value("Trip records") == trips
+  expect tab.is_visible("That file isn't text. Save it as CSV in UTF-8.")
+}
+
+test "opening the sample keeps someone's own records, until they're forgotten" {
+  tab = driving.open_records(Records { car: "Van 9", readings, trips })
+  tab.click("Sample month")
+  expect tab.has_text(css(".masthead"), "Sample car")
+  tab.click("Paste records")
+  expect tab.value("Trip records") == trips
+  tab.click("Forget my records")
+  expect not (tab.stored(:local, "records") else "").contains("Van 9")
+  tab.click("Fill in an example")
+  tab.click("Draw the strip")
+  expect figures(tab).starts_with("48.3%")
+}
+
+test "records are drawn even if there's no room to save them" {
+  tab = open_morning()
+  tab.set_storage_full(true)
+  paste(tab, readings, trips)
+  tab.click("Draw the strip")
+  expect figures(tab) == answer
+}
