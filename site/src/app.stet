@@ -4,6 +4,7 @@ import ./format
 import ./state
 import ./views/close_up { CloseUp, Lens }
 import ./views/empty_drives { LongestDrives }
+import ./views/method { Cautions, Method }
 import ./views/overview { Overview }
 import ./views/paste
 import ./views/summary { Summary }
@@ -11,6 +12,7 @@ import ./views/summary { Summary }
 view Page() {
   <main>
     <Masthead/>
+    <Cautions/>
     <Summary/>
     <Overview/>
     <Lens/>
@@ -18,6 +20,7 @@ view Page() {
       <CloseUp/>
       <LongestDrives/>
     </div>
+    <Method/>
     <paste.PasteDialog/>
     <tooltips.Tooltips/>
   </main>

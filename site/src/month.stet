@@ -1,7 +1,8 @@
+import ./format
 import ./records/records { Records }
 import ./rules/axis { Axis }
 import ./rules/drives { EmptyDrive, empty_drives }
-import ./rules/estimate { resolve }
+import ./rules/estimate { resolve, sparse_distance, sparse_gap }
 import ./rules/ledger { Ledger }
 import ./rules/odometer { Odometer }
 import ./rules/span { Span, hour }
@@ -14,7 +15,7 @@ pub data Month {
   measured: Odometer,
   ledger: Ledger,
   drives: List<EmptyDrive>,
-  cautions: List<Text>,
+  record_cautions: List<Text>,
 }
 
 pub fn Month.read(records: Records, longest_wait: Int) -> Month? {
@@ -22,7 +23,25 @@ pub fn Month.read(records: Records, longest_wait: Int) -> Month? {
   measured = try parsed.odometer
   ledger = resolve(measured, parsed.trips, longest_wait)
   car = if records.car.is_blank() { "Your car" } else { records.car.trim() }
-  Month { car, measured, ledger, drives: empty_drives(ledger), cautions: parsed.cautions() }
+  Month { car, measured, ledger, drives: empty_drives(ledger), record_cautions: parsed.cautions() }
+}
+
+pub fn Month.set_longest_wait(edit self, seconds: Int) {
+  @ledger = resolve(@measured, @ledger.trips, seconds)
+  @drives = empty_drives(@ledger)
+}
+
+pub fn Month.cautions(self) -> List<Text> {
+  var cautions = @record_cautions
+  sparse = sparse_distance(@measured, @ledger, @ledger.span())
+  if sparse > 0 {
+    cautions.push(
+      "{format.miles(sparse)} fall between readings over {format.duration(sparse_gap)} apart, "
+        + "so their split is only a rough estimate."
+    )
+  }
+
+  cautions
 }
 
 // Everything is selected, and the close-up shows the first few hours of work.

@@ -14,7 +14,7 @@ const drives_listed = 5
 live own_records = storage.slot("records", Records {})
 pub live saved_records = @own_records.value
 
-pub var open: Month = Month.read(@own_records.value, hour) else sample_month()
+pub var open: Month = Month.read(@own_records.value, hour) else sample_month(hour)
 pub var looking: Viewer = @open.first_view(:hours)
 
 // How far the drawing has turned, from 0 for hours to 1 for miles.
@@ -25,15 +25,15 @@ pub live totals = Tally(@open.ledger, @looking.selection)
 pub live longest_drives =
   drives.longest(@open.ledger, @open.drives, @looking.selection, drives_listed)
 
-fn sample_month() -> Month {
-  Month.read(sample.month(), hour) else panic("the sample has readings")
+fn sample_month(longest_wait: Int) -> Month {
+  Month.read(sample.month(), longest_wait) else panic("the sample has readings")
 }
 
-pub fn open_sample() { open_month(sample_month()) }
+pub fn open_sample() { open_month(sample_month(@open.ledger.longest_wait)) }
 
 // Returns false, and changes nothing, if the records have too few readings to draw.
 pub fn open_records(records: Records) -> Bool {
-  open_month(Month.read(records, hour) else return false)
+  open_month(Month.read(records, @open.ledger.longest_wait) else return false)
   @own_records.set(records)
   true
 }
@@ -47,6 +47,8 @@ fn open_month(take month: Month) {
   @looking = month.first_view(@looking.axis)
   @open = month
 }
+
+pub fn set_longest_wait(seconds: Int) { @open.set_longest_wait(seconds) }
 
 pub fn select(span: Span) { @looking.select(span) }
 

@@ -51,3 +51,18 @@ main h2 { font-size: 1rem }
 }
 
 .masthead h1 { font-size: 1.4rem; letter-spacing: -0.02em }
+
+.cautions { margin-top: 0.9rem }
+
+.method {
+  display: grid;
+  grid-template-columns: repeat(auto-fit, minmax(15rem, 1fr));
+  gap: 1.25rem 2rem;
+  margin-top: 2.5rem;
+  padding-top: 1.25rem;
+  border-top: 1px solid var(--border);
+}
+
+.method h2 { margin-bottom: 0.25rem; font-size: 0.85rem }
+.method p { color: var(--muted-foreground); font-size: 0.82rem }
+.method select { display: inline-flex; width: auto; height: 1.6rem; min-height: 0; padding-block: 0 }

@@ -48,6 +48,16 @@ pub fn Parsed.cautions(self) -> List<Text> {
   var cautions = List<Text>()
   odometer = @odometer else return cautions
   outside = @trips.count(trip => not odometer.span().covers(trip.job()))
+  left_out = @lines_left_out()
+  jumps = @reading_problems.count(problem => not problem.is_left_out)
+  if left_out > 0 {
+    cautions.push("{left_out.with_noun("line was", "lines were")} left out.")
+  }
+
+  if jumps > 0 {
+    cautions.push("The odometer makes {jumps.with_noun("impossible jump", "impossible jumps")}.")
+  }
+
   if @trips.is_empty() {
     cautions.push("There are no trips, so every mile is unexplained.")
   }

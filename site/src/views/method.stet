@@ -1,0 +1,68 @@
+// Says how far the figures can be trusted, and how they were reached.
+import ../format
+import ../rules/span { minute }
+import ../rules/tally { sum_of_rides }
+import ../state
+
+const wait_choices: List<Int> = [15, 30, 60, 120, 240]
+
+pub view Cautions() {
+  live cautions = state.open.cautions()
+
+  if not @cautions.is_empty() {
+    <p class="alert warning cautions">{@cautions.join(" ")}</p>
+  }
+}
+
+pub view Method() {
+  <section class="method" aria-label="How the miles are sorted">
+    <div><h2>"Shared miles count once"</h2><SharedMiles/></div>
+    <div>
+      <h2>"Cruising or unexplained?"</h2>
+      <p>
+        "Driving between two jobs is cruising if they're at most " <WaitChoice/>
+        " apart. In a longer gap the car is off duty, and its miles are unexplained. "
+      </p>
+    </div>
+    <div>
+      <h2>"Between two readings"</h2>
+      <p>
+        "The car is taken to keep a steady speed. If the readings are over 30 min apart, time on "
+        "duty gets the miles first, at up to 60 mph. The closer the readings, the truer the split."
+      </p>
+    </div>
+    <div>
+      <h2>"Stacked colors"</h2>
+      <p>
+        "Stretches that are too thin to see share a column, and each color's area is still its share "
+        "of the hours or miles. The gray marks under a strip are parked time."
+      </p>
+    </div>
+  </section>
+}
+
+view SharedMiles() {
+  live added_up = sum_of_rides(state.open.ledger, state.looking.selection)
+  live excess = @added_up - state.totals.carrying
+
+  <p id="shared-miles">
+    if @excess == 0 {
+      "No miles are shared in this selection. "
+    } else {
+      "Adding up the selected rides would give {format.miles(@added_up)}, which is {format.miles(@excess)} too many. "
+    }
+    "A job that's accepted early is fetching only once the car is empty."
+  </p>
+}
+
+view WaitChoice() {
+  <select
+    aria-label="Longest gap that counts as cruising"
+    value={state.open.ledger.longest_wait}
+    on.change={state.set_longest_wait(value)}
+  >
+    for minutes in wait_choices {
+      <option value="{minutes * minute}">{format.duration(minutes * minute)}</option>
+    }
+  </select>
+}
