@@ -5,6 +5,7 @@
 @import "./styles/selection.css";
 @import "./styles/close_up.css";
 @import "./styles/drives.css";
+@import "./styles/trips.css";
 @import "./styles/paste.css";
 
 @palette { color: #0f8f86; gray: cool; buttons: ink }

@@ -8,6 +8,7 @@ import ./views/method { Cautions, Method }
 import ./views/overview { Overview }
 import ./views/paste
 import ./views/summary { Summary }
+import ./views/trip_table { Destinations, TripTable }
 
 view Page() {
   <main>
@@ -19,6 +20,8 @@ view Page() {
     <div class="details">
       <CloseUp/>
       <LongestDrives/>
+      <TripTable/>
+      <Destinations/>
     </div>
     <Method/>
     <paste.PasteDialog/>

@@ -1,0 +1,67 @@
+// Works out the trips' table, and the places where empty drives begin.
+import fields
+import ./month { Month }
+import ./rules/span { Span }
+import ./rules/trip { Trip }
+
+// Distances are in tenths. They're for the whole trip, even if just a part of it is selected.
+pub data TripRow {
+  position: Int,
+  name: Text,
+  accepted: Int,
+  origin: Text,
+  destination: Text,
+  kind: Text,
+  ride: Int,
+  empty_after: Int,
+  // This is the end of the empty drive that the trip led to, or else of the trip itself.
+  until: Int,
+}
+
+pub TripRow is fields.Fields
+
+pub fn TripRow.span(self) -> Span { Span { from: @accepted, to: @until } }
+
+pub fn rows_of(month: Month) -> List<TripRow> {
+  ledger = month.ledger
+  drives = Map.of(month.drives.filter(it => it.starts_at_drop_off()), it => (it.last_trip, it.span))
+  List.filled_by(ledger.trips.size, position => {
+    trip = ledger.trips[position]
+    drive = drives.get(trip) else Span.at(trip.ended)
+    TripRow {
+      position,
+      name: trip.name,
+      accepted: trip.accepted,
+      origin: trip.origin,
+      destination: trip.destination,
+      kind: kind_of(trip, ledger.trips),
+      ride: ledger.odometer.distance(trip.ride()),
+      empty_after: ledger.odometer.distance(drive),
+      until: drive.to,
+    }
+  })
+}
+
+// `trips` includes this trip, so it's a count above one that shows an overlap.
+fn kind_of(trip: Trip, trips: [Trip]) -> Text {
+  if trip.pickup is none { return "Canceled" }
+  if trips.count(other => other.ride().overlaps(trip.ride())) > 1 { return "Shared" }
+  if trips.count(other => other.job().has(trip.accepted)) > 1 { "Accepted early" } else { "Solo" }
+}
+
+pub data Destination { key name: Text, drives: Int = 0, tenths: Int = 0 }
+
+// Adds up the selected miles of the drives that begin at each place, and puts the most first.
+pub fn destinations(month: Month, selection: Span) -> List<Destination> {
+  var places = Map<Text, Destination>()
+  for drive in month.drives {
+    name = drive.last_trip?.destination else continue
+    tenths = month.ledger.odometer.distance(drive.span.within(selection))
+    if name.is_empty() or tenths == 0 or not drive.starts_at_drop_off() { continue }
+    edit place = places.get_or_insert(name, Destination { name })
+    place.drives += 1
+    place.tenths += tenths
+  }
+
+  places.values().sorted_by(place => -place.tenths)
+}
