@@ -1,6 +1,7 @@
 import icons { Icon }
 import widgets/tooltips
 import ./format
+import ./keys
 import ./state
 import ./views/close_up { CloseUp, Lens }
 import ./views/empty_drives { LongestDrives }
@@ -11,7 +12,7 @@ import ./views/summary { Summary }
 import ./views/trip_table { Destinations, TripTable }
 
 view Page() {
-  <main>
+  <main on.keydown={keys.press(event)}>
     <Masthead/>
     <Cautions/>
     <Summary/>

@@ -50,3 +50,15 @@ test "a flip that's turned back halfway ends where it began" {
   wait(1s)
   expect tab.attribute(carrying, "d") == by_hours
 }
+
+test "the page fits a phone" {
+  tab = open_tab("/")
+  tab.resize(360, 740)
+  tab.click("Previous day")
+  expect not tab.overflows_horizontally(css("html"))
+}
+
+test "clicking and typing at random breaks nothing" {
+  set_time_limit(3m)
+  open_morning().run_random_steps(60)
+}

@@ -1,5 +1,7 @@
 // Says how far the figures can be trusted, and how they were reached.
+import widgets/shortcuts
 import ../format
+import ../keys
 import ../rules/span { minute }
 import ../rules/tally { sum_of_rides }
 import ../state
@@ -38,6 +40,7 @@ pub view Method() {
         "of the hours or miles. The gray marks under a strip are parked time."
       </p>
     </div>
+    <div class="wide-only"><h2>"Keys"</h2><shortcuts.Sheet commands={keys.commands}/></div>
   </section>
 }
 

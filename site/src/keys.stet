@@ -1,0 +1,30 @@
+// The keyboard's shortcuts.
+import widgets/shortcuts { Command }
+import ./pointer
+import ./state
+
+pub type Action = flip | previous_day | next_day | zoom_in | zoom_out | escape
+
+pub const commands: List<Command<Action>> = [
+  Command { id: :flip, label: "Flip the axis", keys: "f" },
+  Command { id: :previous_day, label: "Previous day", keys: "left" },
+  Command { id: :next_day, label: "Next day", keys: "right" },
+  Command { id: :zoom_in, label: "Zoom in", keys: "plus" },
+  Command { id: :zoom_out, label: "Zoom out", keys: "-" },
+  Command { id: :escape, label: "Cancel a drag, or select all", keys: "escape" },
+]
+
+var listener = shortcuts.Listener()
+
+pub fn press(event: KeyEvent) {
+  if event.in_text_field { return }
+  chosen = @listener.press(event, commands) else return
+  match chosen {
+    :flip => state.flip()
+    :previous_day => state.select_and_frame(state.looking.previous_day())
+    :next_day => state.select_and_frame(state.looking.next_day())
+    :zoom_in => state.zoom_in()
+    :zoom_out => state.zoom_out()
+    :escape => if pointer.is_dragging { pointer.cancel() } else { state.select_all() }
+  }
+}

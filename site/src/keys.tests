@@ -1,0 +1,46 @@
+import test_tabs { css, open_tab, wait }
+import ./driving { open_morning, point, select_times, selected }
+
+with test_tabs
+
+test "the arrows step through the days, and stop at the first" {
+  tab = open_tab("/")
+  for key in ["right", "left", "left", "right"] { tab.press(key) }
+  expect selected(tab) == "Tue Jun 2, 00:00 to Wed Jun 3, 00:00"
+}
+
+test "a flip in the middle of a drag keeps the parked moment at which it began" {
+  tab = open_morning()
+  point(tab, 0.45)
+  tab.pointer_down()
+  point(tab, 0.6)
+  tab.press("f")
+  wait(1s)
+  point(tab, 0.9)
+  tab.pointer_up()
+  expect selected(tab) == "Mon Jun 1, 09:30 to 10:08"
+}
+
+test "Escape undoes a drag that's under way, and then selects everything" {
+  tab = open_morning()
+  select_times(tab, "08:20", "08:40")
+  point(tab, 0.5)
+  tab.pointer_down()
+  point(tab, 0.6)
+  tab.press("escape")
+  point(tab, 0.7)
+  tab.pointer_up()
+  expect selected(tab) == "Mon Jun 1, 08:20 to 08:40"
+  tab.press("escape")
+  expect selected(tab) == "Mon Jun 1, 08:00 to 11:20"
+}
+
+test "keys that are meant for a dialog or a field leave the strip alone" {
+  tab = open_morning()
+  select_times(tab, "08:20", "08:40")
+  tab.click(css("#period"))
+  tab.press("escape")
+  for key in ["f", "escape"] { tab.press_in(css(".trips input[type=search]"), key) }
+  expect selected(tab) == "Mon Jun 1, 08:20 to 08:40"
+  expect tab.attribute("Hours", "aria-pressed") == "true"
+}
