@@ -41,7 +41,8 @@ view PasteForm() {
     <hgroup>
       <h2>"Paste one car's records"</h2>
       <p>
-        "Copy them from a spreadsheet or a CSV file, with their headings. They stay in this browser."
+        "Copy them from a spreadsheet or a CSV file, with their headings. They stay in this browser. "
+        <span class="wide-only">"To leave a box by keyboard, press Escape and then Tab."</span>
       </p>
     </hgroup>
     <div class="sheets">
@@ -75,6 +76,8 @@ view PasteForm() {
       }
       if @draft.is_blank() {
         <button type="button" on.click={@draft = sample.morning()}>"Fill in an example"</button>
+      } else {
+        <button type="button" on.click={@draft = Records {}}>"Clear"</button>
       }
       <button type="button" on.click={@is_open = false}>"Close"</button>
       <button class="primary" disabled={@parsed.odometer is none}>
@@ -112,7 +115,13 @@ view SheetField(label: Str, edit text: Text, found: Str, problems: [Problem], ch
         "Open a file"
       </uploads.FileButton>
     </div>
-    <CodeField aria-label={label} value={edit @text} marks={marks(@text, problems)}/>
+    // The field keeps Tab until Escape is pressed, so that mustn't close the dialog too.
+    <CodeField
+      on.keydown.escape={event.prevent_default()}
+      aria-label={label}
+      value={edit @text}
+      marks={marks(@text, problems)}
+    />
     <small class="muted">children()</small>
     if @is_unreadable {
       <p class="danger" role="alert">"That file isn't text. Save it as CSV in UTF-8."</p>

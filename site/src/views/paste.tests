@@ -75,3 +75,13 @@ test "records are drawn even if there's no room to save them" {
   tab.click("Draw the strip")
   expect figures(tab) == answer
 }
+
+test "the keyboard can leave a box without closing the dialog, and Clear empties both" {
+  tab = open_morning()
+  tab.click("Paste records")
+  tab.press_in("Odometer readings", "escape")
+  tab.press("tab")
+  expect tab.is_focused("Open a file of trip records")
+  tab.click("Clear")
+  expect tab.value("Odometer readings") == "" and tab.value("Trip records") == ""
+}
