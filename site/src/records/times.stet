@@ -10,9 +10,16 @@ pub data TimeStyle { is_day_first: Bool = false, offset: Int = 0 }
 
 pub fn TimeStyle.guess(cells: [Text]) -> TimeStyle {
   TimeStyle {
-    is_day_first: cells.any(cell => 12 < (cell.cut('/').0.to_int() else 0) <= 31 and cell.has('/')),
+    is_day_first: cells.count(cell => must_be_day(cell, 0))
+      > cells.count(cell => must_be_day(cell, 1)),
     offset: cells.filter_map(cell => offset_in(cell)).first() else 0,
   }
+}
+
+// Whether one part of a date such as 13/6/2026 is too large to be its month.
+fn must_be_day(cell: Str, part: Int) -> Bool {
+  parts = cell.split('/').list()
+  parts.size == 3 and parts[part].to_int() is some(13..=31)
 }
 
 pub fn offset_in(cell: Str) -> Int? { (try zone.parse_iso8601(cell)).offset }

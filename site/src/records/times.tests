@@ -21,6 +21,10 @@ test "one date that can only be day first decides for them all" {
   expect TimeStyle.guess(["1/6/2026 18:05", "13/6/2026 9:00"]).read("1/6/2026 18:05") == evening
 }
 
+test "one mistyped date is outvoted" {
+  expect not TimeStyle.guess(["16/2/2026", "6/13/2026", "6/14/2026"]).is_day_first
+}
+
 test "times with offsets are moved to the first one's clock" {
   style = TimeStyle.guess(["2026-06-01T09:00-05:00", "2026-06-01T23:05Z"])
   expect style.read("2026-06-01T23:05Z") == evening
