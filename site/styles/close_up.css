@@ -28,7 +28,7 @@ main { --close-up-width: 66%; --lens: light-dark(#e6edf3, #1a222c) }
   border-radius: 4px;
   background: var(--carrying);
   color: #03211f;
-  font-size: 0.7rem;
+  font-size: 0.65rem;
   font-weight: 600;
   line-height: 1.5rem;
   text-align: center;
@@ -38,9 +38,15 @@ main { --close-up-width: 66%; --lens: light-dark(#e6edf3, #1a222c) }
   container-type: inline-size;
 }
 
-@container (width < 1.8rem) { .ride span { display: none } }
+@container (width < 1.55rem) { .ride span { display: none } }
 
-.standstill { position: absolute; inset: 0.6rem 0.5rem auto; color: white; text-align: center }
+.standstill {
+  position: absolute;
+  inset: 0.6rem 0.5rem auto;
+  background: var(--asphalt);
+  color: white;
+  text-align: center;
+}
 
 @media (max-width: 62rem) {
   main { --close-up-width: 100% }

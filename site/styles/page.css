@@ -32,6 +32,7 @@ main {
   print-color-adjust: exact;
 }
 
+.toolbar > * { margin-block: 0 }
 main h2 { font-size: 1rem }
 
 .masthead, .toolbar {
@@ -56,7 +57,7 @@ main h2 { font-size: 1rem }
 
 .method {
   display: grid;
-  grid-template-columns: repeat(auto-fit, minmax(13rem, 1fr));
+  grid-template-columns: repeat(auto-fit, minmax(11rem, 1fr));
   gap: 1.25rem 2rem;
   margin-top: 2.5rem;
   padding-top: 1.25rem;
@@ -65,4 +66,5 @@ main h2 { font-size: 1rem }
 
 .method h2 { margin-bottom: 0.25rem; font-size: 0.85rem }
 .method p, .method dl { color: var(--muted-foreground); font-size: 0.82rem }
+.method dl > div { padding-block: 0.15rem }
 .method select { display: inline-flex; width: auto; height: 1.6rem; min-height: 0; padding-block: 0 }

@@ -33,5 +33,14 @@
 .road:not(:hover) .readout { display: none }
 
 .period { display: flex; gap: 0.25rem; min-width: 0 }
-#period { flex: 0 1 auto; white-space: normal }
+
+/* Its size mustn't follow its text, or the toolbar could wrap and move the strip during a drag. */
+#period { flex: 0 1 auto; width: 17.5rem; min-width: 0; padding-inline: 0; overflow: hidden }
+
 .hint { margin-left: auto; color: var(--muted-foreground); font-size: 0.8rem }
+
+@media (max-width: 40rem) {
+  .period, .hint { order: 1; width: 100% }
+  #period { flex-grow: 1; font-size: 0.8rem }
+  .readout { font-size: 0.68rem }
+}

@@ -35,4 +35,5 @@
 @media (max-width: 40rem) {
   .ticks > div:nth-child(even) { display: none }
   .overview .days > div:nth-child(7n + 1) b { display: inline }
+  .overview .days > div:not(:nth-child(7n + 1)) { border-color: transparent }
 }

@@ -60,5 +60,6 @@
   .summary > div { padding: 0.6rem 0.4rem 0.6rem 0.75rem }
   .term strong { font-size: 1.2rem }
   .paid strong { font-size: 2.2rem }
-  .drums { white-space: normal }
+  .drums span { font-size: 0.68rem }
+  .summary p { font-size: 0.78rem }
 }

@@ -3,7 +3,7 @@ import ./trip { Trip }
 
 pub table Category | label: Str    | meaning: Str {
   carrying         | "Carrying"    | "A passenger is aboard"
-  fetching         | "Fetching"    | "Empty, on the way to a pickup"
+  fetching         | "Fetching"    | "Empty, going to a pickup"
   cruising         | "Cruising"    | "Empty, between jobs"
   unexplained      | "Unexplained" | "No job accounts for it"
 }

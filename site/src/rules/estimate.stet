@@ -11,14 +11,14 @@ const seconds_a_tenth = 6
 // Readings that are further apart than this say little about any one trip.
 pub const sparse_gap = 30 * minute
 
-pub fn resolve(measured: Odometer, trips: List<Trip>, longest_wait: Int) -> Ledger {
+pub fn resolve(measured: Odometer, take trips: List<Trip>, longest_wait: Int) -> Ledger {
   claim result.trips == trips and result.longest_wait == longest_wait
   claim result.span() == measured.span()
 
   // No estimate ever contradicts a reading that was given.
   claim every reading in measured.readings { result.odometer.at(reading.moment) == reading.tenths }
 
-  shifts = find_shifts(Ledger(measured, trips, longest_wait))
+  shifts = find_shifts(Ledger(copy measured, copy trips, longest_wait))
   Ledger(with_estimates(measured, shifts), trips, longest_wait)
 }
 

@@ -20,6 +20,9 @@ pub view LongestDrives() {
 
 // The list's numbers, each over its own drive on a strip.
 pub view DrivePins(window: Span) {
+  // They would hide a selection that's a small part of the strip.
+  if state.looking.selection.seconds() * 8 < window.seconds() { return }
+
   for index, ranked in state.longest_drives key index {
     if ranked.part.overlaps(window) {
       <Placed

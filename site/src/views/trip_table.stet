@@ -29,9 +29,20 @@ pub view TripTable() {
     on.query: @query = value,
   )
 
+  task return_to_first_page {
+    restart on state.looking.selection
+
+    @query.page = 1
+  }
+
   <section class="trips" aria-label="Trips">
     <h2>"Trips in the selection"</h2>
-    <DataTable table={@table} label="Trips" empty="There are no trips in this selection.">
+    <DataTable
+      table={@table}
+      label="Trips"
+      cards={false}
+      empty="There are no trips in this selection."
+    >
       view cell(row, field) {
         match field {
           "name" => <button
