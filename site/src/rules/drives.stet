@@ -48,16 +48,28 @@ pub fn longest(
   selection: Span,
   count: Size,
 ) -> List<RankedDrive> {
+  take_longest(selected_parts(ledger, drives, selection), count)
+}
+
+fn selected_parts(ledger: Ledger, drives: [EmptyDrive], selection: Span) -> List<RankedDrive> {
+  drives
+    .map(drive => {
+      part = drive.span.within(selection)
+      RankedDrive { drive, part, tenths: ledger.odometer.distance(part) }
+    })
+    .filter(it => it.tenths > 0)
+}
+
+fn take_longest(parts: [RankedDrive], count: Size) -> List<RankedDrive> {
+  claim result.size == min(count, parts.size) and result.all(it => parts.has(it))
   claim every index in 1..result.size { result[index - 1].tenths >= result[index].tenths }
 
-  var ranked = List<RankedDrive>()
-  for drive in drives {
-    part = drive.span.within(selection)
-    tenths = ledger.odometer.distance(part)
-    if tenths > 0 { ranked.push(RankedDrive { drive, part, tenths }) }
+  // No drive is passed over for a shorter one.
+  claim every part in parts {
+    result.has(part) or result.all(it => it.tenths >= part.tenths)
   }
 
-  ranked.sort_by(it => -it.tenths)
+  var ranked = parts.sorted_by(it => -it.tenths)
   ranked.truncate(count)
   ranked
 }
