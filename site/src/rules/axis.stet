@@ -37,6 +37,7 @@ fn first_to_reach(odometer: Odometer, tenths: Int) -> Int {
     if odometer.at(middle) < tenths { low = middle + 1 } else { high = middle }
   }
 
+  // The search looked at only a few moments. The rest follow, since the odometer never falls.
   prove every moment in odometer.first().moment..low { odometer.at(moment) < tenths } by {
     never_runs_backward(odometer, moment, low - 1)
   }

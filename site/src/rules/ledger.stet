@@ -64,6 +64,8 @@ fn first_stretch(rest: Span, trips: [Trip], longest_wait: Int, stops: [Span]) ->
   from = rest.from
   category = category_at(trips, longest_wait, from)
   var to = next_event(trips, from, rest.to), is_parked = false
+
+  // No job changes before `to`, so the first second's category is that of them all.
   proof category_holds_between_events(trips, longest_wait, from, to)
 
   has_no_job = category is :cruising | :unexplained

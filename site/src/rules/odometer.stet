@@ -75,7 +75,6 @@ pub proof fn never_runs_backward(odometer: Odometer, earlier: Int, later: Int) {
 pub fn Odometer.distance(self, span: Span) -> Int {
   claim result >= 0
 
-  proof never_runs_backward(self, span.from, span.to)
   @at(span.to) - @at(span.from)
 }
 
