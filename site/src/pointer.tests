@@ -40,6 +40,8 @@ test "moving one edge along the miles leaves the other at its moment" {
   flip_to(tab, "Miles")
   driving.drag(tab, 0.25, 0.1)
   expect selected(tab) == "Mon Jun 1, 08:12 to 09:30"
+  driving.drag(tab, 0.667, 0.9)
+  expect selected(tab) == "Mon Jun 1, 08:12 to 10:08"
 }
 
 test "a drag past the last mile takes in the parking at the end" {

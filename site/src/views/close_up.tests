@@ -38,3 +38,10 @@ test "a month of trips is too many to draw" {
   while tab.is_enabled("Zoom out") { tab.click("Zoom out") }
   expect tab.has_text(css(".lanes"), "Zoom in to see these")
 }
+
+test "the close-up leaves off the parking at a selection's end, and the lens points at it" {
+  tab = open_morning()
+  select_times(tab, "09:40", "11:20")
+  expect shown(tab) == "Mon Jun 1, 09:35 to 10:25"
+  expect tab.attribute(css(".lens"), "style") == "--left: 47.5%; --right: 72.5%;"
+}

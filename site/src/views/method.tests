@@ -30,3 +30,12 @@ test "sparse readings, jumps and lines that were left out are owned up to" {
     expect tab.has_text(css(".cautions"), caution)
   }
 }
+
+test "a longer limit can turn a long stop into one empty drive" {
+  readings = "2026-06-01 08:00,0\n2026-06-01 12:00,24"
+  trips = "A,,@08:00,@08:30\nB,@11:30,@11:40,@12:00".replace("@", "2026-06-01 ")
+  tab = open_records(Records { readings, trips })
+  expect tab.texts(css(".cause, .drive strong")) == ["After A and a long stop", "4.0 mi"]
+  tab.type("Longest gap that counts as cruising", "4 h")
+  expect tab.texts(css(".cause, .drive strong")) == ["After A", "19.0 mi"]
+}
