@@ -1,5 +1,5 @@
 import test_tabs { css, open_tab, wait }
-import ./driving { drawn_at, figures, flip_to, open_morning }
+import ./driving { drawn_at, figures, flip_to, open_morning, select_times, selected }
 
 with test_tabs
 
@@ -44,6 +44,26 @@ test "the strip names its day, and marks the time that was spent parked" {
   expect drawn_at(tab, css("#whole svg + .parking")) == (40.0, 50.0)
   flip_to(tab, "Miles")
   expect drawn_at(tab, css("#whole svg + .parking")) == (67.0, 67.0)
+}
+
+// The morning is parked from 09:20 to 09:40, and from 10:20 on.
+test "the buttons and the key flip the axis, and change no selection or figure" {
+  tab = open_morning()
+  tab.set_frame_rate(4)
+  answers = css(".summary, .drives, .trips, .destinations, .close-up hgroup")
+  for (start, end) in [("09:30", "10:00"), ("09:00", "09:30"), ("09:25", "11:00")] {
+    select_times(tab, start, end)
+    before = tab.texts(answers)
+    for is_by_key in [false, true] {
+      for axis in ["Miles", "Hours"] {
+        if is_by_key { tab.press("f") } else { tab.click(axis) }
+        wait(2s)
+        expect tab.attribute(axis, "aria-pressed") == "true"
+        expect selected(tab) == "Mon Jun 1, {start} to {end}"
+        expect tab.texts(answers) == before
+      }
+    }
+  }
 }
 
 test "a flip that's turned back halfway ends where it began" {

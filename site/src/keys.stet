@@ -1,6 +1,7 @@
 // The keyboard's shortcuts.
 import widgets/shortcuts { Command }
 import ./pointer
+import ./rules/viewer { Viewer }
 import ./state
 
 pub type Action = flip | previous_day | next_day | zoom_in | zoom_out | escape
@@ -17,8 +18,18 @@ pub const commands: List<Command<Action>> = [
 var listener = shortcuts.Listener()
 
 pub fn press(event: KeyEvent) {
+  claim never uses Viewer.select except [perform]
+
   if event.in_text_field { return }
-  chosen = @listener.press(event, commands) else return
+  perform(@listener.press(event, commands) else return)
+}
+
+fn perform(chosen: Action) {
+  claim if chosen == :flip {
+    state.looking.axis != old state.looking.axis
+      and state.looking.selection == old state.looking.selection
+  }
+
   match chosen {
     :flip => state.flip()
     :previous_day => state.select_and_frame(state.looking.previous_day())

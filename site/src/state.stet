@@ -73,15 +73,22 @@ pub fn zoom_out() { @looking.zoom_out() }
 pub fn pan(steps: Int) { @looking.pan(steps) }
 
 pub fn flip() {
+  claim @looking.axis != old @looking.axis
+  claim @looking.selection == old @looking.selection and @looking.window == old @looking.window
+  claim @open == old @open
+
   @looking.flip()
-  turn_drawing()
 }
 
-action turn_drawing() {
-  restart if running
+// The drawing follows the axis by itself. If `flip` started this, no proof could see past the call.
+task turn_drawing {
+  restart on @looking.axis
+
+  claim never uses Viewer.select
+  claim never uses open_month
 
   (start, goal) = (@blend, if @looking.axis == :miles { 1.0 } else { 0.0 })
-  if not Window.matches_media("(prefers-reduced-motion: reduce)") {
+  if start != goal and not Window.matches_media("(prefers-reduced-motion: reduce)") {
     first_frame = await Window.next_frame()
     loop {
       progress = (await Window.next_frame() - first_frame) / flip_ms

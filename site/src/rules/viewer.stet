@@ -14,6 +14,8 @@ pub type Viewer {
 }
   claim @whole.covers(@selection) and @selection.from < @selection.to
   claim @whole.covers(@window) and @window.from < @window.to
+  claim every pub method except [select] { @selection == old @selection }
+  claim every pub method except [flip] { @axis == old @axis }
 
 pub fn Viewer.new(whole: Span, axis: Axis) -> Viewer {
   require whole.from < whole.to

@@ -1,6 +1,7 @@
 import icons { Icon }
 import ../pointer
 import ../rules/axis { Axis }
+import ../rules/viewer { Viewer }
 import ../state
 import ./period { Period }
 import ./strip { Strip }
@@ -20,6 +21,9 @@ pub view Overview() {
 }
 
 view AxisSwitch() {
+  claim never uses Viewer.select
+  claim never uses state.open_month
+
   <div class="segmented" role="group" aria-label="Axis">
     for axis in Axis.all {
       <button
