@@ -1,6 +1,6 @@
 // Finds the empty drives, and the trips that led to them.
-import ./ledger { Ledger, Stretch }
-import ./span { Span, hour, joined_up }
+import ./ledger { Ledger }
+import ./span { Span, hour }
 import ./trip { Trip }
 
 // Parking for this long ends a drive, so that the way home and the way back count as two.
@@ -21,21 +21,17 @@ pub fn EmptyDrive.with_its_trips(self) -> Span {
 
 pub fn empty_drives(ledger: Ledger) -> List<EmptyDrive> {
   rides = ledger.trips.filter(trip => trip.ride().seconds() > 0).sorted_by(trip => trip.ended)
-  empty_spans(ledger.stretches)
-    .filter(span => ledger.odometer.distance(span) > 0)
-    .map(span => EmptyDrive {
-      span,
-      last_trip: rides.last_where(trip => trip.ended <= span.from),
-      next_trip: rides.first_where(trip => trip.pickup == span.to),
-    })
+  empty_spans(ledger).filter(span => ledger.odometer.distance(span) > 0).map(span => EmptyDrive {
+    span,
+    last_trip: rides.last_where(trip => trip.ended <= span.from),
+    next_trip: rides.first_where(trip => trip.pickup == span.to),
+  })
 }
 
-fn empty_spans(stretches: [Stretch]) -> List<Span> {
-  joined_up(stretches.filter(stretch => not ends_a_drive(stretch)).map(stretch => stretch.span))
-}
-
-fn ends_a_drive(stretch: Stretch) -> Bool {
-  stretch.category == :carrying or (stretch.is_parked and stretch.span.seconds() >= long_stop)
+fn empty_spans(ledger: Ledger) -> List<Span> {
+  // One stop can be several stretches, as when a job is canceled the moment that it's accepted.
+  long_stops = ledger.runs(it => it.is_parked).filter(stop => stop.seconds() >= long_stop)
+  ledger.runs(it => it.category != :carrying and not long_stops.any(stop => stop.has(it.span.from)))
 }
 
 // `part` is as much of the drive as is selected, and `tenths` is how far that is.

@@ -1,4 +1,7 @@
-import ./fixtures { Few, Job, Leg, busy_morning, generated_ledger, minutes, odometer_of, trip_of }
+import ./fixtures {
+  Few, Grid, Job, Leg, busy_morning, generated_ledger, minutes, odometer_of, trip_of,
+}
+import ./plain
 import ./tally { Tally }
 
 fn top(ledger: Ledger, selection: Span, count: Size) -> List<Text> {
@@ -24,6 +27,23 @@ test "a night's parking parts the drive home from the drive back" {
   expect empty_drives(ledger).map(drive => drive.starts_at_drop_off()) == [true, false]
 }
 
+// The car stands still from minute 30 until `departure`, and `other` is a job in that time.
+fn around_a_stop(departure: Int, other: [Trip]) -> List<Text> {
+  odometer = odometer_of([(0, 0), (10, 20), (30, 90), (departure, 90), (200, 120), (210, 130)])
+  trips = [trip_of("A", 0, 0, 10)] + other + [trip_of("B", 200, 200, 210)]
+  top(Ledger(odometer, trips, hour), minutes(0, 210), 9)
+}
+
+test "a stop ends a drive only if the car has no job for two hours of it" {
+  expect around_a_stop(149, []) == ["A 100 B"]
+  expect around_a_stop(150, []) == ["A 70 -", "A 30 B"]
+  expect around_a_stop(190, [trip_of("X", 100, none, 101)]) == ["A 100 B"]
+}
+
+test "a job that takes no time doesn't break up a stop, or lead to a drive" {
+  expect around_a_stop(190, [trip_of("X", 100, each(none, some(100)), 100)]) == ["A 70 -", "A 30 B"]
+}
+
 test "every empty mile is in one drive" (legs: List<Leg>, jobs: List<Job>, from: Few, length: Few) {
   ledger = generated_ledger(legs, jobs)
   selection = minutes(from, from + 5 * length).within(ledger.span())
@@ -32,4 +52,18 @@ test "every empty mile is in one drive" (legs: List<Leg>, jobs: List<Job>, from:
   tally = Tally(ledger, selection)
   expect ranked.sum(it => it.tenths) == tally.total() - tally.carrying
   expect drives.all(drive => not ledger.trips.any(trip => trip.ride().overlaps(drive.span)))
+}
+
+test "the drives, their ends and their trips are those that a slow search finds" (grid: Grid) {
+  (ledger, trips, step) = (grid.ledger(), grid.trips(), grid.seconds(1))
+  empty = plain.empty_moments(ledger.odometer.readings, trips, grid.moments(), step)
+  expected = plain.runs(empty, step)
+    .filter(((from, to)) => ledger.odometer.at(from) < ledger.odometer.at(to))
+    .map(((from, to)) => EmptyDrive {
+      span: Span { from, to },
+      last_trip: plain.last_to_drop_off(trips, from),
+      next_trip: plain.picked_up_at(trips, to),
+    })
+
+  expect empty_drives(ledger) == expected
 }

@@ -2,7 +2,7 @@
 // speed would be wrong there: with one reading a day, it would have the car driving all night.
 import ./ledger { Ledger }
 import ./odometer { Odometer, Reading }
-import ./span { Span, joined_up, minute }
+import ./span { Span, minute }
 import ./trip { Trip }
 
 // Time on duty can account for up to a mile a minute.
@@ -22,9 +22,7 @@ pub fn resolve(measured: Odometer, take trips: List<Trip>, longest_wait: Int) ->
   Ledger(with_estimates(measured, shifts), trips, longest_wait)
 }
 
-fn find_shifts(ledger: Ledger) -> List<Span> {
-  joined_up(ledger.stretches.filter(it => it.category != :unexplained).map(it => it.span))
-}
+fn find_shifts(ledger: Ledger) -> List<Span> { ledger.runs(it => it.category != :unexplained) }
 
 fn with_estimates(measured: Odometer, shifts: [Span]) -> Odometer {
   claim result.first() == measured.first() and result.last() == measured.last()

@@ -60,3 +60,55 @@ pub fn generated_trips(jobs: [Job]) -> List<Trip> {
 pub fn generated_ledger(legs: [Leg], jobs: [Job]) -> Ledger {
   Ledger(generated_odometer(legs), generated_trips(jobs), 10 * minute)
 }
+
+// Records on a grid, whose step may be long enough for hours of parking and for sparse readings.
+// Each job is placed from the one before it, so that they spread along the readings.
+pub data Grid { step: Step, gaps: [Gap; 8], jobs: [GridJob?; 6], wait: Few }
+pub data Gap { steps: Small, is_still: Bool, speed: Few }
+pub data GridJob { delay: Few, approach: Small, ride: Small? }
+pub type Small = Int where 0 <= it <= 4
+
+pub table Step | minutes: Int {
+  minute       | 1
+  ten_minutes  | 10
+  half_hour    | 30
+  hour         | 60
+}
+
+pub fn Grid.seconds(self, steps: Int) -> Int { steps * @step.minutes * minute }
+
+pub fn Grid.longest_wait(self) -> Int { @seconds(@wait) }
+
+// The car goes at up to 86 mph.
+pub fn Grid.odometer(self) -> Odometer {
+  var odometer = Odometer(Reading { moment: @seconds(2), tenths: 500 })
+  for gap in @gaps {
+    (last, seconds) = (odometer.last(), @seconds(gap.steps + 1))
+    gained = if gap.is_still { 0 } else { seconds * gap.speed * gap.speed / 600 }
+    odometer.add(Reading { moment: last.moment + seconds, tenths: last.tenths + gained })
+  }
+
+  odometer
+}
+
+// They're in order of acceptance, as pasted trips are.
+pub fn Grid.trips(self) -> List<Trip> {
+  var trips = List<Trip>(), accepted = 0
+  for index, slot in @jobs {
+    job = slot else continue
+    accepted += @seconds(job.delay)
+    arrival = accepted + @seconds(job.approach)
+    ended = arrival + @seconds(job.ride else 0)
+    trips.push(Trip { name: "T{index}", accepted, pickup: job.ride.map(_ => arrival), ended })
+  }
+
+  trips
+}
+
+pub fn Grid.ledger(self) -> Ledger { Ledger(@odometer(), @trips(), @longest_wait()) }
+
+// Returns the moment at which each step begins.
+pub fn Grid.moments(self) -> List<Int> {
+  whole = @odometer().span()
+  List.filled_by(whole.seconds() / @seconds(1), steps => whole.from + @seconds(steps))
+}

@@ -86,14 +86,18 @@ pub fn Ledger.stretches_in(self, span: Span) -> List<Stretch> {
     .map(stretch => Stretch { ..stretch, span: stretch.span.within(span) })
 }
 
+// Returns the unbroken runs of the stretches that are wanted, in order.
+pub fn Ledger.runs(self, is_wanted: fn(Stretch) -> Bool) -> List<Span> {
+  joined_up(@stretches.filter(is_wanted).map(it => it.span))
+}
+
 // Returns the stretch at `moment`, joined with those of its neighbors that look the same.
 pub fn Ledger.run_at(self, moment: Int) -> Stretch {
   require @span().has(moment)
 
   found = @stretches.first_where(it => it.span.has(moment)) else panic("the stretches have no gaps")
-  alike = @stretches.filter(it => it.category == found.category and it.is_parked == found.is_parked)
-  span = joined_up(alike.map(it => it.span)).first_where(it => it.has(moment))
-    else panic("a stretch is like itself")
+  alike = @runs(it => it.category == found.category and it.is_parked == found.is_parked)
+  span = alike.first_where(it => it.has(moment)) else panic("a stretch is like itself")
   Stretch { ..found, span }
 }
 

@@ -1,4 +1,5 @@
-import ./fixtures { Job, Leg, busy_morning, generated_ledger, minutes, odometer_of, trip_of }
+import ./fixtures { Grid, Job, Leg, busy_morning, generated_ledger, minutes, odometer_of, trip_of }
+import ./plain
 
 fn describe(stretches: [Stretch]) -> Text {
   stretches
@@ -25,4 +26,11 @@ test "a trip that outlasts the readings is cut off at them" {
 test "no miles hide in parked time" (legs: List<Leg>, jobs: List<Job>) {
   ledger = generated_ledger(legs, jobs)
   expect ledger.stretches.all(it => not it.is_parked or ledger.odometer.distance(it.span) == 0)
+}
+
+test "the car is parked just when it has no job, in a stop of five minutes or more" (grid: Grid) {
+  ledger = grid.ledger()
+  parked = grid.moments().filter(it => plain.is_parked(ledger.odometer.readings, ledger.trips, it))
+  expect ledger.runs(it => it.is_parked).map(it => (it.from, it.to))
+    == plain.runs(parked, grid.seconds(1))
 }

@@ -1,0 +1,62 @@
+// README.md's rules in their slowest and plainest form, for the tests to compare against. Nothing
+// here may call the code that it checks, or one slip would be in both.
+import ./odometer { Reading }
+import ./trip { Trip }
+
+pub fn is_aboard(trips: [Trip], moment: Int) -> Bool {
+  trips.any(trip => trip.pickup is some(pickup) and pickup <= moment < trip.ended)
+}
+
+pub fn has_job(trips: [Trip], moment: Int) -> Bool {
+  trips.any(trip => trip.accepted <= moment < trip.ended)
+}
+
+// There's no job, and two readings around the moment, five minutes or more apart, are the same.
+pub fn is_parked(readings: [Reading], trips: [Trip], moment: Int) -> Bool {
+  not has_job(trips, moment) and readings.any(earlier => readings.any(later => {
+    earlier.tenths == later.tenths
+      and earlier.moment <= moment < later.moment
+      and later.moment - earlier.moment >= 5 * 60
+  }))
+}
+
+// Returns the moments at which the car is empty, and isn't parked for two hours on end. `moments`
+// are `step` seconds apart, and nothing changes between them.
+pub fn empty_moments(readings: [Reading], trips: [Trip], moments: [Int], step: Int) -> List<Int> {
+  parked = moments.filter(moment => is_parked(readings, trips, moment))
+  long_stops = runs(parked, step).filter(((from, to)) => to - from >= 2 * 3600)
+  moments.filter(moment => {
+    not is_aboard(trips, moment) and not long_stops.any(((from, to)) => from <= moment < to)
+  })
+}
+
+// Returns where each unbroken run of steps begins and ends.
+pub fn runs(moments: [Int], step: Int) -> List<(Int, Int)> {
+  starts = moments.filter(moment => not moments.has(moment - step))
+  ends = moments.filter(moment => not moments.has(moment + step))
+  List.filled_by(starts.size, index => (starts[index], ends[index] + step))
+}
+
+// Of passengers who got out together, it's the one who's listed last.
+pub fn last_to_drop_off(trips: [Trip], moment: Int) -> Trip? {
+  var found: Trip? = none
+  for trip in trips {
+    if has_ride(trip) and (found?.ended else trip.ended) <= trip.ended <= moment { found = trip }
+  }
+
+  found
+}
+
+// Of passengers who got in together, it's the first to get out, and then the one who's listed
+// first.
+pub fn picked_up_at(trips: [Trip], moment: Int) -> Trip? {
+  var found: Trip? = none
+  for trip in trips {
+    is_sooner = found is none or found is some(other) and trip.ended < other.ended
+    if has_ride(trip) and trip.pickup == moment and is_sooner { found = trip }
+  }
+
+  found
+}
+
+fn has_ride(trip: Trip) -> Bool { trip.pickup is some(pickup) and pickup < trip.ended }
