@@ -1,5 +1,8 @@
 import ./category { Category }
-import ./fixtures { Job, Leg, generated_odometer, generated_trips, minutes, odometer_of, trip_of }
+import ./fixtures {
+  Grid, Job, Leg, generated_odometer, generated_trips, minutes, odometer_of, trip_of,
+}
+import ./plain
 import ./tally { Tally, seconds_parked }
 
 fn totals(ledger: Ledger) -> List<Int> {
@@ -36,4 +39,90 @@ test "any records resolve, and lose no miles" (legs: List<Leg>, jobs: List<Job>)
   measured = generated_odometer(legs)
   ledger = resolve(measured, generated_trips(jobs), 10 * minute)
   expect totals(ledger).sum() == legs.sum(leg => leg.tenths * leg.tenths)
+}
+
+test "readings are sparse from one second over half an hour" {
+  trips = [trip_of("A", 0, 0, 10)]
+  for (seconds, expected) in [(1800, [30, 0, 0, 60]), (1801, [90, 0, 0, 0])] {
+    var measured = odometer_of([(0, 0)])
+    measured.add(Reading { moment: seconds, tenths: 90 })
+    expect totals(resolve(measured, trips, 0)) == expected
+  }
+}
+
+test "a fraction of a tenth that's left over from a fast ride goes to time off" {
+  ledger = resolve(odometer_of([(0, 0), (660, 7776)]), [trip_of("A", 60, 60, 120)], 0)
+  expect totals(ledger) == [706, 0, 0, 7070]
+}
+
+test "the first and last dates and mileages that can be pasted don't overflow" {
+  var measured = odometer_of([(0, 0)])
+  measured.add(Reading { moment: 253_402_300_799, tenths: 9_999_999 })
+  ledger = resolve(measured, [trip_of("A", 4_223_371_600, 4_223_371_620, 4_223_371_660)], 0)
+  expect totals(ledger) == [400, 200, 0, 9_999_399]
+}
+
+// Keeps one reading in every `stride`, so that a gap can have several shifts in it.
+fn thinned(grid: Grid, stride: Int) -> Odometer {
+  kept = List.filled_by(grid.gaps.size / stride + 1, n => grid.odometer().readings[n * stride])
+  Odometer.from_readings(kept) else panic("a grid's readings are in order")
+}
+
+// The code rounds down to a whole tenth up to three times: the miles on duty so far, the miles off
+// duty so far, and between two estimates. So it can be short of the model by less than that.
+const rounding = 3.0
+
+test "each step gets the miles that the rule gives it, in its own category" (grid: Grid) {
+  measured = thinned(grid, each(1, 4, 8))
+  ledger = resolve(measured, grid.trips(), grid.longest_wait())
+  (readings, step) = (measured.readings, grid.seconds(1))
+  for index in 1..readings.size {
+    (start, end) = (readings[index - 1], readings[index])
+    moments = grid.moments().filter(moment => start.moment <= moment < end.moment)
+    categories = moments.map(moment => plain.category(grid.trips(), grid.longest_wait(), moment))
+    gains = plain.tenths_by_step(start, end, categories)
+    for place, moment in moments {
+      tally = Tally(ledger, Span { from: moment, to: moment + step })
+      expect -0.001 < F64(start.tenths) + gains[..=place].sum() - F64(tally.end) < rounding
+      expect tally.tenths(categories[place]) == tally.total()
+    }
+
+    // Between sparse readings, the split between duty and time off is exact.
+    if end.moment - start.moment > 30 * minute {
+      off_duty = List.filled_by(gains.size, at => if categories[at] == :unexplained {
+        gains[at]
+      } else {
+        0.0
+      })
+
+      expect F64(Tally(ledger, Span { from: start.moment, to: end.moment }).unexplained)
+        == off_duty.sum().round()
+    }
+  }
+}
+
+// The harm would be a paid share that's flattered by miles which no ride could have covered.
+test "no ride is credited with over 60 mph, unless the car averaged that" (grid: Grid) {
+  measured = thinned(grid, each(1, 4, 8))
+  (readings, ledger) = (measured.readings, resolve(measured, grid.trips(), grid.longest_wait()))
+  for index in 1..readings.size {
+    gap = Span { from: readings[index - 1].moment, to: readings[index].moment }
+    tally = Tally(ledger, gap)
+    aboard = grid.moments().count(it => gap.has(it) and plain.is_aboard(grid.trips(), it))
+    if tally.total() * 3600 <= 600 * gap.seconds() {
+      expect tally.carrying * 3600 <= 600 * grid.seconds(aboard)
+    }
+  }
+}
+
+test "the miles that are called rough are those between sparse readings" (grid: Grid) {
+  readings = grid.odometer().readings
+  var expected = 0
+  for index in 1..readings.size {
+    (start, end) = (readings[index - 1], readings[index])
+    if end.moment - start.moment > 30 * minute { expected += end.tenths - start.tenths }
+  }
+
+  ledger = resolve(grid.odometer(), grid.trips(), grid.longest_wait())
+  expect sparse_distance(grid.odometer(), ledger, ledger.span()) == expected
 }

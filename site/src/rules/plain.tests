@@ -1,5 +1,6 @@
 // README.md's rules in their slowest and plainest form, for the tests to compare against. Nothing
 // here may call the code that it checks, or one slip would be in both.
+import ./category { Category }
 import ./odometer { Reading }
 import ./trip { Trip }
 
@@ -9,6 +10,35 @@ pub fn is_aboard(trips: [Trip], moment: Int) -> Bool {
 
 pub fn has_job(trips: [Trip], moment: Int) -> Bool {
   trips.any(trip => trip.accepted <= moment < trip.ended)
+}
+
+pub fn category(trips: [Trip], longest_wait: Int, moment: Int) -> Category {
+  if is_aboard(trips, moment) { return :carrying }
+  if has_job(trips, moment) { return :fetching }
+  is_between = trips.any(earlier => trips.any(later => {
+    earlier.ended <= moment < later.accepted and later.accepted - earlier.ended <= longest_wait
+  }))
+  if is_between { :cruising } else { :unexplained }
+}
+
+// Returns the tenths that are driven in each step from one reading to the next. `categories` has the
+// category of each of those steps.
+pub fn tenths_by_step(start: Reading, end: Reading, categories: [Category]) -> List<F64> {
+  (seconds, distance) = (end.moment - start.moment, F64(end.tenths - start.tenths))
+  steps = F64(categories.size)
+  if seconds <= 30 * 60 { return categories.map(_ => distance / steps) }
+
+  on_duty = F64(categories.count(it => it != :unexplained))
+  step_at_60_mph = 600.0 * F64(seconds) / 3600.0 / steps
+  worked = if distance > step_at_60_mph * steps {
+    (distance * on_duty / steps).floor()  // Time on duty gets a whole number of tenths.
+  } else {
+    min(distance, step_at_60_mph * on_duty)
+  }
+
+  categories.map(it => {
+    if it == :unexplained { (distance - worked) / (steps - on_duty) } else { worked / on_duty }
+  })
 }
 
 // There's no job, and two readings around the moment, five minutes or more apart, are the same.
