@@ -76,7 +76,16 @@ fn longest_rising_run(entries: [Entry]) -> List<Entry> {
     next = previous[index]
   }
 
-  run.reversed()
+  run.reverse()
+
+  // Of two readings that can't both stay, the search keeps the lower. At the start that's the one
+  // that adds miles, so the run begins with the highest that fits, which is also the earliest.
+  if run.size > 1 {
+    run[0] = entries.first_where(it => it.reading.tenths <= run[1].reading.tenths)
+      else panic("the run's own first reading fits")
+  }
+
+  run
 }
 
 fn jumps(entries: [Entry]) -> List<Problem> {
