@@ -1,9 +1,9 @@
 // Resolves a car's odometer and its overlapping trip records into one unbroken row of stretches.
 import ./category {
-  Category, category_at, category_holds_between_events, next_event, true_category,
+  Category, category_at, category_holds_between_events, has_job, next_event, true_category,
 }
 import ./odometer { Odometer }
-import ./span { Span, joined_up, minute }
+import ./span { Span, are_in_order, has_moment, joined_up, minute }
 import ./trip { Trip }
 
 // Anything shorter is taken for a wait in traffic.
@@ -20,6 +20,11 @@ pub type Ledger {
 }
   claim tiles(@stretches, @odometer.first().moment, @odometer.last().moment)
   claim every stretch in @stretches { is_true(stretch, @trips, @longest_wait) }
+  claim every stretch in @stretches {
+    every moment in stretch.span.from..stretch.span.to {
+      stretch.is_parked == is_parked_at(@odometer, @trips, moment)
+    }
+  }
 
 // Each stretch begins where the one before it ends, with no gap and no overlap.
 pub spec fn tiles(stretches: [Stretch], from: Int, to: Int) -> Bool {
@@ -37,6 +42,16 @@ pub spec fn is_true(stretch: Stretch, trips: [Trip], longest_wait: Int) -> Bool 
   every moment in stretch.span.from..stretch.span.to {
     true_category(trips, longest_wait, moment) == stretch.category
   }
+}
+
+pub spec fn is_parked_at(odometer: Odometer, trips: [Trip], moment: Int) -> Bool {
+  not has_job(trips, moment) and odometer.is_stopped(5 * 60, moment)
+}
+
+// Parked time isn't drawn on the axis of miles, so any miles in it would vanish from the strip.
+pub proof fn parking_has_no_miles(odometer: Odometer, trips: [Trip], moment: Int) {
+  require is_parked_at(odometer, trips, moment)
+  claim odometer.at(moment + 1) == odometer.at(moment)
 }
 
 pub fn Ledger.new(take odometer: Odometer, take trips: List<Trip>, longest_wait: Int) -> Ledger {
@@ -58,8 +73,12 @@ pub fn Ledger.new(take odometer: Odometer, take trips: List<Trip>, longest_wait:
 // A stretch lasts until something happens to a job, or until the car parks or drives off.
 fn first_stretch(rest: Span, trips: [Trip], longest_wait: Int, stops: [Span]) -> Stretch {
   require rest.from < rest.to
+  proved require are_in_order(stops)
   claim rest.from == result.span.from < result.span.to <= rest.to
   claim is_true(result, trips, longest_wait)
+  claim every moment in result.span.from..result.span.to {
+    result.is_parked == (not has_job(trips, moment) and has_moment(stops, moment))
+  }
 
   from = rest.from
   category = category_at(trips, longest_wait, from)

@@ -1,6 +1,6 @@
 // Distances are whole tenths of a mile, as on a real odometer. So the figures on the page add up
 // exactly, with nothing left to round.
-import ./span { Span }
+import ./span { Span, are_in_order, has_moment }
 
 // An odometer has six digits and a tenth, and a date has a year of four digits. Within those
 // limits, no estimate between two readings can overflow.
@@ -78,10 +78,56 @@ pub fn Odometer.distance(self, span: Span) -> Int {
   @at(span.to) - @at(span.from)
 }
 
+// Two readings around the moment are the same, and they're `shortest` seconds or more apart.
+pub spec fn Odometer.is_stopped(self, shortest: Int, moment: Int) -> Bool {
+  any earlier in @readings {
+    any later in @readings {
+      earlier.tenths == later.tenths
+        and earlier.moment <= moment < later.moment
+        and later.moment - earlier.moment >= shortest
+    }
+  }
+}
+
 // Returns the times, in order, when the odometer stood still for `shortest` seconds or more.
 pub fn Odometer.stops(self, shortest: Int) -> List<Span> {
+  require shortest > 0
+  claim are_in_order(result)
+  claim every moment: Int { has_moment(result, moment) == @is_stopped(shortest, moment) }
+
   var stops = List<Span>(), arrival = @first()
   for index, reading in @readings {
+    // `arrival` is the first reading at the mileage of the one before this.
+    invariant @readings.has(arrival) and arrival.tenths == @readings[max(index - 1, 0)].tenths
+    invariant every other in @readings {
+      if other.tenths >= arrival.tenths { other.moment >= arrival.moment }
+    }
+
+    // The stops are those at the mileages that the car has left.
+    invariant are_in_order(stops)
+    invariant every stop in stops {
+      every other in @readings {
+        if index < @readings.size and other.tenths >= @readings[index].tenths {
+          stop.to < other.moment
+        }
+      }
+    }
+
+    invariant every stop in stops {
+      every moment in stop.from..stop.to { @is_stopped(shortest, moment) }
+    }
+
+    invariant every earlier in @readings {
+      every later in @readings {
+        is_left = index == @readings.size or later.tenths < @readings[index].tenths
+        if is_left
+            and earlier.tenths == later.tenths
+            and later.moment - earlier.moment >= shortest {
+          any stop in stops { stop.from <= earlier.moment and later.moment <= stop.to }
+        }
+      }
+    }
+
     if reading.tenths > arrival.tenths { arrival = reading }
     is_leaving = @readings.get(index + 1)?.tenths != reading.tenths
     if is_leaving and reading.moment - arrival.moment >= shortest {

@@ -18,11 +18,12 @@ pub fn category(trips: [Trip], longest_wait: Int, moment: Int) -> Category {
   is_between = trips.any(earlier => trips.any(later => {
     earlier.ended <= moment < later.accepted and later.accepted - earlier.ended <= longest_wait
   }))
+
   if is_between { :cruising } else { :unexplained }
 }
 
-// Returns the tenths that are driven in each step from one reading to the next. `categories` has the
-// category of each of those steps.
+// Returns the tenths that are driven in each step from one reading to the next. `categories` has
+// the category of each of those steps.
 pub fn tenths_by_step(start: Reading, end: Reading, categories: [Category]) -> List<F64> {
   (seconds, distance) = (end.moment - start.moment, F64(end.tenths - start.tenths))
   steps = F64(categories.size)

@@ -35,6 +35,18 @@ pub fn Span.within(self, bounds: Span) -> Span {
   Span { from: @from.clamp(bounds.from, bounds.to), to: @to.clamp(bounds.from, bounds.to) }
 }
 
+pub spec fn has_moment(spans: [Span], moment: Int) -> Bool {
+  any span in spans { span.from <= moment < span.to }
+}
+
+// None is empty, and each ends by the time that the next begins.
+pub spec fn are_in_order(spans: [Span]) -> Bool {
+  every later in 0..spans.size {
+    spans[later].from < spans[later].to
+      and every earlier in 0..later { spans[earlier].to <= spans[later].from }
+  }
+}
+
 // Makes one span of each run in which a span begins just where the one before it ends.
 pub fn joined_up(spans: [Span]) -> List<Span> {
   var runs = List<Span>()
