@@ -1,6 +1,8 @@
 // Finds the empty drives, and the trips that led to them.
-import ./ledger { Ledger }
-import ./span { Span, hour }
+import ./category { is_aboard }
+import ./ledger { Ledger, is_parked_at, parking_has_no_miles }
+import ./odometer { never_runs_backward }
+import ./span { Span, are_apart, edges_are_clear, has_moment, unbroken_time_is_in_one, hour }
 import ./trip { Trip }
 
 // Parking for this long ends a drive, so that the way home and the way back count as two.
@@ -19,19 +21,153 @@ pub fn EmptyDrive.with_its_trips(self) -> Span {
   @span.joined(first_ride else @span).joined(@next_trip?.ride() else @span)
 }
 
+spec fn is_long_stop(ledger: Ledger, stop: Span) -> Bool {
+  stop.to - stop.from >= 2 * 3600
+    and every moment in stop.from..stop.to { is_parked_at(ledger.odometer, ledger.trips, moment) }
+}
+
+spec fn is_in_long_stop(ledger: Ledger, moment: Int) -> Bool {
+  any stop: Span { stop.from <= moment < stop.to and is_long_stop(ledger, stop) }
+}
+
+// Nobody's aboard, and the car isn't parked for two hours on end.
+pub spec fn is_out_empty(ledger: Ledger, moment: Int) -> Bool {
+  ledger.span().from <= moment < ledger.span().to
+    and not is_aboard(ledger.trips, moment)
+    and not is_in_long_stop(ledger, moment)
+}
+
+// The car moves, and is out empty for all of this time but for neither of the seconds beside it.
+pub spec fn is_drive(ledger: Ledger, span: Span) -> Bool {
+  ledger.odometer.at(span.from) < ledger.odometer.at(span.to)
+    and not is_out_empty(ledger, span.from - 1)
+    and not is_out_empty(ledger, span.to)
+    and every moment in span.from..span.to { is_out_empty(ledger, moment) }
+}
+
+spec fn has_ride(trip: Trip) -> Bool { trip.pickup is some(pickup) and pickup < trip.ended }
+
+// No other passenger got out between this trip's drop-off and the moment. If it's none, nobody had.
+spec fn is_last_drop_off(trips: [Trip], moment: Int, found: Trip?) -> Bool {
+  match found {
+    some(last) => trips.has(last)
+      and has_ride(last)
+      and last.ended <= moment
+      and not any trip in trips { has_ride(trip) and last.ended < trip.ended <= moment }
+    none => not any trip in trips { has_ride(trip) and trip.ended <= moment }
+  }
+}
+
+spec fn is_pickup_at(trips: [Trip], moment: Int, found: Trip?) -> Bool {
+  match found {
+    some(next) => trips.has(next) and has_ride(next) and next.pickup == moment
+    none => not any trip in trips { has_ride(trip) and trip.pickup == moment }
+  }
+}
+
 pub fn empty_drives(ledger: Ledger) -> List<EmptyDrive> {
+  claim every drive in result { is_drive(ledger, drive.span) }
+  claim every span: Span {
+    if is_drive(ledger, span) {
+      any drive in result { drive.span == span }
+    }
+  }
+
+  claim are_apart(result.map(drive => drive.span))
+  claim every drive in result {
+    is_last_drop_off(ledger.trips, drive.span.from, drive.last_trip)
+  }
+
+  claim every drive in result { is_pickup_at(ledger.trips, drive.span.to, drive.next_trip) }
+
   rides = ledger.trips.filter(trip => trip.ride().seconds() > 0).sorted_by(trip => trip.ended)
-  empty_spans(ledger).filter(span => ledger.odometer.distance(span) > 0).map(span => EmptyDrive {
+  spans = empty_spans(ledger)
+  proof edges_are_clear(spans)
+  prove every span: Span {
+    if is_drive(ledger, span) { spans.has(span) }
+  } by {
+    unbroken_time_is_in_one(spans, span)
+  }
+
+  spans.filter(span => ledger.odometer.distance(span) > 0).map(span => EmptyDrive {
     span,
     last_trip: rides.last_where(trip => trip.ended <= span.from),
     next_trip: rides.first_where(trip => trip.pickup == span.to),
   })
 }
 
+// The harm would be empty miles that the list can't show, or paid ones that it calls empty.
+pub proof fn drives_have_just_the_empty_miles(ledger: Ledger, moment: Int) {
+  require ledger.span().has(moment) and ledger.odometer.at(moment) < ledger.odometer.at(moment + 1)
+  claim empty_drives(ledger).any(drive => drive.span.has(moment))
+    == not is_aboard(ledger.trips, moment)
+
+  if is_parked_at(ledger.odometer, ledger.trips, moment) {
+    parking_has_no_miles(ledger.odometer, ledger.trips, moment)
+  }
+
+  spans = empty_spans(ledger)
+  edges_are_clear(spans)
+  prove every span in spans {
+    if span.has(moment) { is_drive(ledger, span) }
+  } by {
+    never_runs_backward(ledger.odometer, span.from, moment)
+    never_runs_backward(ledger.odometer, moment + 1, span.to)
+  }
+}
+
 fn empty_spans(ledger: Ledger) -> List<Span> {
-  // One stop can be several stretches, as when a job is canceled the moment that it's accepted.
-  long_stops = ledger.runs(it => it.is_parked).filter(stop => stop.seconds() >= long_stop)
-  ledger.runs(it => it.category != :carrying and not long_stops.any(stop => stop.has(it.span.from)))
+  claim are_apart(result)
+  claim every moment: Int { has_moment(result, moment) == is_out_empty(ledger, moment) }
+
+  stops = long_stops(ledger)
+  ledger.runs(it => it.category != :carrying and not stops.any(stop => stop.has(it.span.from)))
+}
+
+// One stop can be several stretches, as when a job is canceled the moment that it's accepted.
+fn long_stops(ledger: Ledger) -> List<Span> {
+  claim every moment: Int {
+    has_moment(result, moment) == is_in_long_stop(ledger, moment)
+  }
+
+  claim every stretch in ledger.stretches {
+    every stop in result {
+      if stop.overlaps(stretch.span) { stop.covers(stretch.span) }
+    }
+  }
+
+  parked = ledger.parked_runs()
+  proof edges_are_clear(parked)
+  prove every stop in parked {
+    if stop.seconds() >= long_stop { is_long_stop(ledger, stop) }
+  }
+
+  prove every stop: Span {
+    if is_long_stop(ledger, stop) {
+      any run in parked { run.covers(stop) }
+    }
+  } by {
+    unbroken_time_is_in_one(parked, stop)
+  }
+
+  prove every stretch in ledger.stretches {
+    if stretch.is_parked {
+      any run in parked { run.covers(stretch.span) }
+    }
+  } by {
+    unbroken_time_is_in_one(parked, stretch.span)
+  }
+
+  prove every stretch in ledger.stretches {
+    every run in parked {
+      if run.overlaps(stretch.span) { run.covers(stretch.span) }
+    }
+  } by {
+    prove has_moment(parked, max(run.from, stretch.span.from))
+    prove stretch.is_parked
+  }
+
+  parked.filter(stop => stop.seconds() >= long_stop)
 }
 
 // `part` is as much of the drive as is selected, and `tenths` is how far that is.

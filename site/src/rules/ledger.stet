@@ -3,7 +3,7 @@ import ./category {
   Category, category_at, category_holds_between_events, has_job, next_event, true_category,
 }
 import ./odometer { Odometer }
-import ./span { Span, are_in_order, has_moment, joined_up, minute }
+import ./span { Span, are_apart, are_in_order, has_moment, joined_up, minute }
 import ./trip { Trip }
 
 // Anything shorter is taken for a wait in traffic.
@@ -19,6 +19,11 @@ pub type Ledger {
   pub readonly stretches: List<Stretch>,
 }
   claim tiles(@stretches, @odometer.first().moment, @odometer.last().moment)
+  claim are_in_order(@stretches.map(it => it.span))
+  claim every stretch in @stretches { @odometer.span().covers(stretch.span) }
+  claim every moment in @odometer.first().moment..@odometer.last().moment {
+    any stretch in @stretches { stretch.span.has(moment) }
+  }
   claim every stretch in @stretches { is_true(stretch, @trips, @longest_wait) }
   claim every stretch in @stretches {
     every moment in stretch.span.from..stretch.span.to {
@@ -107,7 +112,22 @@ pub fn Ledger.stretches_in(self, span: Span) -> List<Stretch> {
 
 // Returns the unbroken runs of the stretches that are wanted, in order.
 pub fn Ledger.runs(self, is_wanted: fn(Stretch) -> Bool) -> List<Span> {
+  claim are_apart(result)
+  claim every moment: Int {
+    has_moment(result, moment)
+      == any stretch in @stretches { stretch.span.has(moment) and is_wanted(stretch) }
+  }
+
   joined_up(@stretches.filter(is_wanted).map(it => it.span))
+}
+
+pub fn Ledger.parked_runs(self) -> List<Span> {
+  claim are_apart(result)
+  claim every moment: Int {
+    has_moment(result, moment) == is_parked_at(@odometer, @trips, moment)
+  }
+
+  @runs(it => it.is_parked)
 }
 
 // Returns the stretch at `moment`, joined with those of its neighbors that look the same.

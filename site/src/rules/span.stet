@@ -47,8 +47,39 @@ pub spec fn are_in_order(spans: [Span]) -> Bool {
   }
 }
 
+// They're in order, and no two of them touch.
+pub spec fn are_apart(spans: [Span]) -> Bool {
+  every later in 0..spans.size {
+    spans[later].from < spans[later].to
+      and every earlier in 0..later { spans[earlier].to < spans[later].from }
+  }
+}
+
+pub proof fn edges_are_clear(spans: [Span]) {
+  require are_apart(spans)
+  claim every span in spans {
+    not has_moment(spans, span.from - 1) and not has_moment(spans, span.to)
+  }
+}
+
+pub proof fn unbroken_time_is_in_one(spans: [Span], time: Span) {
+  require are_apart(spans) and time.from < time.to
+  require every moment in time.from..time.to { has_moment(spans, moment) }
+  claim any span in spans { span.covers(time) }
+
+  edges_are_clear(spans)
+  prove has_moment(spans, time.from)
+  prove every span in spans {
+    if span.has(time.from) { time.to <= span.to }
+  }
+}
+
 // Makes one span of each run in which a span begins just where the one before it ends.
 pub fn joined_up(spans: [Span]) -> List<Span> {
+  proved require are_in_order(spans)
+  claim are_apart(result)
+  claim every moment: Int { has_moment(result, moment) == has_moment(spans, moment) }
+
   var runs = List<Span>()
   for span in spans {
     if runs.last()?.to == span.from { runs[runs.size - 1].to = span.to } else { runs.push(span) }
