@@ -10,15 +10,25 @@ import ./rules/viewer { Viewer }
 
 // One car's records, with all that's worked out from them just once. `measured` has only the
 // readings that were given, where the ledger's odometer has estimates too.
-pub data Month {
-  car: Text,
-  measured: Odometer,
-  ledger: Ledger,
-  drives: List<EmptyDrive>,
+pub type Month {
+  pub readonly car: Text,
+  pub readonly measured: Odometer,
+  pub readonly ledger: Ledger,
+  pub readonly drives: List<EmptyDrive>,
   record_cautions: List<Text>,
 }
+  claim @ledger.span() == @measured.span()
+  claim every reading in @measured.readings {
+    @ledger.odometer.at(reading.moment) == reading.tenths
+  }
+  claim @drives == empty_drives(@ledger)
 
 pub fn Month.read(records: Records, longest_wait: Int) -> Month? {
+  claim result?.measured == records.parse().odometer
+  claim if result is some(month) {
+    month.ledger.trips == records.parse().trips and month.ledger.longest_wait == longest_wait
+  }
+
   parsed = records.parse()
   measured = try parsed.odometer
   ledger = resolve(measured, parsed.trips, longest_wait)
@@ -27,6 +37,9 @@ pub fn Month.read(records: Records, longest_wait: Int) -> Month? {
 }
 
 pub fn Month.set_longest_wait(edit self, seconds: Int) {
+  claim @measured == old @measured and @ledger.trips == old @ledger.trips
+  claim @ledger.longest_wait == seconds
+
   @ledger = resolve(@measured, @ledger.trips, seconds)
   @drives = empty_drives(@ledger)
 }

@@ -173,13 +173,46 @@ fn long_stops(ledger: Ledger) -> List<Span> {
 // `part` is as much of the drive as is selected, and `tenths` is how far that is.
 pub data RankedDrive { drive: EmptyDrive, part: Span, tenths: Int }
 
-// Ranks the drives by their miles inside the selection. A tie goes to the earlier one.
+spec fn selected_tenths(ledger: Ledger, drive: EmptyDrive, selection: Span) -> Int {
+  (from, to) = (max(drive.span.from, selection.from), min(drive.span.to, selection.to))
+  if from < to { ledger.odometer.at(to) - ledger.odometer.at(from) } else { 0 }
+}
+
+// A tie goes to the earlier drive. No drive beats itself, so none can be listed twice.
+spec fn beats(ranked: RankedDrive, other: EmptyDrive, other_tenths: Int) -> Bool {
+  ranked.tenths > other_tenths
+    or (ranked.tenths == other_tenths and ranked.drive.span.from < other.span.from)
+}
+
+// Ranks the drives by their miles inside the selection.
 pub fn longest(
   ledger: Ledger,
   drives: [EmptyDrive],
   selection: Span,
   count: Size,
 ) -> List<RankedDrive> {
+  proved require are_apart(drives.map(drive => drive.span))
+  claim result.size <= count
+  claim every it in result {
+    drives.has(it.drive)
+      and it.part == it.drive.span.within(selection)
+      and 0 < it.tenths == selected_tenths(ledger, it.drive, selection)
+  }
+
+  claim every later in 0..result.size {
+    every earlier in 0..later {
+      beats(result[earlier], result[later].drive, result[later].tenths)
+    }
+  }
+
+  // A drive with selected miles is left out only if the list is full of drives that beat it.
+  claim every drive in drives {
+    tenths = selected_tenths(ledger, drive, selection)
+    if tenths > 0 and not result.any(it => it.drive == drive) {
+      result.size == count and every it in result { beats(it, drive, tenths) }
+    }
+  }
+
   take_longest(selected_parts(ledger, drives, selection), count)
 }
 
@@ -193,12 +226,23 @@ fn selected_parts(ledger: Ledger, drives: [EmptyDrive], selection: Span) -> List
 }
 
 fn take_longest(parts: [RankedDrive], count: Size) -> List<RankedDrive> {
+  proved require every later in 0..parts.size {
+    every earlier in 0..later {
+      parts[earlier].drive.span.from < parts[later].drive.span.from
+    }
+  }
+
   claim result.size == min(count, parts.size) and result.all(it => parts.has(it))
-  claim every index in 1..result.size { result[index - 1].tenths >= result[index].tenths }
+  claim every later in 0..result.size {
+    every earlier in 0..later {
+      beats(result[earlier], result[later].drive, result[later].tenths)
+    }
+  }
 
   // No drive is passed over for a shorter one.
   claim every part in parts {
-    result.has(part) or result.all(it => it.tenths >= part.tenths)
+    result.has(part)
+      or (result.size == count and every it in result { beats(it, part.drive, part.tenths) })
   }
 
   var ranked = parts.sorted_by(it => -it.tenths)

@@ -20,6 +20,12 @@ test "only the selected part of a drive counts" {
   expect top(busy_morning(), minutes(85, 95), 9).is_empty()
 }
 
+test "of drives that tie, the earlier is listed first" {
+  trips = [trip_of("A", 10, 10, 20), trip_of("B", 30, 30, 40), trip_of("C", 51, 51, 60)]
+  ledger = Ledger(odometer_of([(0, 0), (70, 700)]), trips, hour)
+  expect top(ledger, ledger.span(), 3) == ["B 110 C", "- 100 A", "A 100 B"]
+}
+
 test "a night's parking parts the drive home from the drive back" {
   odometer = odometer_of([(0, 0), (10, 20), (30, 90), (150, 90), (160, 120), (170, 130)])
   ledger = Ledger(odometer, [trip_of("A", 0, 0, 10), trip_of("B", 155, 160, 170)], hour)
