@@ -17,6 +17,8 @@ pub live saved_records = @own_records.value
 pub var open: Month = Month.read(@own_records.value, hour) else sample_month(hour)
 pub var looking: Viewer = @open.first_view(:hours)
 
+tested claim @looking.whole == @open.ledger.span()
+
 // How far the drawing has turned, from 0 for hours to 1 for miles.
 pub var blend = 0.0
 
@@ -44,13 +46,32 @@ pub fn forget_records() {
 }
 
 fn open_month(take month: Month) {
+  claim @open == month and @looking.axis == old @looking.axis
+  claim @looking.whole == month.ledger.span() and @looking.selection == @looking.whole
+
   @looking = month.first_view(@looking.axis)
   @open = month
 }
 
-pub fn set_longest_wait(seconds: Int) { @open.set_longest_wait(seconds) }
+pub fn set_longest_wait(seconds: Int) {
+  claim @open.ledger.longest_wait == seconds and @open.ledger.trips == old @open.ledger.trips
+  claim @open.measured == old @open.measured and @looking == old @looking
 
-pub fn select(span: Span) { @looking.select(span) }
+  @open.set_longest_wait(seconds)
+}
+
+// A live value can't have a claim of its own, so the two that the page shows are pinned down here.
+pub fn select(span: Span) {
+  spec ledger = old @open.ledger
+  spec chosen = span.within(ledger.span())
+  claim if old @looking.whole == ledger.span() and span.overlaps(ledger.span()) {
+    @looking.selection == chosen
+      and @totals == Tally(ledger, chosen)
+      and @longest_drives == drives.longest(ledger, drives.empty_drives(ledger), chosen, 5)
+  }
+
+  @looking.select(span)
+}
 
 pub fn select_all() { select(@looking.whole) }
 

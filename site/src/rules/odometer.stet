@@ -26,6 +26,9 @@ pub fn Odometer.new(first: Reading) -> Odometer { Odometer { readings: [first] }
 // Returns none if there are no readings, or if they're out of order.
 pub fn Odometer.from_readings(readings: [Reading]) -> Odometer? {
   claim if result is some(odometer) { odometer.readings == readings }
+  claim (result is not none)
+    == (readings.size > 0
+      and every index in 1..readings.size { readings[index].can_follow(readings[index - 1]) })
 
   var odometer = Odometer(try readings.first())
   for reading in readings[1..] {
@@ -54,6 +57,16 @@ pub fn Odometer.at(self, moment: Int) -> Mileage {
     if reading.moment == moment { result == reading.tenths }
   }
 
+  // It's the straight line between the two readings around the moment, rounded down to a tenth.
+  claim every index in 1..@readings.size {
+    (start, end) = (@readings[index - 1], @readings[index])
+    seconds = end.moment - start.moment
+    exact = (end.tenths - start.tenths) * (moment - start.moment)
+    if start.moment <= moment < end.moment {
+      (result - start.tenths) * seconds <= exact < (result - start.tenths + 1) * seconds
+    }
+  }
+
   next = @readings.partition_point(reading => reading.moment <= moment)
   if next == 0 { return @first().tenths }
   if next == @readings.size { return @last().tenths }
@@ -73,7 +86,7 @@ pub proof fn never_runs_backward(odometer: Odometer, earlier: Int, later: Int) {
 }
 
 pub fn Odometer.distance(self, span: Span) -> Int {
-  claim result >= 0
+  claim result == @at(span.to) - @at(span.from) and result >= 0
 
   @at(span.to) - @at(span.from)
 }

@@ -20,7 +20,11 @@ pub fn Span.has(self, moment: Int) -> Bool { @from <= moment < @to }
 
 pub fn Span.covers(self, other: Span) -> Bool { @from <= other.from and other.to <= @to }
 
-pub fn Span.overlaps(self, other: Span) -> Bool { max(@from, other.from) < min(@to, other.to) }
+pub fn Span.overlaps(self, other: Span) -> Bool {
+  claim result == any moment in @from..@to { other.from <= moment < other.to }
+
+  max(@from, other.from) < min(@to, other.to)
+}
 
 // Returns the shortest span that covers both.
 pub fn Span.joined(self, other: Span) -> Span {

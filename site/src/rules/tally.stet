@@ -103,7 +103,11 @@ pub fn Tally.new(ledger: Ledger, span: Span) -> Tally {
   }
 }
 
-pub fn Tally.total(self) -> Int { @end - @start }
+pub fn Tally.total(self) -> Int {
+  claim result == @carrying + @fetching + @cruising + @unexplained
+
+  @end - @start
+}
 
 pub fn Tally.tenths(self, category: Category) -> Int {
   match category {

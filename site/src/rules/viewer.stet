@@ -14,6 +14,7 @@ pub type Viewer {
 }
   claim @whole.covers(@selection) and @selection.from < @selection.to
   claim @whole.covers(@window) and @window.from < @window.to
+  claim every pub method { @whole == old @whole }
   claim every pub method except [select] { @selection == old @selection }
   claim every pub method except [flip] { @axis == old @axis }
 
