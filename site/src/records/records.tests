@@ -91,6 +91,12 @@ test "a trip that can't have happened is left out, with the reason" {
   ]
 }
 
+test "a repeat is left out even if it has no name, and its times are written another way" {
+  parsed = with_trips([",@9:00,@9:05,@9:30", ",@09:00:00,@9:05 AM,@9:30", "B,@9:00,@9:05,@9:30"])
+  expect parsed.trips.map(it => it.name) == ["Line 1", "B"]
+  expect problems(parsed.trip_problems) == ["2: It repeats line 1."]
+}
+
 test "trips beyond the readings, and mixed clocks, each get a caution" {
   expect with_trips(["A,@11:00Z,@11:30Z,@12:10Z"]).cautions() == [
     "1 trip runs outside the readings, where no miles can be counted.",

@@ -18,14 +18,15 @@ pub fn time_cells(row: Row) -> List<Text> { [1, 2, 3, 6].map(column => row.cells
 
 // Returns the trips in the order that they were accepted.
 pub fn read(rows: [Row], style: TimeStyle, edit problems: List<Problem>) -> List<Trip> {
-  var trips = List<Trip>(), first_lines = Map<List<Text>, Size>()
+  var trips = List<Trip>(), first_lines = Map<Trip, Size>()
   for row in rows {
     trip = read_row(row, style) catch problem {
       problems.push(problem)
       continue
     }
 
-    first_line = first_lines.get_or_insert(row.cells, row.line)
+    // A repeat may write its times another way, and has a made-up name of its own if it had none.
+    first_line = first_lines.get_or_insert(Trip { ..trip, name: row.cells[0] }, row.line)
     if first_line == row.line {
       trips.push(trip)
     } else {

@@ -99,7 +99,8 @@ pub fn Grid.trips(self) -> List<Trip> {
     accepted += @seconds(job.delay)
     arrival = accepted + @seconds(job.approach)
     ended = arrival + @seconds(job.ride else 0)
-    trips.push(Trip { name: "T{index}", accepted, pickup: job.ride.map(_ => arrival), ended })
+    (pickup, destination) = (job.ride.map(_ => arrival), ["Airport", "Harbor", ""][index % 3])
+    trips.push(Trip { name: "T{index}", accepted, pickup, ended, destination })
   }
 
   trips

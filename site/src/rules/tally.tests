@@ -1,4 +1,7 @@
-import ./fixtures { Few, Job, Leg, busy_morning, generated_ledger, minutes, odometer_of, trip_of }
+import ./fixtures {
+  Few, Grid, Job, Leg, busy_morning, generated_ledger, minutes, odometer_of, trip_of,
+}
+import ./plain
 import ./span { minute }
 
 test "a busy morning adds up, with its shared miles counted once" {
@@ -37,4 +40,16 @@ test "every second is parked or in one category" (
   span = minutes(from, from + 5 * length).within(ledger.span())
   spent = Category.all.sum(it => seconds_spent(ledger, it, span))
   expect spent + seconds_parked(ledger, span) == span.seconds()
+}
+
+test "each category's time is a slow count's" (grid: Grid, from: Few, length: Few) {
+  (ledger, trips) = (grid.ledger(), grid.trips())
+  span = Span { from: grid.seconds(from), to: grid.seconds(from + 2 * length) }
+  selected = grid.moments().filter(moment => span.has(moment))
+  active = selected.filter(moment => not plain.is_parked(ledger.odometer.readings, trips, moment))
+  expect seconds_parked(ledger, span) == grid.seconds(selected.size - active.size)
+  for category in Category.all {
+    steps = active.count(moment => plain.category(trips, grid.longest_wait(), moment) == category)
+    expect seconds_spent(ledger, category, span) == grid.seconds(steps)
+  }
 }
