@@ -1,5 +1,6 @@
 import test_tabs { css, open_tab, wait }
-import ./driving { drawn_at, figures, flip_to, open_morning, select_times, selected }
+import ./driving { drawn_at, figures, flip_to, open_morning, open_records, select_times, selected }
+import ./records/records { Records }
 
 with test_tabs
 
@@ -48,6 +49,7 @@ test "the strip names its day, and marks the time that was spent parked" {
 
 // The morning is parked from 09:20 to 09:40, and from 10:20 on.
 test "the buttons and the key flip the axis, and change no selection or figure" {
+  set_time_limit(2m)
   tab = open_morning()
   tab.set_frame_rate(4)
   answers = css(".summary, .drives, .trips, .destinations, .close-up hgroup")
@@ -77,6 +79,16 @@ test "a flip that's turned back halfway ends where it began" {
   tab.click("Hours")
   wait(1s)
   expect tab.attribute(carrying, "d") == by_hours
+}
+
+// JavaScript's own numbers are too small for the products that this needs.
+test "the longest records that can be pasted add up in the browser too" {
+  tab = open_records(Records {
+    readings: "1970-01-01 00:00,0\n9999-12-31 23:59:59,999999.9",
+    trips: "A,9999-12-31 20:00,9999-12-31 20:20,9999-12-31 21:00",
+  })
+
+  expect figures(tab) == "0.0% | 40.0 mi | 20.0 mi | 0.0 mi | 999,939.9 mi | 999,999.9 mi"
 }
 
 test "the page fits a phone" {

@@ -1,5 +1,6 @@
 import test_tabs { css }
-import ../driving { drawn_at, open_morning, select_times, selected }
+import ../driving { drawn_at, open_morning, open_records, select_times, selected }
+import ../records/records { Records }
 
 with test_tabs
 
@@ -27,4 +28,30 @@ test "choosing a drive shows it with its trips, and keeps the selection" {
   tab.click(css("li:last-child .drive"))
   expect tab.texts(css(".close-up hgroup p")) == ["Mon Jun 1, 08:15 to 09:05"]
   expect selected(tab) == "Mon Jun 1, 08:00 to 11:20"
+}
+
+// Ride n ends at n:20, and the car then drives `miles[n]` empty until the next pickup.
+fn after_each_ride(miles: [Int]) -> Records {
+  var readings = "2026-06-01 00:00,0\n", trips = "", odometer = 0
+  for n, empty in miles {
+    for (time, gained) in [("{n}:20", 5), ("{n}:40", empty), ("{n + 1}:00", 0)] {
+      odometer += gained
+      readings.add("2026-06-01 {time},{odometer}\n")
+    }
+
+    trips.add("T{n},,2026-06-01 {n}:00,2026-06-01 {n}:20\n")
+  }
+
+  Records { readings, trips }
+}
+
+test "only five drives are listed, each once, and the earlier of a tie comes first" {
+  tab = open_records(after_each_ride([3, 9, 2, 9, 7, 3, 8]))
+  expect tab.texts(css(".cause")) == ["After T1", "After T3", "After T6", "After T4", "After T0"]
+  expect tab.texts(css(".drive strong")) == ["9.0 mi", "9.0 mi", "8.0 mi", "7.0 mi", "3.0 mi"]
+  expect tab.texts(css(".drive small"))[1..3]
+    == ["Mon Jun 1, 03:20 · 40 min · then T4", "Mon Jun 1, 06:20 · 40 min · no pickup"]
+  select_times(tab, "01:30", "05:00")
+  expect tab.texts(css(".cause")) == ["After T3", "After T4", "After T1", "After T2"]
+  expect tab.texts(css(".drive strong")) == ["9.0 mi", "7.0 mi", "4.5 mi of 9.0", "2.0 mi"]
 }

@@ -31,6 +31,14 @@ test "sparse readings, jumps and lines that were left out are owned up to" {
   }
 }
 
+test "a mistyped second reading is left out, and adds no miles" {
+  var records = sample.morning()
+  records.readings = records.readings.replace("1015.0", "115.0")
+  tab = open_records(records)
+  expect tab.has_text(css(".cautions"), "1 line was left out.")
+  expect tab.texts(css(".total p")) == ["1000.0 to 1060.0"]
+}
+
 test "a longer limit can turn a long stop into one empty drive" {
   readings = "2026-06-01 08:00,0\n2026-06-01 12:00,24"
   trips = "A,,@08:00,@08:30\nB,@11:30,@11:40,@12:00".replace("@", "2026-06-01 ")
