@@ -106,13 +106,22 @@ pub proof fn drives_have_just_the_empty_miles(ledger: Ledger, moment: Int) {
     parking_has_no_miles(ledger.odometer, ledger.trips, moment)
   }
 
+  prove not is_in_long_stop(ledger, moment)
   spans = empty_spans(ledger)
+  prove has_moment(spans, moment) == not is_aboard(ledger.trips, moment)
   edges_are_clear(spans)
   prove every span in spans {
     if span.has(moment) { is_drive(ledger, span) }
   } by {
     never_runs_backward(ledger.odometer, span.from, moment)
     never_runs_backward(ledger.odometer, moment + 1, span.to)
+  }
+
+  drives = empty_drives(ledger)
+  prove every span in spans {
+    if span.has(moment) {
+      any drive in drives { drive.span == span }
+    }
   }
 }
 
