@@ -29,6 +29,7 @@ fn first_to_reach(odometer: Odometer, tenths: Int) -> Int {
 
   var low: Int = odometer.first().moment, high = odometer.last().moment + 1
   while low < high {
+    // The answer is from `low` to `high`.
     invariant odometer.first().moment <= low <= high <= odometer.last().moment + 1
     invariant low == odometer.first().moment or odometer.at(low - 1) < tenths
     invariant high > odometer.last().moment or odometer.at(high) >= tenths

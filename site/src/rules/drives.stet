@@ -82,11 +82,11 @@ pub fn empty_drives(ledger: Ledger) -> List<EmptyDrive> {
 
   rides = ledger.trips.filter(trip => trip.ride().seconds() > 0).sorted_by(trip => trip.ended)
   spans = empty_spans(ledger)
+
+  // The spans don't touch, so a drive can't be part of one or run across two.
   proof edges_are_clear(spans)
   prove every span: Span {
     if is_drive(ledger, span) { spans.has(span) }
-  } by {
-    unbroken_time_is_in_one(spans, span)
   }
 
   spans.filter(span => ledger.odometer.distance(span) > 0).map(span => EmptyDrive {
@@ -102,26 +102,20 @@ pub proof fn drives_have_just_the_empty_miles(ledger: Ledger, moment: Int) {
   claim empty_drives(ledger).any(drive => drive.span.has(moment))
     == not is_aboard(ledger.trips, moment)
 
+  // A car that's moving isn't parked, so it's out empty just when nobody's aboard.
   if is_parked_at(ledger.odometer, ledger.trips, moment) {
     parking_has_no_miles(ledger.odometer, ledger.trips, moment)
   }
 
-  prove not is_in_long_stop(ledger, moment)
   spans = empty_spans(ledger)
   prove has_moment(spans, moment) == not is_aboard(ledger.trips, moment)
-  edges_are_clear(spans)
+
+  // The span around the moment gains at least what the moment does, so it's a drive.
   prove every span in spans {
     if span.has(moment) { is_drive(ledger, span) }
   } by {
     never_runs_backward(ledger.odometer, span.from, moment)
     never_runs_backward(ledger.odometer, moment + 1, span.to)
-  }
-
-  drives = empty_drives(ledger)
-  prove every span in spans {
-    if span.has(moment) {
-      any drive in drives { drive.span == span }
-    }
   }
 }
 
@@ -146,11 +140,8 @@ fn long_stops(ledger: Ledger) -> List<Span> {
   }
 
   parked = ledger.parked_runs()
-  proof edges_are_clear(parked)
-  prove every stop in parked {
-    if stop.seconds() >= long_stop { is_long_stop(ledger, stop) }
-  }
 
+  // Every long stop is inside one run of parking.
   prove every stop: Span {
     if is_long_stop(ledger, stop) {
       any run in parked { run.covers(stop) }
@@ -159,6 +150,7 @@ fn long_stops(ledger: Ledger) -> List<Span> {
     unbroken_time_is_in_one(parked, stop)
   }
 
+  // So is every parked stretch, and a run overlaps no stretch of another kind.
   prove every stretch in ledger.stretches {
     if stretch.is_parked {
       any run in parked { run.covers(stretch.span) }

@@ -116,7 +116,7 @@ pub fn Odometer.stops(self, shortest: Int) -> List<Span> {
       if other.tenths >= arrival.tenths { other.moment >= arrival.moment }
     }
 
-    // The stops are those at the mileages that the car has left.
+    // The stops so far are in order, and all end before the mileages that are still to come.
     invariant are_in_order(stops)
     invariant every stop in stops {
       every other in @readings {
@@ -126,10 +126,12 @@ pub fn Odometer.stops(self, shortest: Int) -> List<Span> {
       }
     }
 
+    // Each is a true stop.
     invariant every stop in stops {
       every moment in stop.from..stop.to { @is_stopped(shortest, moment) }
     }
 
+    // None has been missed at a mileage that the car has left.
     invariant every earlier in @readings {
       every later in @readings {
         is_left = index == @readings.size or later.tenths < @readings[index].tenths

@@ -71,11 +71,8 @@ pub proof fn unbroken_time_is_in_one(spans: [Span], time: Span) {
   require every moment in time.from..time.to { has_moment(spans, moment) }
   claim any span in spans { span.covers(time) }
 
+  // The span that has its first second can't end early, since no other begins right there.
   edges_are_clear(spans)
-  prove has_moment(spans, time.from)
-  prove every span in spans {
-    if span.has(time.from) { time.to <= span.to }
-  }
 }
 
 // Makes one span of each run in which a span begins just where the one before it ends.
