@@ -105,8 +105,9 @@ pub fn flip() {
 task turn_drawing {
   restart on @looking.axis
 
+  // It neither selects nor starts the view over.
   claim never uses Viewer.select
-  claim never uses open_month
+  claim before Viewer.new { false }
 
   (start, goal) = (@blend, if @looking.axis == :miles { 1.0 } else { 0.0 })
   if start != goal and not Window.matches_media("(prefers-reduced-motion: reduce)") {

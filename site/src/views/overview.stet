@@ -21,8 +21,9 @@ pub view Overview() {
 }
 
 view AxisSwitch() {
+  // These are the two ways to change a selection, and a flip needs neither.
   claim never uses Viewer.select
-  claim never uses state.open_month
+  claim before Viewer.new { false }
 
   <div class="segmented" role="group" aria-label="Axis">
     for axis in Axis.all {
