@@ -14,7 +14,9 @@ A web page that lays out one ride-hailing car's month as a colored strip, by hou
 - **Hours** and **Miles**, or the F key, flip the axis.
 - The close-up shows the overlapping trip records under the colors that they became. Click a drive or a trip to see it there.
 
-Records are CSV, or cells copied from a spreadsheet. Readings need `time` and `odometer`, in miles. Trips need the times `accepted`, `pickup` and `dropoff`, and may have `trip`, `from` and `to`. A trip with no pickup is a canceled job. A line that can't be used is named and left out, as is a job that lasts a day or more.
+Records are CSV, or cells copied from a spreadsheet. Readings need `time` and `odometer`, in miles. Trips need the times `accepted`, `pickup` and `dropoff`, and may have `trip`, `from` and `to`. A trip with no pickup is a canceled job. A line that can't be used is named and left out, as is a job that lasts a day or more, or a trip that repeats another.
+
+If the odometer runs backward, as few readings as possible are left out. Where there's a choice, the lower ones are kept, but the first reading is the highest that fits. So a single mistyped mileage between two good ones never changes the total. A first reading that's too low, or a last one that's too high, can't be told from driving. It's kept, with a warning if no car could go that fast.
 
 Times look like `2026-06-01 18:05` or `6/1/2026 6:05 PM`. The month comes first unless the dates show otherwise. Across a clock change, give times with offsets, as in `2026-11-01T01:30-05:00`. They're all shown at the first offset given.
 
@@ -29,28 +31,49 @@ Each second is in the first of these categories that fits, and so are the miles 
 | Cruising | The car is between two jobs that are at most an hour apart. The page lets you change that limit until it's reloaded. |
 | Unexplained | Any other time, such as the drive home. |
 
-An empty drive ends at a pickup, or when the car parks for two hours. The trip that led to it is the last one to drop off a passenger.
+The car is parked when it has no job, and its odometer stands still for five minutes or more.
 
-**The split is an estimate between readings.** The car is taken to keep a steady speed. Where readings are over 30 minutes apart, time on duty gets the miles first, at up to 60 mph, and the page says that the split is rough. On the sample, readings five minutes apart undercount the miles carried by 2.3%, and one minute apart by 0.3%.
+An empty drive ends at a pickup, or when the car parks for two hours. The trip that led to it is the last one to drop off a passenger, and if several did so together, the last of them to be accepted. A trip whose pickup and drop-off have the same time carried nobody, so it neither ends a drive nor leads to one.
+
+**The split is an estimate between readings.** The car is taken to keep a steady speed. Where readings are over 30 minutes apart, time on duty gets the miles first, at up to 60 mph, and the page says that the split is rough. A car that averaged more than that keeps its steady speed. On the sample, readings five minutes apart undercount the miles carried by 2.3%, and one minute apart by 0.3%.
 
 ### Proved
 
-These hold for any readings and trips that were accepted, in any call that returns. The code is in site/src/rules.
+These hold for any readings and trips that were accepted, in any call that returns. They stop at the values that the views are given, since no claim can say what's drawn. The claims are in site/src/rules, month.stet, state.stet, keys.stet and views/overview.stet. Those about the page's state rest on Stet's experimental model of a page.
 
 - Every mile is in exactly one category. The stretches cover the records with no gap or overlap, and each has the table's category for all of its seconds.
 - In any selection, the four categories add up to the odometer's difference, to the tenth of a mile that's shown. Their shares add up to 100%, and each is within 0.1 point.
 - A mile with any passenger aboard counts once as carrying. Each category's total equals a count that goes through the selection a second at a time.
-- The estimated odometer passes through every reading, and never runs backward.
-- A flip keeps the same moments selected. A point on the axis of miles stands for every moment at which the odometer read that, parked time included. Getting from the pointer to that point is only tested.
-- The empty drives are listed longest first, and none is passed over for a shorter one. Finding and measuring them, and naming their trips, is only tested.
+- The estimated odometer passes through every reading, and keeps a steady speed from each reading or estimate to the next. Where the estimates go is only tested.
+- Time is parked just when the rule above says so, and parked time has no miles.
+- The page's flip changes the axis and keeps the same moments selected, and so does the F key's command. Neither the two buttons nor the animation can select anything. That a click or a key reaches the flip, and that no other code answers it by selecting, is only tested.
+- A point on the axis of miles stands for every moment at which the odometer read that, parked time included. Getting from the pointer to that point is only tested.
+- Every empty drive is found once, and begins and ends where the rule says. A mile is in a drive just when nobody's aboard.
+- Each drive names the last trip to drop off before it, and the one whose pickup ends it, or none if there isn't one. Which it names when several tie is only tested.
+- A selection's list has its five longest drives, by their selected miles, or all of them if there are fewer. They're longest first, none is there twice, and a tie goes to the earlier.
+- The totals and that list are worked out for the current selection, from all the readings and trips that were accepted in the open records. Changing the cruising limit keeps the records and the selection, and finds the drives again. That the right records are opened is only tested.
+
+### Checked as it runs
+
+A mistake in either of these would stop the step with an error, and not show a wrong figure.
+
+- The estimated odometer never runs backward. Each estimate is checked against the one before it on every call, and the rest is proved from that.
+- The selection is inside the records whenever it's added up. Tests also check after each event that the strip spans just the open records, which the proof about the current selection takes as given.
 
 ### Only tested
 
-- Reading pasted text, and choosing which lines to leave out.
-- Where the miles go between sparse readings, and what counts as parked.
-- The times in the summary, the table of trips, and the miles by drop-off.
-- All that's drawn, including that each color's area matches its miles or hours.
-- Dragging, keys, dialogs and saving. The page tests compare what shows with a morning that was worked out by hand.
+These are compared with slow, plain models on generated records. Most of the models are in site/src/rules/plain.tests.
+
+- Which readings are kept, and which lines are named as out of step.
+- Which category gets the miles between sparse readings. The split between duty and time off has to be exact, and the odometer within 0.3 mile after each step.
+- The times in the summary, each trip's miles in the table, and the miles by drop-off.
+- That well-formed text is read back whole, and that each color's area matches its miles or hours.
+
+These are tested on examples alone.
+
+- The other ways to write records, the other reasons to leave a line out, and the warnings.
+- The table's Kind column, and which trips it lists for a selection.
+- All that's drawn, and dragging, keys, dialogs and saving. The page tests compare what shows with a morning that was worked out by hand.
 
 ## The code
 
