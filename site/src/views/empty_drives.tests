@@ -55,3 +55,12 @@ test "only five drives are listed, each once, and the earlier of a tie comes fir
   expect tab.texts(css(".cause")) == ["After T3", "After T4", "After T1", "After T2"]
   expect tab.texts(css(".drive strong")) == ["9.0 mi", "7.0 mi", "4.5 mi of 9.0", "2.0 mi"]
 }
+
+test "a drive that's under way at the first reading isn't put down to a long stop" {
+  tab = open_records(Records {
+    readings: "2026-06-01 08:00,0\n2026-06-01 08:30,15",
+    trips: "A,,2026-06-01 07:35,2026-06-01 07:58",
+  })
+
+  expect tab.texts(css(".cause")) == ["After A, from the first reading"]
+}
