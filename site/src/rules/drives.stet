@@ -15,6 +15,8 @@ pub data EmptyDrive { span: Span, last_trip: Trip?, next_trip: Trip? }
 // This is false for a drive that begins after a long stop, or before the first ride.
 pub fn EmptyDrive.starts_at_drop_off(self) -> Bool { @last_trip?.ended == @span.from }
 
+pub fn EmptyDrive.follows_long_stop(self) -> Bool { not @starts_at_drop_off() }
+
 // The drive, along with the rides that touch its two ends.
 pub fn EmptyDrive.with_its_trips(self) -> Span {
   first_ride = if @starts_at_drop_off() { @last_trip?.ride() } else { none }
@@ -79,6 +81,9 @@ pub fn empty_drives(ledger: Ledger) -> List<EmptyDrive> {
   }
 
   claim every drive in result { is_pickup_at(ledger.trips, drive.span.to, drive.next_trip) }
+  claim every drive in result {
+    drive.follows_long_stop() == is_in_long_stop(ledger, drive.span.from - 1)
+  }
 
   rides = ledger.trips.filter(trip => trip.ride().seconds() > 0).sorted_by(trip => trip.ended)
   spans = empty_spans(ledger)
