@@ -49,7 +49,7 @@ These hold for any readings and trips that were accepted, in any call that retur
 - The page's flip changes the axis and keeps the same moments selected, and so does the F key's command. Neither the two buttons nor the animation can select anything. That a click or a key reaches the flip, and that no other code answers it by selecting, is only tested.
 - A point on the axis of miles stands for every moment at which the odometer read that, parked time included. Getting from the pointer to that point is only tested.
 - Every empty drive is found once, and begins and ends where the rule says. A mile is in a drive just when nobody's aboard.
-- Each drive names the last trip to drop off before it, and the one whose pickup ends it, or none if there isn't one. Which it names when several tie is only tested.
+- Each drive names the last trip to drop off before it, and the one whose pickup ends it, or none if there isn't one. It follows a long stop just when the car had been parked for two hours. Which trip it names when several tie is only tested.
 - A selection's list has its five longest drives, by their selected miles, or all of them if there are fewer. They're longest first, none is there twice, and a tie goes to the earlier.
 - The totals and that list are worked out for the current selection, from all the readings and trips that were accepted in the open records. Changing the cruising limit keeps the records and the selection, and finds the drives again. That the right records are opened is only tested.
 

@@ -10,12 +10,10 @@ const long_stop = 2 * hour
 
 // `last_trip` is the latest one to drop off a passenger, and `next_trip` is the one whose pickup
 // ends the drive.
-pub data EmptyDrive { span: Span, last_trip: Trip?, next_trip: Trip? }
+pub data EmptyDrive { span: Span, last_trip: Trip?, next_trip: Trip?, follows_long_stop: Bool }
 
-// This is false for a drive that begins after a long stop, or before the first ride.
+// Any other drive begins after a long stop, or at the first reading.
 pub fn EmptyDrive.starts_at_drop_off(self) -> Bool { @last_trip?.ended == @span.from }
-
-pub fn EmptyDrive.follows_long_stop(self) -> Bool { not @starts_at_drop_off() }
 
 // The drive, along with the rides that touch its two ends.
 pub fn EmptyDrive.with_its_trips(self) -> Span {
@@ -82,11 +80,12 @@ pub fn empty_drives(ledger: Ledger) -> List<EmptyDrive> {
 
   claim every drive in result { is_pickup_at(ledger.trips, drive.span.to, drive.next_trip) }
   claim every drive in result {
-    drive.follows_long_stop() == is_in_long_stop(ledger, drive.span.from - 1)
+    drive.follows_long_stop == is_in_long_stop(ledger, drive.span.from - 1)
   }
 
   rides = ledger.trips.filter(trip => trip.ride().seconds() > 0).sorted_by(trip => trip.ended)
   spans = empty_spans(ledger)
+  stops = long_stops(ledger)
 
   // The spans don't touch, so a drive can't be part of one or run across two.
   proof edges_are_clear(spans)
@@ -98,6 +97,7 @@ pub fn empty_drives(ledger: Ledger) -> List<EmptyDrive> {
     span,
     last_trip: rides.last_where(trip => trip.ended <= span.from),
     next_trip: rides.first_where(trip => trip.pickup == span.to),
+    follows_long_stop: stops.any(stop => stop.has(span.from - 1)),
   })
 }
 

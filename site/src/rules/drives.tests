@@ -69,6 +69,7 @@ test "the drives, their ends and their trips are those that a slow search finds"
       span: Span { from, to },
       last_trip: plain.last_to_drop_off(trips, from),
       next_trip: plain.picked_up_at(trips, to),
+      follows_long_stop: from > ledger.span().from and not plain.is_aboard(trips, from - 1),
     })
 
   expect empty_drives(ledger) == expected

@@ -72,7 +72,8 @@ view Makeup(part: Span) {
 
 fn cause(drive: EmptyDrive) -> Text {
   trip = drive.last_trip else return "Before any ride"
-  if drive.follows_long_stop() { return "After {trip.name} and a long stop" }
+  if drive.follows_long_stop { return "After {trip.name} and a long stop" }
+  if not drive.starts_at_drop_off() { return "After {trip.name}, from the first reading" }
   if trip.destination.is_empty() {
     "After {trip.name}"
   } else {
