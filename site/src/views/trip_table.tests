@@ -38,3 +38,11 @@ test "drives that begin at the same place are added up" {
     "2 drives, averaging 5.0 mi",
   ]
 }
+
+test "a job that ends in the minute that it's accepted is listed like any other" {
+  var records = sample.morning()
+  records.trips += "\nX,@09:10,,@09:10\nY,,@08:12,@08:12".replace("@", "2026-06-01 ")
+  tab = open_records(records)
+  expect cells(tab, 1) == "C, E, B, A, Y, X, D"
+  expect cells(tab, 5) == "Accepted early, Solo, Shared, Shared, Accepted early, Canceled, Canceled"
+}
