@@ -22,6 +22,8 @@ pub TripRow is fields.Fields
 
 pub fn TripRow.span(self) -> Span { Span { from: @accepted, to: @until } }
 
+pub fn TripRow.is_in(self, selection: Span) -> Bool { @span().overlaps(selection) }
+
 pub fn rows_of(month: Month) -> List<TripRow> {
   ledger = month.ledger
   drives = Map.of(month.drives.filter(it => it.starts_at_drop_off()), it => (it.last_trip, it.span))

@@ -10,7 +10,7 @@ pub view TripTable() {
   var query = Query { page_size: 10 }
 
   live all_rows = rows_of(state.open)
-  live rows = @all_rows.filter(row => row.span().overlaps(state.looking.selection))
+  live rows = @all_rows.filter(row => row.is_in(state.looking.selection))
   live columns = [
     column("name", "Trip"),
     column("accepted", "Accepted", searchable: false),
