@@ -66,13 +66,12 @@ These are compared with slow, plain models on generated records. Most of the mod
 
 - Which readings are kept, and which lines are named as out of step.
 - Which category gets the miles between sparse readings. The split between duty and time off has to be exact, and the odometer within 0.3 mile after each step.
-- The times in the summary, each trip's miles in the table, and the miles by drop-off.
+- The times in the summary, each trip's miles and kind in the table, that a selection lists the trips accepted in it, and the miles by drop-off.
 - That well-formed text is read back whole, and that each color's area matches its miles or hours.
 
 These are tested on examples alone.
 
 - The other ways to write records, the other reasons to leave a line out, and the warnings.
-- The table's Kind column, and which trips it lists for a selection.
 - All that's drawn, and dragging, keys, dialogs and saving. The page tests compare what shows with a morning that was worked out by hand.
 
 ## The code

@@ -22,7 +22,10 @@ pub TripRow is fields.Fields
 
 pub fn TripRow.span(self) -> Span { Span { from: @accepted, to: @until } }
 
-pub fn TripRow.is_in(self, selection: Span) -> Bool { @span().overlaps(selection) }
+// A job that ends the moment that it's accepted overlaps nothing, but can still be inside.
+pub fn TripRow.is_in(self, selection: Span) -> Bool {
+  @span().overlaps(selection) or selection.covers(@span())
+}
 
 pub fn rows_of(month: Month) -> List<TripRow> {
   ledger = month.ledger
@@ -44,11 +47,11 @@ pub fn rows_of(month: Month) -> List<TripRow> {
   })
 }
 
-// `trips` includes this trip, so it's a count above one that shows an overlap.
 fn kind_of(trip: Trip, trips: [Trip]) -> Text {
   if trip.pickup is none { return "Canceled" }
-  if trips.count(other => other.ride().overlaps(trip.ride())) > 1 { return "Shared" }
-  if trips.count(other => other.job().has(trip.accepted)) > 1 { "Accepted early" } else { "Solo" }
+  if trips.any(other => other.ride().overlaps(trip.ride()) and other != trip) { return "Shared" }
+  is_early = trips.any(other => other.job().has(trip.accepted) and other != trip)
+  if is_early { "Accepted early" } else { "Solo" }
 }
 
 pub data Destination { key name: Text, drives: Int = 0, tenths: Int = 0 }
