@@ -103,3 +103,13 @@ test "trips beyond the readings, and mixed clocks, each get a caution" {
     "Only some times have a zone. The rest are taken to be in the first zone given.",
   ]
 }
+
+test "a trip's length in minutes isn't taken for its name" {
+  parsed = with_trips(["Trip ID,Accepted,Pickup,Dropoff,Trip time", "A,@9:00,@9:05,@9:30,25"])
+  expect parsed.trips.map(it => it.name) == ["A"]
+}
+
+test "a day's miles aren't taken for the odometer" {
+  log = "Date,Odometer reading,Miles\n2026-06-01,48000,100\n2026-06-02,48120,120"
+  expect tenths(Records { readings: log }.parse()) == [480_000, 481_200]
+}
