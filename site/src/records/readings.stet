@@ -6,9 +6,11 @@ import ./sheet { Column, Problem, Row }
 import ./times { TimeStyle }
 
 pub const columns: List<Column> = [
-  Column { names: ["time", "date", "when", "recorded", "read"] },
+  Column { names: ["time", "date", "when", "recorded", "read"], content: :time },
   Column {
-    names: ["odometer", "odometermiles", "odometermi", "odo", "mileage", "reading", "miles"],
+    names: ["odometer", "odometermiles", "odometermi", "odometerreading", "odo"],
+    vague_names: ["mileage", "reading", "miles"],
+    content: :mileage,
   },
 ]
 

@@ -5,8 +5,16 @@ import ./times { is_time }
 // Something that's wrong with a line. Most such lines are left out, and the rest are just doubtful.
 pub data Problem { line: Size, message: Text, is_left_out: Bool = true }
 
-// A heading matches one of `names` whatever its case, spaces and punctuation.
-pub data Column { names: List<Text>, is_required: Bool = true }
+pub type Content = words | time | mileage
+
+// A heading matches one of `names` whatever its case, spaces and punctuation. `vague_names` could
+// mean something else, so they count only if no heading has the first of `names` in it.
+pub data Column {
+  names: List<Text>,
+  vague_names: List<Text> = [],
+  content: Content = :words,
+  is_required: Bool = true,
+}
 
 // A row has a cell for each column that was asked for, in that order.
 pub data Row { line: Size, cells: List<Text> }
@@ -67,12 +75,16 @@ fn split(text: Str) -> Sheet {
 }
 
 fn find_column(headings: [Text], column: Column) -> Int? {
-  column.names.filter_map(name => headings.find_where(it => simplified(it) == name)).first()
+  plain = headings.map(heading => simplified(heading, column.content))
+  is_mentioned = plain.any(heading => heading.contains(column.names[0]))
+  names = if is_mentioned { column.names } else { column.names + column.vague_names }
+  names.filter_map(name => plain.find(name)).first()
 }
 
-// Makes "Drop-off time", "dropoff_at" and "DROPOFF" the same.
-fn simplified(heading: Str) -> Text {
+// Makes "Drop-off time", "dropoff_at" and "DROPOFF" the same, but "Trip time" isn't "Trip".
+fn simplified(heading: Str, content: Content) -> Text {
   letters = heading.lower_ascii().bytes.filter(byte => byte is 'a'..='z').utf8_lossy()
+  if content != :time { return letters }
   for ending in ["datetime", "timestamp", "time", "at"] {
     if letters.strip_suffix(ending) is some(stem) {
       return if stem.is_empty() { "time" } else { stem }

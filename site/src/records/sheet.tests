@@ -1,5 +1,5 @@
 const columns: List<Column> = [
-  Column { names: ["pickup", "start"] },
+  Column { names: ["pickup", "start"], content: :time },
   Column { names: ["to"], is_required: false },
 ]
 

@@ -6,12 +6,12 @@ import ./times { TimeStyle }
 
 pub const columns: List<Column> = [
   Column { names: ["trip", "tripid", "id", "job", "jobid", "ride", "rideid"], is_required: false },
-  Column { names: ["accepted", "accept", "dispatched", "assigned"] },
-  Column { names: ["pickup", "pickedup", "start", "started"] },
-  Column { names: ["dropoff", "droppedoff", "end", "ended", "completed"] },
+  Column { names: ["accepted", "accept", "dispatched", "assigned"], content: :time },
+  Column { names: ["pickup", "pickedup", "start", "started"], content: :time },
+  Column { names: ["dropoff", "droppedoff", "end", "ended", "completed"], content: :time },
   Column { names: ["from", "origin", "pickupaddress", "pickuplocation"], is_required: false },
   Column { names: ["to", "destination", "dropoffaddress", "dropofflocation"], is_required: false },
-  Column { names: ["canceled", "cancelled"], is_required: false },
+  Column { names: ["canceled", "cancelled"], content: :time, is_required: false },
 ]
 
 pub fn time_cells(row: Row) -> List<Text> { [1, 2, 3, 6].map(column => row.cells[column]) }
