@@ -143,3 +143,9 @@ test "a column of times is never taken for a trip's name or place" {
     }
   }
 }
+
+test "a mileage that's cut at its comma isn't read as its thousands" {
+  log = "time,odometer,note\n2026-06-01,48,213.4\n2026-06-02,49,001.0,"
+  parsed = Records { readings: log }.parse()
+  expect tenths(parsed) == [] and parsed.reading_problems.map(it => it.line) == [2, 3]
+}
