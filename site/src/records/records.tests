@@ -149,3 +149,21 @@ test "a mileage that's cut at its comma isn't read as its thousands" {
   parsed = Records { readings: log }.parse()
   expect tenths(parsed) == [] and parsed.reading_problems.map(it => it.line) == [2, 3]
 }
+
+type Tenths = Int where 0 <= it <= 9_999_998
+
+// The harm would be a reading that nobody wrote.
+test "a mileage with thousands marked is read whole, or else its line is named" (drawn: Tenths) {
+  (separator, quote) = (each(",", ";", "\t"), each("", "\""))
+  (spare, filler) = each(("", ""), (",", ","), (",note", ""), (",note", ","), (",note", ",ok"))
+  decimals = each(".{drawn % 10}", "")
+  written = "{quote}{(drawn / 10).with_commas()}{decimals}{quote}"
+  lines = ["time,odometer{spare}", "2026-06-01,@{filler}", "2036-06-01,999999.9{filler}"]
+  log = lines.join("\n").replace(",", separator).replace("@", written)
+  parsed = Records { readings: log }.parse()
+  if separator == "," and quote == "" and drawn >= 10_000 {
+    expect tenths(parsed) == [] and parsed.reading_problems.map(it => it.line) == [2]
+  } else {
+    expect tenths(parsed) == [if decimals == "" { drawn / 10 * 10 } else { drawn }, 9_999_999]
+  }
+}
