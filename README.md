@@ -14,7 +14,7 @@ A web page that lays out one ride-hailing car's month as a colored strip, by hou
 - **Hours** and **Miles**, or the F key, flip the axis.
 - The close-up shows the overlapping trip records under the colors that they became. Click a drive or a trip to see it there.
 
-Records are CSV, or cells copied from a spreadsheet. Readings need `time` and `odometer`, in miles. Trips need the times `accepted`, `pickup` and `dropoff`, and may have `trip`, `from` and `to`. A trip with no pickup is a canceled job, and the time that it ended goes under `dropoff` or `canceled`. A column headed `miles`, `mileage` or `reading` is taken for the odometer only if no heading has “odometer” in it. A line that can't be used is named and left out, as is a job that lasts a day or more, or a trip that repeats another.
+Records are CSV, or cells copied from a spreadsheet. Readings need `time` and `odometer`, in miles. Trips need the times `accepted`, `pickup` and `dropoff`, and may have `trip`, `from` and `to`. A trip with no pickup is a canceled job, and the time that it ended goes under `dropoff` or `canceled`. A column headed `miles`, `mileage` or `reading` is taken for the odometer only if no heading has “odometer” in it. A line that can't be used is named and left out, as is a job that lasts a day or more, a trip that repeats another, or a mileage that may have been cut at its comma, as `48,213` is in CSV unless it's quoted.
 
 If the odometer runs backward, as few readings as possible are left out. Where there's a choice, the lower ones are kept, but the first reading is the highest that fits. So a single mistyped mileage between two good ones never changes the total. A first reading that's too low, or a last one that's too high, can't be told from driving. It's kept, with a warning if no car could go that fast.
 

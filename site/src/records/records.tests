@@ -167,3 +167,10 @@ test "a mileage with thousands marked is read whole, or else its line is named" 
     expect tenths(parsed) == [if decimals == "" { drawn / 10 * 10 } else { drawn }, 9_999_999]
   }
 }
+
+test "a low mileage before a column of hundreds is read if it has its tenths" {
+  log = "time,odometer,range\n2026-06-01,48.0,213\n2026-06-02,90,171\n2026-06-03,170,91"
+  parsed = Records { readings: log }.parse()
+  expect tenths(parsed) == [480, 1700]
+  expect problems(parsed.reading_problems) == ["3: “90,171” could be one number or two."]
+}

@@ -2,6 +2,8 @@
 import csv
 import ./times { is_time }
 
+const digits = ascii_set("0123456789")
+
 // Something that's wrong with a line. Most such lines are left out, and the rest are just doubtful.
 pub data Problem { line: Size, message: Text, is_left_out: Bool = true }
 
@@ -25,7 +27,8 @@ pub data Sheet { rows: List<Row> = [], problems: List<Problem> = [] }
 
 // Text that has no headings is taken to have `columns` in order.
 pub fn Sheet.read(text: Str, columns: [Column]) -> Sheet {
-  Sheet { rows, problems } = split(text)
+  separator = csv.guess_separator(text)
+  Sheet { rows, problems } = split(text, separator)
   var sheet = Sheet { problems }
   first = rows.first() else return sheet
   has_headings = not first.cells.any(cell => is_time(cell))
@@ -40,10 +43,14 @@ pub fn Sheet.read(text: Str, columns: [Column]) -> Sheet {
   }
 
   for row in rows[if has_headings { 1 } else { 0 }..] {
-    // An unquoted 48,213.4 is two cells, and mustn't be read as 48.
     if (row.cells.find_last_where(cell => not cell.is_empty()) else 0) >= headings.size {
       sheet.problems.push(row.problem("It has more than {headings.size} cells."))
 
+      continue
+    }
+
+    if separator == ',' and cut_mileage(row, columns, places) is some(number) {
+      sheet.problems.push(row.problem("“{number}” could be one number or two."))
       continue
     }
 
@@ -54,11 +61,20 @@ pub fn Sheet.read(text: Str, columns: [Column]) -> Sheet {
   sheet
 }
 
+// An unquoted 48,213.4 is two cells, and mustn't be read as 48.
+fn cut_mileage(row: Row, columns: [Column], places: [Int?]) -> Text? {
+  place = try places[try columns.find_where(column => column.content == :mileage)]
+  (thousands, rest) = (try row.cells.get(place), try row.cells.get(place + 1))
+  is_cut = 1 <= thousands.size <= 3
+    and thousands.bytes.all(byte => digits.has(byte))
+    and rest.bytes.skip(0, digits) == 3
+  if is_cut { "{thousands},{rest}" } else { none }
+}
+
 fn cell_at(row: Row, place: Int?) -> Text? { try row.cells.get(try place) }
 
 // Each line is read by itself, so that a stray quote can't swallow the lines after it.
-fn split(text: Str) -> Sheet {
-  separator = csv.guess_separator(text)
+fn split(text: Str, separator: csv.Separator) -> Sheet {
   leniency = csv.Leniency { quotes: :allow_stray, trim_around_quotes: true }
   var sheet = Sheet {}
   for index, line in text.lines() {
