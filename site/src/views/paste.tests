@@ -85,3 +85,10 @@ test "the keyboard can leave a box without closing the dialog, and Clear empties
   tab.click("Clear")
   expect tab.value("Odometer readings") == "" and tab.value("Trip records") == ""
 }
+
+test "when a heading is missing, the button counts every line that would be lost" {
+  tab = open_morning()
+  tab.click("Paste records")
+  tab.type("Trip records", tab.value("Trip records").replace("accepted", "requested"))
+  expect tab.texts(css(".paste .primary")) == ["Draw it without 6 lines"]
+}
