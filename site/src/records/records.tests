@@ -174,3 +174,22 @@ test "a low mileage before a column of hundreds is read if it has its tenths" {
   expect tenths(parsed) == [480, 1700]
   expect problems(parsed.reading_problems) == ["3: “90,171” could be one number or two."]
 }
+
+type Damage = no_damage | bad_time | stray_quote | extra_cell | blank
+
+// The harm would be trips that go missing, and aren't owned up to.
+test "each line is a trip, or the headings, or is counted as left out" (damage: [Damage; 4]) {
+  headings = each("", "trip,accepted,pickup,dropoff", "trip,requested,pickup,dropoff")
+  lines = List.filled_by(damage.size, number => match damage[number] {
+    :no_damage => "T{number},@9:00,@9:05,@9:30"
+    :bad_time => "T{number},soon,later,never"
+    :stray_quote => "\"T{number},@9:00,@9:05,@9:30"
+    :extra_cell => "T{number},@9:00,@9:05,@9:30,,,,more"
+    :blank => ""
+  })
+
+  parsed = with_trips([headings] + lines)
+  unusable_headings = if headings.contains("requested") { 1 } else { 0 }
+  expect parsed.trips.size + parsed.lines_left_out()
+    == lines.count(line => not line.is_empty()) + unusable_headings
+}
