@@ -40,7 +40,7 @@ pub fn Records.parse(self) -> Parsed {
 }
 
 pub fn Parsed.lines_left_out(self) -> Int {
-  (@reading_problems + @trip_problems).count(it => it.is_left_out)
+  (@reading_problems + @trip_problems).filter(it => it.is_left_out).sum(it => it.lines_affected)
 }
 
 // Returns what someone should know before trusting figures from these records.

@@ -5,7 +5,8 @@ import ./times { is_time }
 const digits = ascii_set("0123456789")
 
 // Something that's wrong with a line. Most such lines are left out, and the rest are just doubtful.
-pub data Problem { line: Size, message: Text, is_left_out: Bool = true }
+// A missing heading is a problem of the first line, but it costs them all.
+pub data Problem { line: Size, message: Text, is_left_out: Bool = true, lines_affected: Size = 1 }
 
 pub type Content = words | time | mileage
 
@@ -36,8 +37,8 @@ pub fn Sheet.read(text: Str, columns: [Column]) -> Sheet {
   places = columns.map(column => find_column(headings, column))
   for index, column in columns {
     if column.is_required and places[index] is none {
-      sheet.problems.push(first.problem("No column is headed “{column.names[0]}”."))
-
+      message = "No column is headed “{column.names[0]}”."
+      sheet.problems.push(Problem { line: first.line, message, lines_affected: rows.size })
       return sheet
     }
   }
