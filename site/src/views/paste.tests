@@ -92,3 +92,15 @@ test "when a heading is missing, the button counts every line that would be lost
   tab.type("Trip records", tab.value("Trip records").replace("accepted", "requested"))
   expect tab.texts(css(".paste .primary")) == ["Draw it without 6 lines"]
 }
+
+test "a file is read however its lines end" {
+  tab = open_morning()
+  tab.click("Paste records")
+  for index, ending in ["\n", "\r\n", "\r"] {
+    name = "trips{index}.csv"
+    tab.add_file(name, "text/csv", "{trips}\nsoon\n".replace("\n", ending).bytes)
+    tab.drop_files(css(".sheet-field:last-child"), [name])
+    expect tab.texts(css(".sheet-field:last-child :is(.found, li)"))
+      == ["1 trip, 0 canceled", "Line 3: “soon” isn't a date and time."]
+  }
+}
