@@ -100,7 +100,9 @@ view SheetField(label: Str, edit text: Text, found: Str, problems: [Problem], ch
 
     contents = await Files.read_text(file)
     @is_unreadable = contents is none
-    if contents is some(read) { @text = read }
+
+    // The box shows a lone CR as a line break, so it has to be read as one too.
+    if contents is some(read) { @text = read.replace("\r\n", "\n").replace("\r", "\n") }
   }
 
   <uploads.DropZone class="sheet-field" on.files={for file in value { open_file(file) }}>
