@@ -29,8 +29,14 @@ pub fn Records.parse(self) -> Parsed {
   style = TimeStyle.guess(time_cells)
   found_readings = readings.read(reading_sheet.rows, style, edit reading_sheet.problems)
   found_trips = trips.read(trip_sheet.rows, style, edit trip_sheet.problems)
+  odometer: Odometer? = if found_readings.size < 2 {
+    none
+  } else {
+    Odometer.from_readings(found_readings) else panic("the readings that are kept are in order")
+  }
+
   Parsed {
-    odometer: if found_readings.size < 2 { none } else { Odometer.from_readings(found_readings) },
+    odometer,
     trips: found_trips,
     reading_problems: reading_sheet.problems.sorted_by(problem => problem.line),
     trip_problems: trip_sheet.problems.sorted_by(problem => problem.line),
