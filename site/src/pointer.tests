@@ -1,5 +1,6 @@
 import test_tabs { css, open_tab }
 import ./driving { drawn_at, figures, flip_to, open_morning, point, select_times, selected }
+import ./records/records { Records }
 
 with test_tabs
 
@@ -89,4 +90,12 @@ test "typed times that can't be selected are refused, with the reason" {
   expect tab.is_visible("There are no records for that time.")
   tab.click("Cancel")
   expect selected(tab) == everything
+}
+
+test "selecting the exact times that are already selected changes nothing" {
+  tab = driving.open_records(Records { readings: "2026-06-01 08:00:30,0\n2026-06-01 08:10:50,10" })
+  before = figures(tab)
+  tab.click(css("#period"))
+  tab.click("Select")
+  expect figures(tab) == before and tab.is_disabled("Select all")
 }
