@@ -99,3 +99,9 @@ test "selecting the exact times that are already selected changes nothing" {
   tab.click("Select")
   expect figures(tab) == before and tab.is_disabled("Select all")
 }
+
+test "a time can be typed to the second" {
+  tab = open_morning()
+  select_times(tab, "08:10", "08:10:36")
+  expect figures(tab) == "100.0% | 0.3 mi | 0.0 mi | 0.0 mi | 0.0 mi | 0.3 mi"
+}

@@ -7,7 +7,7 @@ import ../rules/span { Span }
 import ../state
 import ./icon_button { IconButton }
 
-const field_pattern = "%Y-%m-%dT%H:%M"
+const field_pattern = "%Y-%m-%dT%H:%M:%S"
 
 pub view Period() {
   var is_typing = false
@@ -58,8 +58,8 @@ view PeriodDialog(on.close) {
     <form on.submit={submit()}>
       <h2>"Select exact times"</h2>
       <p class="muted">"The records run from {format.period(state.looking.whole)}."</p>
-      <label>"Start" <input type="datetime-local" value={edit @from}/></label>
-      <label>"End" <input type="datetime-local" value={edit @to}/></label>
+      <label>"Start" <input type="datetime-local" step="1" value={edit @from}/></label>
+      <label>"End" <input type="datetime-local" step="1" value={edit @to}/></label>
       if not @complaint.is_empty() { <p class="alert danger" role="alert">{@complaint}</p> }
       <footer>
         <button type="button" on.click={on.close()}>"Cancel"</button>
