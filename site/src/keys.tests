@@ -44,3 +44,13 @@ test "keys that are meant for a dialog or a field leave the strip alone" {
   expect selected(tab) == "Mon Jun 1, 08:20 to 08:40"
   expect tab.attribute("Hours", "aria-pressed") == "true"
 }
+
+test "Escape closes one of the table's menus, and keeps the selection" {
+  tab = open_morning()
+  select_times(tab, "08:20", "08:40")
+  tab.click("Filter by Kind")
+  expect tab.count(css(".trips :popover-open")) == 1
+  tab.press("escape")
+  expect selected(tab) == "Mon Jun 1, 08:20 to 08:40"
+  expect tab.count(css(".trips :popover-open")) == 0
+}
