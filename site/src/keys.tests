@@ -54,3 +54,22 @@ test "Escape closes one of the table's menus, and keeps the selection" {
   expect selected(tab) == "Mon Jun 1, 08:20 to 08:40"
   expect tab.count(css(".trips :popover-open")) == 0
 }
+
+// The harm would be a selection that's lost to a key which was meant for something else.
+test "no shortcut reaches the strip from anything that pops up, and they work again after it" {
+  set_time_limit(2m)
+  tab = open_morning()
+  select_times(tab, "08:20", "08:40")
+  strip = css("#period, .close-up hgroup, .segmented [aria-pressed=true]")
+  before = tab.texts(strip)
+  for opener in ["Filter by Kind", "Columns", "Paste records", selected(tab)] {
+    tab.click(opener)
+    for command in commands.sorted_by(it => it.id == :escape) {
+      tab.press(command.keys.replace("plus", "+"))
+      expect tab.texts(strip) == before
+    }
+  }
+
+  tab.press_in("Columns", "escape")
+  expect selected(tab) == "Mon Jun 1, 08:00 to 11:20"
+}
