@@ -20,9 +20,12 @@ var listener = shortcuts.Listener()
 pub fn press(event: KeyEvent) {
   claim never uses Viewer.select except [perform]
 
-  if event.in_text_field { return }
+  if event.in_text_field or is_menu_open() { return }
   perform(@listener.press(event, commands) else return)
 }
+
+// The table's menus let their keys bubble up to the page. Tooltips and notices are popovers too.
+fn is_menu_open() -> Bool { not Window.find(".trips :popover-open", "").is_empty() }
 
 fn perform(chosen: Action) {
   claim if chosen == :flip {

@@ -73,3 +73,23 @@ test "no shortcut reaches the strip from anything that pops up, and they work ag
   tab.press_in("Columns", "escape")
   expect selected(tab) == "Mon Jun 1, 08:00 to 11:20"
 }
+
+test "a tooltip doesn't hold up the shortcuts" {
+  tab = open_morning()
+  tab.hover("Zoom in")
+  wait(1s)
+  expect tab.texts(css("[role=tooltip]")) == ["Zoom in"]
+  tab.press("f")
+  expect tab.attribute("Miles", "aria-pressed") == "true"
+}
+
+test "a notice doesn't hold up the shortcuts" {
+  tab = open_morning()
+  tab.set_storage_full(true)
+  tab.click("Paste records")
+  tab.type("Car (optional)", "Van 9")
+  tab.click("Draw the strip")
+  expect tab.is_visible("Dismiss")
+  tab.press("f")
+  expect tab.attribute("Miles", "aria-pressed") == "true"
+}
