@@ -45,3 +45,15 @@ test "the close-up leaves off the parking at a selection's end, and the lens poi
   expect shown(tab) == "Mon Jun 1, 09:35 to 10:25"
   expect tab.attribute(css(".lens"), "style") == "--left: 47.5%; --right: 72.5%;"
 }
+
+test "selecting in the close-up doesn't move it, at any zoom" {
+  tab = open_morning()
+  while tab.is_enabled("Zoom in") { tab.click("Zoom in") }
+  loop {
+    (before, is_widest) = (shown(tab), tab.is_disabled("Zoom out"))
+    drag(tab, 0.2, 0.4, strip: "#window")
+    expect shown(tab) == before
+    if is_widest { break }
+    tab.click("Zoom out")
+  }
+}
