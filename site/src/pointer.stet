@@ -40,14 +40,13 @@ pub fn move(event: PointerEvent, window: Span) {
   }
 }
 
-pub fn lift(event: PointerEvent, window: Span) {
-  if @drag is some(drag) and drag.pointer_id == event.id {
-    if not drag.has_moved { state.select(clicked(moment(event, window), window)) }
-    @drag = none
-
-    // The close-up holds still while it's the one that's being selected in.
-    if window == state.looking.whole { state.frame_selection() }
-  }
+// Returns false if this pointer wasn't the one that was selecting.
+pub fn lift(event: PointerEvent, window: Span) -> Bool {
+  pressed = @drag else return false
+  if pressed.pointer_id != event.id { return false }
+  if not pressed.has_moved { state.select(clicked(moment(event, window), window)) }
+  @drag = none
+  true
 }
 
 pub fn cancel() {

@@ -10,7 +10,7 @@ import ./placed { Placed, percentage }
 import ./selection { Readout, Selection }
 
 // `narrowest` is the share of the strip's width below which stretches share a column.
-pub view Strip(id: HtmlName, label: Str, window: Span, narrowest: F64) {
+pub view Strip(id: HtmlName, label: Str, window: Span, narrowest: F64, on.selected) {
   <div class="strip">
     <Days window={window}/>
     <div
@@ -18,7 +18,7 @@ pub view Strip(id: HtmlName, label: Str, window: Span, narrowest: F64) {
       id={id}
       on.pointerdown={pointer.press(event, window)}
       on.pointermove={pointer.move(event, window)}
-      on.pointerup={pointer.lift(event, window)}
+      on.pointerup={if pointer.lift(event, window) { on.selected() }}
       on.pointercancel={pointer.cancel()}
       on.pointerleave={pointer.leave()}
     >
