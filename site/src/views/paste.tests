@@ -104,3 +104,22 @@ test "a file is read however its lines end" {
       == ["1 trip, 0 canceled", "Line 3: “soon” isn't a date and time."]
   }
 }
+
+test "records that are being corrected outlast a reload" {
+  tab = open_morning()
+  paste(tab, readings, trips)
+  tab.reload()
+  tab.click("Paste records")
+  expect tab.value("Odometer readings") == readings and tab.value("Trip records") == trips
+}
+
+test "drawing the example keeps someone's own records" {
+  tab = driving.open_records(Records { readings, trips })
+  for button in ["Paste records", "Clear", "Fill in an example", "Draw the strip"] {
+    tab.click(button)
+  }
+
+  expect figures(tab).starts_with("48.3%")
+  tab.reload()
+  expect figures(tab) == answer
+}
