@@ -123,3 +123,25 @@ test "drawing the example keeps someone's own records" {
   tab.reload()
   expect figures(tab) == answer
 }
+
+// The harm would be typing that has to be done again.
+test "what's typed in any field is there again, however the dialog was left" {
+  set_time_limit(2m)
+  tab = open_morning()
+  tab.click("Paste records")
+  for field in ["Car (optional)", "Odometer readings", "Trip records"] {
+    for way_out in ["Close", "escape", "Sample month", "reload"] {
+      tab.click("Clear")
+      tab.type(field, "{field} {way_out}")
+      match way_out {
+        "escape" => tab.press_in("Close", "escape")
+        "reload" => tab.reload()
+        else => tab.click("Close")
+      }
+
+      if way_out == "Sample month" { tab.click(way_out) }
+      tab.click("Paste records")
+      expect tab.value(field) == "{field} {way_out}"
+    }
+  }
+}
