@@ -36,7 +36,7 @@ pub fn open_sample() { open_month(sample_month(@open.ledger.longest_wait)) }
 // Returns false, and changes nothing, if the records have too few readings to draw.
 pub fn open_records(records: Records) -> Bool {
   open_month(Month.read(records, @open.ledger.longest_wait) else return false)
-  @own_records.set(records)
+  if records != sample.morning() { @own_records.set(records) }
   true
 }
 

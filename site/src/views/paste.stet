@@ -1,4 +1,5 @@
 // The dialog in which someone gives the page their own records.
+import storage
 import uploads
 import extra/code_view { CodeField, Mark }
 import widgets/dialog
@@ -10,12 +11,21 @@ import ../state
 
 const problems_listed = 50
 
-// The draft outlasts the dialog, so that a stray click outside it loses nothing.
-var draft = Records {}
+// The draft outlasts the dialog and a reload, so that a stray click or key loses nothing.
+live kept_draft = storage.slot("draft", Records {}, area: :session)
+var draft: Records = @kept_draft.value
 var is_open = false
 
+// Saved records aren't kept twice, or forgetting them in one tab would leave a copy in another.
+task keep_draft {
+  restart on @draft, @is_open
+
+  unsaved = if @draft == state.saved_records { Records {} } else { @draft }
+  if unsaved != @kept_draft.value { @kept_draft.set(unsaved) }
+}
+
 pub fn open() {
-  if @draft.is_blank() { @draft = state.saved_records }
+  if @draft.is_blank() or @draft == sample.morning() { @draft = state.saved_records }
   @is_open = true
 }
 

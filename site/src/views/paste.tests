@@ -120,6 +120,8 @@ test "drawing the example keeps someone's own records" {
   }
 
   expect figures(tab).starts_with("48.3%")
+  tab.click("Paste records")
+  expect tab.value("Trip records") == trips
   tab.reload()
   expect figures(tab) == answer
 }
@@ -143,5 +145,22 @@ test "what's typed in any field is there again, however the dialog was left" {
       tab.click("Paste records")
       expect tab.value(field) == "{field} {way_out}"
     }
+  }
+}
+
+test "two tabs keep their own drafts, and forgetting in one leaves no copy of what was saved" {
+  (first, second) = (open_morning(), open_tab("/"))
+  paste(first, readings, trips)
+  paste(second, "half done", "")
+  first.click("Draw the strip")
+  second.reload()
+  expect figures(second) == answer
+  second.click("Paste records")
+  expect second.value("Odometer readings") == "half done"
+  second.click("Forget my records")
+  for tab in [first, second] {
+    tab.reload()
+    tab.click("Paste records")
+    expect tab.value("Odometer readings") == ""
   }
 }
