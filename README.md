@@ -11,6 +11,7 @@ A web page that lays out one ride-hailing car's month as a colored strip, by hou
 
 - It opens on a made-up sample month. **Paste records** takes your own, and has a short example. The last records of your own that were drawn are saved in the browser until you forget them, and what's typed but not yet drawn is kept until the tab is closed.
 - Drag along the strip, click a day, or click the dates to type exact times. The paid share, the longest empty drives and the trips all follow the selection.
+- The N and P keys select the next and the previous stretch of one color, as a click in the close-up does.
 - **Hours** and **Miles**, or the F key, flip the axis.
 - The close-up shows the overlapping trip records under the colors that they became. Click a drive or a trip to see it there.
 

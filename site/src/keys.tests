@@ -9,6 +9,25 @@ test "the arrows step through the days, and stop at the first" {
   expect selected(tab) == "Tue Jun 2, 00:00 to Wed Jun 3, 00:00"
 }
 
+test "N and P step through the stretches that a click would select, and stop at the ends" {
+  tab = open_morning()
+  for (keys, times) in [
+    ("n", "08:00 to 08:04"),
+    ("p", "08:00 to 08:04"),
+    ("n n", "08:10 to 08:40"),
+    ("p", "08:04 to 08:10"),
+    ("escape p", "10:20 to 11:20"),
+    ("n", "10:20 to 11:20"),
+  ] {
+    for key in keys.split(' ') { tab.press(key) }
+    expect selected(tab) == "Mon Jun 1, {times}"
+  }
+
+  select_times(tab, "09:30", "10:00")
+  tab.press("n")
+  expect selected(tab) == "Mon Jun 1, 09:20 to 09:40" and tab.is_visible("Parked 20 min")
+}
+
 test "a flip in the middle of a drag keeps the parked moment at which it began" {
   tab = open_morning()
   point(tab, 0.45)

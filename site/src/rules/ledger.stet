@@ -140,6 +140,17 @@ pub fn Ledger.run_at(self, moment: Int) -> Stretch {
   Stretch { ..found, span }
 }
 
+// Steps through the runs. If `span` isn't one of them, this is the first that it has any part of.
+pub fn Ledger.next_run(self, span: Span) -> Span {
+  first = @run_at(span.from).span
+  if first == span and span.to < @span().to { @run_at(span.to).span } else { first }
+}
+
+pub fn Ledger.previous_run(self, span: Span) -> Span {
+  last = @run_at(span.to - 1).span
+  if last == span and span.from > @span().from { @run_at(span.from - 1).span } else { last }
+}
+
 // Leaves off any parking at the two ends of `span`, unless that's all there is.
 pub fn Ledger.trimmed(self, span: Span) -> Span {
   active = @stretches_in(span).filter(it => not it.is_parked)
