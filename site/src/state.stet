@@ -2,7 +2,8 @@
 import storage
 import ./month { Month }
 import ./records/records { Records }
-import ./rules/drives
+import ./rules/drives { RankedDrive }
+import ./rules/ledger { Ledger }
 import ./rules/span { Span, hour }
 import ./rules/tally { Tally }
 import ./rules/viewer { Viewer }
@@ -27,6 +28,19 @@ pub live totals = Tally(@open.ledger, @looking.selection)
 pub live longest_drives =
   drives.longest(@open.ledger, @open.drives, @looking.selection, drives_listed)
 
+// A live value can't have a claim of its own. So each function that changes the records, the
+// selection or the axis claims this of the two that the page shows.
+spec fn are_figures_for(
+  ledger: Ledger,
+  selection: Span,
+  tally: Tally,
+  list: [RankedDrive],
+) -> Bool {
+  ledger.span().covers(selection)
+    and tally == Tally(ledger, selection)
+    and list == drives.longest(ledger, drives.empty_drives(ledger), selection, 5)
+}
+
 fn sample_month(longest_wait: Int) -> Month {
   Month.read(sample.month(), longest_wait) else panic("the sample has readings")
 }
@@ -48,6 +62,7 @@ pub fn forget_records() {
 fn open_month(take month: Month) {
   claim @open == month and @looking.axis == old @looking.axis
   claim @looking.whole == month.ledger.span() and @looking.selection == @looking.whole
+  claim are_figures_for(@open.ledger, @looking.selection, @totals, @longest_drives)
 
   @looking = month.first_view(@looking.axis)
   @open = month
@@ -56,18 +71,18 @@ fn open_month(take month: Month) {
 pub fn set_longest_wait(seconds: Int) {
   claim @open.ledger.longest_wait == seconds and @open.ledger.trips == old @open.ledger.trips
   claim @open.measured == old @open.measured and @looking == old @looking
+  claim if old @looking.whole == old @open.ledger.span() {
+    are_figures_for(@open.ledger, @looking.selection, @totals, @longest_drives)
+  }
 
   @open.set_longest_wait(seconds)
 }
 
-// A live value can't have a claim of its own, so the two that the page shows are pinned down here.
 pub fn select(span: Span) {
   spec ledger = old @open.ledger
   spec chosen = span.within(ledger.span())
   claim if old @looking.whole == ledger.span() and span.overlaps(ledger.span()) {
-    @looking.selection == chosen
-      and @totals == Tally(ledger, chosen)
-      and @longest_drives == drives.longest(ledger, drives.empty_drives(ledger), chosen, 5)
+    @looking.selection == chosen and are_figures_for(ledger, chosen, @totals, @longest_drives)
   }
 
   @looking.select(span)
@@ -97,6 +112,9 @@ pub fn flip() {
   claim @looking.axis != old @looking.axis
   claim @looking.selection == old @looking.selection and @looking.window == old @looking.window
   claim @open == old @open
+  claim if old @looking.whole == old @open.ledger.span() {
+    are_figures_for(@open.ledger, @looking.selection, @totals, @longest_drives)
+  }
 
   @looking.flip()
 }

@@ -10,7 +10,9 @@ import ./trips
 pub data Records { car: Text = "", readings: Text = "", trips: Text = "" }
 pub Records is Json
 
-pub fn Records.is_blank(self) -> Bool { @car.is_blank() and @readings.is_blank() and @trips.is_blank() }
+pub fn Records.is_blank(self) -> Bool {
+  @car.is_blank() and @readings.is_blank() and @trips.is_blank()
+}
 
 // There's no odometer unless at least two readings could be used.
 pub data Parsed {

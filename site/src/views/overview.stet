@@ -16,7 +16,13 @@ pub view Overview() {
         if pointer.clicks_select_days(state.looking.whole) { "a day." } else { "a stretch." }
       </p>
     </div>
-    <Strip id="whole" label="All the records" window={state.looking.whole} narrowest={0.006} on.selected={state.frame_selection()}/>
+    <Strip
+      id="whole"
+      label="All the records"
+      window={state.looking.whole}
+      narrowest={0.006}
+      on.selected={state.frame_selection()}
+    />
   </section>
 }
 
