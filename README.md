@@ -7,6 +7,17 @@ A web page that lays out one ride-hailing car's month as a colored strip, by hou
     stet test           # runs the tests (needs Chromium)
     stet release        # writes the site to site/dist
 
+## Open questions
+
+The spec doesn't settle these, and each can mislead. No claim rules any of them out.
+
+1. **Should a bad first or last reading stop the page?** It's kept. A last reading that's 1,000 miles too high, 13 hours after the one before, adds 1,000 unexplained miles with no warning of a jump. A mistyped year near either end stretches the strip, and can cost the good reading beside it. The page could instead ask about any end that's unlike the rest.
+2. **Should the paid share be shown when readings are far apart?** It is, with a caution from over 30 minutes. The sample's is 57.3%, but with a reading every 30 minutes it's 51.1%, with no caution. With one a day it's 50.0%, and unexplained miles fall from 5.7% to 1.7%. The page could caution sooner, or give a range.
+3. **Is a night with half a mile in it parked?** It isn't, if the tracker was quiet all night. So the drive home and the drive back are listed as one, after the evening's last trip. The page could count any long, slow gap as a stop.
+4. **Should a canceled job interrupt a stop?** It does, even after a minute. If that leaves no two hours on either side, two drives are listed as one. The stop could go by the odometer alone.
+5. **Should the page ask how dates and numbers are written?** It guesses. Day-first records with no day past the 12th are read as months apart, and `48.213` is 48 miles.
+6. **Does it need to take more than a month, or keep more than one car?** The work grows with the square of the trips. In Chromium, 1,200 took a second or two, 6,000 about ten, and 15,000 over a minute, on every visit once they're saved. New records replace the saved ones, and neither that, Clear nor Forget can be undone.
+
 ## Using it
 
 - It opens on a made-up sample month. **Paste records** takes your own, and has a short example. The last records of your own that were drawn are saved in the browser until you forget them, and what's typed but not yet drawn is kept until the tab is closed.
@@ -15,7 +26,9 @@ A web page that lays out one ride-hailing car's month as a colored strip, by hou
 - **Hours** and **Miles**, or the F key, flip the axis.
 - The close-up shows the overlapping trip records under the colors that they became. Click a drive or a trip to see it there.
 
-Records are CSV, or cells copied from a spreadsheet. Readings need `time` and `odometer`, in miles. Trips need the times `accepted`, `pickup` and `dropoff`, and may have `trip`, `from` and `to`. A trip with no pickup is a canceled job, and the time that it ended goes under `dropoff` or `canceled`. A column headed `miles`, `mileage` or `reading` is taken for the odometer only if no heading has “odometer” in it. A line that can't be used is named and left out, as is a job that lasts a day or more, a trip that repeats another, or a mileage that may have been cut at its comma, as `48,213` is in CSV unless it's quoted.
+Records are CSV, or cells copied from a spreadsheet. Readings need `time` and `odometer`, in miles. Trips need the times `accepted`, `pickup` and `dropoff`, and may have `trip`, `from` and `to`. A trip with no pickup is a canceled job, and the time that it ended goes under `dropoff` or `canceled`. A date and its time share one cell, and a reading with just a date is at midnight. A column headed `miles`, `mileage` or `reading` is taken for the odometer only if no heading has “odometer” in it.
+
+A line that can't be used is named and left out, as is a job that lasts a day or more, a trip that repeats another, or a mileage that may have been cut at its comma, as `48,213` is in CSV unless it's quoted.
 
 If the odometer runs backward, as few readings as possible are left out. Where there's a choice, the lower ones are kept, but the first reading is the highest that fits. So a single mistyped mileage between two good ones never changes the total. A first reading that's too low, or a last one that's too high, can't be told from driving. It's kept, with a warning if no car could go that fast.
 
@@ -32,7 +45,7 @@ Each second is in the first of these categories that fits, and so are the miles 
 | Cruising | The car is between two jobs that are at most an hour apart. The page lets you change that limit until it's reloaded. |
 | Unexplained | Any other time, such as the drive home. |
 
-The car is parked when it has no job, and its odometer stands still for five minutes or more.
+The car is parked when it has no job, and is between two equal readings that are five minutes or more apart. The estimates below count as readings, so with one reading a day, parked time is a guess too.
 
 An empty drive ends at a pickup, or when the car parks for two hours. The trip that led to it is the last one to drop off a passenger, and if several did so together, the last of them to be accepted. A trip whose pickup and drop-off have the same time carried nobody, so it neither ends a drive nor leads to one.
 
@@ -52,14 +65,14 @@ These hold for any readings and trips that were accepted, in any call that retur
 - Every empty drive is found once, and begins and ends where the rule says. A mile is in a drive just when nobody's aboard.
 - Each drive names the last trip to drop off before it, and the one whose pickup ends it, or none if there isn't one. It follows a long stop just when the car had been parked for two hours. Which trip it names when several tie is only tested.
 - A selection's list has its five longest drives, by their selected miles, or all of them if there are fewer. They're longest first, none is there twice, and a tie goes to the earlier.
-- The totals and that list are worked out for the current selection, from all the readings and trips that were accepted in the open records. Changing the cruising limit keeps the records and the selection, and finds the drives again. That the right records are opened is only tested.
+- After records are opened, a selection is made, the axis is flipped or the cruising limit is changed, the totals and that list are those of the current selection, from all the readings and trips that were accepted. Changing the cruising limit keeps the records and the selection, and finds the drives again. That the right records are opened is only tested.
 
 ### Checked as it runs
 
 A mistake in either of these would stop the step with an error, and not show a wrong figure.
 
 - The estimated odometer never runs backward. Each estimate is checked against the one before it on every call, and the rest is proved from that.
-- The selection is inside the records whenever it's added up. Tests also check after each event that the strip spans just the open records, which the proof about the current selection takes as given.
+- The selection is inside the records whenever it's added up. Tests also check after each event that the strip spans just the open records, which the proofs about the current selection take as given.
 
 ### Only tested
 
@@ -68,7 +81,8 @@ These are compared with slow, plain models on generated records. Most of the mod
 - Which readings are kept, and which lines are named as out of step.
 - Which category gets the miles between sparse readings. The split between duty and time off has to be exact, and the odometer within 0.3 mile after each step.
 - The times in the summary, each trip's miles and kind in the table, that a selection lists the trips accepted in it, and the miles by drop-off.
-- That well-formed text is read back whole, and that each color's area matches its miles or hours.
+- That every line of trips is used or counted as left out, and that a mileage with a comma is read whole or named.
+- That well-formed text and typed times are read back whole, and that each color's area matches its miles or hours.
 
 These are tested on examples alone.
 
