@@ -57,3 +57,11 @@ pub fn drawn_at(tab: BrowserTab, target: Str, strip: Str = "#whole") -> (F64, F6
   left = (box.x - frame.x) / frame.width
   ((100.0 * left).round(), (100.0 * (left + box.width / frame.width)).round())
 }
+
+// Makes records of lines in which "@" stands for the example morning's date.
+pub fn records_of(readings: List<Text>, trips: List<Text>) -> Records {
+  Records {
+    readings: readings.join("\n").replace("@", "2026-06-01 "),
+    trips: trips.join("\n").replace("@", "2026-06-01 "),
+  }
+}
