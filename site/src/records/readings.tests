@@ -1,4 +1,5 @@
-import ../rules/span { day }
+import ../format
+import ../rules/span { day, minute }
 
 // With so few values, drawn readings often share a moment or a mileage, or repeat outright.
 type Digit = Int where 0 <= it <= 9
@@ -74,4 +75,119 @@ test "a mistyped mileage between two good ones never changes the total" (
 test "a digit that's missing from the second reading doesn't cost the first" {
   (kept, named) = sift([(0, 48213), (1, 4822), (2, 48240), (3, 48260)])
   expect kept.map(it => it.tenths / 10) == [48213, 48240, 48260] and named == [2]
+}
+
+// These are at each limit from one another, just past it and far past it.
+const odd_moments: List<Int> = [
+  0,
+  minute,
+  10 * minute,
+  4 * hour,
+  13 * hour,
+  day,
+  181 * day,
+  361 * day + minute,
+  13_000 * day,
+]
+
+const odd_tenths: List<Int> = [0, 10, 40, 260, 270, 5000, 5010, 5011, 50_000, 9_999_999]
+
+fn odd_reading(line: Line) -> Reading {
+  Reading { moment: odd_moments[line.date % odd_moments.size], tenths: odd_tenths[line.miles] }
+}
+
+fn read_back(readings: [Reading]) -> (List<Reading>, List<Problem>) {
+  rows = List.filled_by(readings.size, index => {
+    Reading { moment, tenths } = readings[index]
+    Row { line: index + 1, cells: [format.stamp("%F %R", moment), format.decimal(tenths)] }
+  })
+
+  var problems = List<Problem>()
+  kept = read(rows, TimeStyle {}, edit problems)
+  (kept, problems.sorted_by(it => it.line))
+}
+
+// No car goes over 150 mph, but an odometer may show only whole miles.
+fn is_too_fast(from: Reading, to: Reading) -> Bool {
+  F64((to.tenths - from.tenths) / 10) > 1.0 + 150.0 * F64(to.moment - from.moment) / 3600.0
+}
+
+// README.md's rules, in their order, for readings that all differ. Returns those that are kept, and
+// some words from what's said of each one that's named.
+fn slowly_sifted(readings: [Reading]) -> (List<Reading>, Map<Reading, Text>) {
+  var said = Map<Reading, Text>()
+  strays = readings.filter(one => {
+    readings.all(other => other == one or (other.moment - one.moment).abs() > 180 * 86_400)
+  })
+
+  near = readings.filter(it => readings.size - strays.size < 2 or not strays.has(it))
+  var kept = rising_runs(near).min_by(run => rank(run)) else panic("the empty run rises")
+  for it in readings {
+    if not kept.has(it) {
+      said[it] = if near.has(it) { "out of step" } else { "180 days" }
+    }
+  }
+
+  if kept.size >= 3 and is_too_fast(kept[0], kept[1]) { said[kept.remove(0)] = "first reading" }
+  if kept.size >= 3 and is_too_fast(kept[kept.size - 2], kept[kept.size - 1]) {
+    said[kept.remove(kept.size - 1)] = "last reading"
+  }
+
+  for index in 1..kept.size {
+    (from, to) = (kept[index - 1], kept[index])
+    if is_too_fast(from, to) {
+      said[to] = "It jumps"
+    } else if to.tenths - from.tenths > 5000 {
+      if index == 1 { said[from] = "may be mistyped" }
+      if index == kept.size - 1 { said[to] = "may be mistyped" }
+    }
+  }
+
+  (kept, said)
+}
+
+test "wild dates and mileages are kept, left out and doubted as the rules say" (drawn: [Line?; 7]) {
+  readings = drawn.filter_map(it => it).map(odd_reading)
+  (kept, problems) = read_back(readings)
+  first_lines = List
+    .filled_by(readings.size, index => index + 1)
+    .filter(line => not readings[..line - 1].has(readings[line - 1]))
+  (expected, said) = slowly_sifted(first_lines.map(line => readings[line - 1]))
+  expect kept.size == expected.size
+  if kept.size < 2 { return }
+
+  expect kept == expected
+  expect problems.map(it => Int(it.line)) == first_lines.filter(it => said.has(readings[it - 1]))
+  for problem in problems {
+    reading = readings[problem.line - 1]
+    expect problem.message.contains(said.get(reading) else panic("it's named"))
+    expect problem.is_left_out == not kept.has(reading)
+  }
+}
+
+type Typo = digit_too_many | digit_too_few | earlier_year | later_year
+
+// The harm would be a month that's wrecked by one slip, or a good reading that's blamed for it.
+test "a wild typo costs just its own line, wherever it is" (
+  gains: Gains,
+  place: Digit,
+  typo: Typo,
+) {
+  good = List.filled_by(gains.size + 1, index => Reading {
+    moment: 20_000 * day + index * 10 * minute,
+    tenths: 481_000 + 10 * (index + gains[..index].sum()),
+  })
+
+  at = place % good.size
+  var typed = copy good, others = copy good
+  others.remove(at)
+  match typo {
+    :digit_too_many => typed[at].tenths *= 10
+    :digit_too_few => typed[at].tenths /= 10
+    :earlier_year => typed[at].moment -= 365 * day
+    :later_year => typed[at].moment += 365 * day
+  }
+
+  (kept, problems) = read_back(typed)
+  expect kept == others and problems.map(it => Int(it.line)) == [at + 1]
 }
