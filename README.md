@@ -11,12 +11,31 @@ A web page that lays out one ride-hailing car's month as a colored strip, by hou
 
 The spec doesn't settle these, and each can mislead. No claim rules any of them out.
 
-1. **Should a bad first or last reading stop the page?** It's kept. A last reading that's 1,000 miles too high, 13 hours after the one before, adds 1,000 unexplained miles with no warning of a jump. A mistyped year near either end stretches the strip, and can cost the good reading beside it. The page could instead ask about any end that's unlike the rest.
 2. **Should the paid share be shown when readings are far apart?** It is, with a caution from over 30 minutes. The sample's is 57.3%, but with a reading every 30 minutes it's 51.1%, with no caution. With one a day it's 50.0%, and unexplained miles fall from 5.7% to 1.7%. The page could caution sooner, or give a range.
 3. **Is a night with half a mile in it parked?** It isn't, if the tracker was quiet all night. So the drive home and the drive back are listed as one, after the evening's last trip. The page could count any long, slow gap as a stop.
 4. **Should a canceled job interrupt a stop?** It does, even after a minute. If that leaves no two hours on either side, two drives are listed as one. The stop could go by the odometer alone.
 5. **Should the page ask how dates and numbers are written?** It guesses. Day-first records with no day past the 12th are read as months apart, and `48.213` is 48 miles.
 6. **Does it need to take more than a month, or keep more than one car?** The work grows with the square of the trips. In Chromium, 1,200 took a second or two, 6,000 about ten, and 15,000 over a minute, on every visit once they're saved. New records replace the saved ones, and neither that, Clear nor Forget can be undone.
+
+## Rules for imperfect records, and their limits
+
+### Mistyped readings
+
+The records can't always show a typo, so these simple rules apply, in this order. Each reading that's left out is named in the dialog, with its reason, unless it repeats another.
+
+1. A reading that's over 180 days from every other is left out, unless fewer than two would remain.
+2. If the odometer runs backward, as few readings as possible are left out. Where there's a choice, the lower ones are kept, but the first reading is the highest that fits.
+3. The first reading is left out if it makes an impossible jump with the second, which is one at over 150 mph. Then the last is treated likewise. Each is done once, and only if two would remain. Any other jump stays, with a warning.
+4. If the first two or the last two that remain are over 500 miles apart, and that isn't a jump, the end one is kept. Its line is named, and a caution says that it may be mistyped.
+
+These typos still get through:
+
+- A first reading that's too low, or a last one that's too high, if it's within 500 miles of its neighbor and a car could have gone that far. It changes the total, with no warning.
+- A wrong mileage that's still in step with those around it. It moves miles from one time to another. If it's the second or the last but one, and makes a jump with the end, the good end is left out in its place, and the total loses the miles between them.
+- A wrong date that's within 180 days of any other reading, as with a wrong month, or the same wrong year on two lines. Near an end it can stretch the strip, and cost a good reading.
+- Two wild mileages in a row at one end. At least one of them stays, with a warning.
+
+`48.213` is read as 48.2 miles.
 
 ## Using it
 
@@ -29,8 +48,6 @@ The spec doesn't settle these, and each can mislead. No claim rules any of them 
 Records are CSV, or cells copied from a spreadsheet. Readings need `time` and `odometer`, in miles. Trips need the times `accepted`, `pickup` and `dropoff`, and may have `trip`, `from` and `to`. A trip with no pickup is a canceled job, and the time that it ended goes under `dropoff` or `canceled`. A date and its time share one cell, and a reading with just a date is at midnight. A column headed `miles`, `mileage` or `reading` is taken for the odometer only if no heading has “odometer” in it.
 
 A line that can't be used is named and left out, as is a job that lasts a day or more, a trip that repeats another, or a mileage that may have been cut at its comma, as `48,213` is in CSV unless it's quoted.
-
-If the odometer runs backward, as few readings as possible are left out. Where there's a choice, the lower ones are kept, but the first reading is the highest that fits. So a single mistyped mileage between two good ones never changes the total. A first reading that's too low, or a last one that's too high, can't be told from driving. It's kept, with a warning if no car could go that fast.
 
 Times look like `2026-06-01 18:05` or `6/1/2026 6:05 PM`. The month comes first unless the dates show otherwise. Across a clock change, give times with offsets, as in `2026-11-01T01:30-05:00`. They're all shown at the first offset given.
 
@@ -53,8 +70,9 @@ An empty drive ends at a pickup, or when the car parks for two hours. The trip t
 
 ### Proved
 
-These hold for any readings and trips that were accepted, in any call that returns. They stop at the values that the views are given, since no claim can say what's drawn. The claims are in site/src/rules, month.stet, state.stet, keys.stet and views/overview.stet. Those about the page's state rest on Stet's experimental model of a page.
+These hold for any readings and trips that were accepted, in any call that returns. They stop at the values that the views are given, since no claim can say what's drawn. The claims are in site/src/rules, records/readings.stet, month.stet, state.stet, keys.stet and views/overview.stet. Those about the page's state rest on Stet's experimental model of a page.
 
+- Each reading that's left out by the rules for mistyped readings has its line named. Which ones those are, and that the dialog lists them, is only tested.
 - Every mile is in exactly one category. The stretches cover the records with no gap or overlap, and each has the table's category for all of its seconds.
 - In any selection, the four categories add up to the odometer's difference, to the tenth of a mile that's shown. Their shares add up to 100%, and each is within 0.1 point.
 - A mile with any passenger aboard counts once as carrying. Each category's total equals a count that goes through the selection a second at a time.
@@ -78,7 +96,7 @@ A mistake in either of these would stop the step with an error, and not show a w
 
 These are compared with slow, plain models on generated records. Most of the models are in site/src/rules/plain.tests.
 
-- Which readings are kept, and which lines are named as out of step.
+- Which readings are kept or doubted, and the reason that each line is given.
 - Which category gets the miles between sparse readings. The split between duty and time off has to be exact, and the odometer within 0.3 mile after each step.
 - The times in the summary, each trip's miles and kind in the table, that a selection lists the trips accepted in it, and the miles by drop-off.
 - That every line of trips is used or counted as left out, and that a mileage with a comma is read whole or named.

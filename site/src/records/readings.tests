@@ -16,7 +16,7 @@ fn sift(lines: [(Int, Int)]) -> (List<Reading>, List<Int>) {
 
   var problems = List<Problem>()
   kept = read(rows, TimeStyle {}, edit problems)
-  (kept, problems.filter(it => it.is_left_out).map(it => Int(it.line)).sorted())
+  (kept, problems.filter(it => it.is_left_out()).map(it => Int(it.line)).sorted())
 }
 
 // Tries every choice of readings, and returns those that go forward in time and never backward.
@@ -161,7 +161,7 @@ test "wild dates and mileages are kept, left out and doubted as the rules say" (
   for problem in problems {
     reading = readings[problem.line - 1]
     expect problem.message.contains(said.get(reading) else panic("it's named"))
-    expect problem.is_left_out == not kept.has(reading)
+    expect problem.is_left_out() == not kept.has(reading)
   }
 }
 

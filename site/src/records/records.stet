@@ -48,7 +48,7 @@ pub fn Records.parse(self) -> Parsed {
 }
 
 pub fn Parsed.lines_left_out(self) -> Int {
-  (@reading_problems + @trip_problems).filter(it => it.is_left_out).sum(it => it.lines_affected)
+  (@reading_problems + @trip_problems).filter(it => it.is_left_out()).sum(it => it.lines_affected)
 }
 
 // Returns what someone should know before trusting figures from these records.
@@ -57,13 +57,19 @@ pub fn Parsed.cautions(self) -> List<Text> {
   odometer = @odometer else return cautions
   outside = @trips.count(trip => not odometer.span().covers(trip.job()))
   left_out = @lines_left_out()
-  jumps = @reading_problems.count(problem => not problem.is_left_out)
+  jumps = @reading_problems.count(problem => problem.verdict == :jump)
   if left_out > 0 {
     cautions.push("{left_out.with_noun("line was", "lines were")} left out.")
   }
 
   if jumps > 0 {
     cautions.push("The odometer makes {jumps.with_noun("impossible jump", "impossible jumps")}.")
+  }
+
+  for problem in @reading_problems {
+    if problem.verdict == :far_end {
+      cautions.push("The reading on line {problem.line} may be mistyped.")
+    }
   }
 
   if @trips.is_empty() {

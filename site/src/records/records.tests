@@ -35,11 +35,41 @@ test "readings may be unsorted or repeated, but a moment keeps just one" {
   expect problems(parsed.reading_problems) == ["5: It's out of step with the readings around it."]
 }
 
-test "an impossible jump is kept, and pointed out" {
-  parsed = hourly(["100", "120", "1400"])
-  expect tenths(parsed) == [1000, 1200, 14000]
+test "an impossible jump that's not at an end is kept, and pointed out" {
+  parsed = hourly(["100", "120", "1400", "1420"])
+  expect tenths(parsed) == [1000, 1200, 14000, 14200]
   expect problems(parsed.reading_problems)
     == ["3: It jumps 1,280 miles, which is faster than a car can go."]
+}
+
+test "each end loses one reading at most, and the first is judged first" {
+  twice = hourly(["0", "1000", "2000", "3000", "4000"])
+  expect tenths(twice) == [10000, 20000, 30000]
+  expect twice.cautions()[..2]
+    == ["2 lines were left out.", "The odometer makes 2 impossible jumps."]
+  expect tenths(hourly(["0", "1000", "2000"])) == [10000, 20000]
+}
+
+// The records can't show which of the two is wrong.
+test "a second reading that's too high, but still in step, costs the first" {
+  parsed =
+    Records { readings: "2026-06-01 08:00,100\n2026-06-01 08:01,109\n2026-06-01 08:30,110" }.parse()
+  expect tenths(parsed) == [1090, 1100] and parsed.reading_problems.map(it => it.line) == [1]
+}
+
+test "a reading is a stray from a second over 180 days, even if it's pasted twice" {
+  for (time, kept) in [("2026-11-29 00:00:00", 3), ("2026-11-29 00:00:01", 2)] {
+    log = "2026-06-01,10\n2026-06-02,20\n{time},30\n{time},30"
+    parsed = Records { readings: log }.parse()
+    expect tenths(parsed).size == kept and parsed.lines_left_out() == 3 - kept
+  }
+}
+
+test "two readings that are far apart both stay, and are both doubted" {
+  parsed = Records { readings: "2026-06-01,100\n2027-06-01,600.1" }.parse()
+  expect tenths(parsed) == [1000, 6001] and parsed.lines_left_out() == 0
+  expect parsed.cautions()[..2]
+    == ["The reading on line 1 may be mistyped.", "The reading on line 2 may be mistyped."]
 }
 
 type Digit = Int where 0 <= it <= 9

@@ -4,9 +4,15 @@ import ./times { is_time }
 
 const digits = ascii_set("0123456789")
 
-// Something that's wrong with a line. Most such lines are left out, and the rest are just doubtful.
-// A missing heading is a problem of the first line, but it costs them all.
-pub data Problem { line: Size, message: Text, is_left_out: Bool = true, lines_affected: Size = 1 }
+// A reading is kept, but doubted, if it makes an impossible jump or is an end that's far from the
+// rest.
+pub type Verdict = left_out | jump | far_end
+
+// Something that's wrong with a line. A missing heading is a problem of the first line, but it
+// costs them all.
+pub data Problem { line: Size, message: Text, verdict: Verdict = :left_out, lines_affected: Size = 1 }
+
+pub fn Problem.is_left_out(self) -> Bool { @verdict == :left_out }
 
 pub type Content = words | time | mileage
 

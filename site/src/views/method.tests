@@ -20,7 +20,8 @@ test "a shorter limit makes the long gap unexplained, and keeps the selection" {
 }
 
 test "sparse readings, jumps and lines that were left out are owned up to" {
-  readings = "2026-06-01 08:00,0\nbad\n2026-06-01 11:00,60\n2026-06-01 11:01,90"
+  readings =
+    "2026-06-01 08:00,0\nbad\n2026-06-01 11:00,60\n2026-06-01 11:01,90\n2026-06-01 11:02,90"
   tab = open_records(Records { ..sample.morning(), readings })
   for caution in [
     "1 line was left out.",

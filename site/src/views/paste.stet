@@ -146,7 +146,7 @@ view SheetField(label: Str, edit text: Text, found: Str, problems: [Problem], ch
 view ProblemList(problems: [Problem]) {
   <ul class="problems">
     for problem in listed(problems) key problem.line {
-      <li class={if problem.is_left_out { "danger" } else { "warning" }}>
+      <li class={if problem.is_left_out() { "danger" } else { "warning" }}>
         "Line {problem.line}: {problem.message}"
       </li>
     }
