@@ -100,3 +100,10 @@ test "a last reading that's just 500 miles on isn't doubted" {
   expect tab.texts(css(".total strong")) == ["507.0 mi"]
   expect named.is_empty() and not cautions(tab).contains("mistyped")
 }
+
+test "the miles between readings over six minutes apart are called rough" {
+  (tab, _) = with_one_trip(["@08:00,100", "@08:06,102", "@08:21,107", "@08:26,110"])
+  expect figures(tab) == "33.0% | 3.3 mi | 3.3 mi | 0.0 mi | 3.4 mi | 10.0 mi"
+  expect cautions(tab)
+    == "5.0 mi fall between readings over 6 min apart, so their split is only a rough estimate."
+}
