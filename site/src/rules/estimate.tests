@@ -115,14 +115,16 @@ test "no ride is credited with over 60 mph, unless the car averaged that" (grid:
   }
 }
 
-test "the miles that are called rough are those between sparse readings" (grid: Grid) {
-  readings = grid.odometer().readings
+test "the miles that are called rough are those between readings over six minutes apart" (
+  grid: Grid,
+) {
+  measured = thinned(grid, each(1, 2, 4))
   var expected = 0
-  for index in 1..readings.size {
-    (start, end) = (readings[index - 1], readings[index])
-    if end.moment - start.moment > 30 * minute { expected += end.tenths - start.tenths }
+  for index in 1..measured.readings.size {
+    (start, end) = (measured.readings[index - 1], measured.readings[index])
+    if end.moment - start.moment > 6 * minute { expected += end.tenths - start.tenths }
   }
 
-  ledger = resolve(grid.odometer(), grid.trips(), grid.longest_wait())
-  expect sparse_distance(grid.odometer(), ledger, ledger.span()) == expected
+  ledger = resolve(measured, grid.trips(), grid.longest_wait())
+  expect sparse_distance(measured, ledger, ledger.span()) == expected
 }

@@ -1,3 +1,4 @@
+import ../month { Month }
 import ../rules/estimate { resolve }
 import ../rules/span { hour }
 import ../rules/tally { Tally }
@@ -27,4 +28,17 @@ test "the miles carried are short by under half a percent for each minute betwee
   ledger = resolve(parsed.odometer else panic("the sample has readings"), parsed.trips, hour)
   shortfall = driver.carried - Tally(ledger, ledger.span()).carrying
   expect 0 <= shortfall * 200 < minutes * driver.carried
+}
+
+// The harm would be a manager who trusts a share that's well out.
+test "however often the tracker reports, the share is within two points or is called rough" {
+  minutes = each(2, 5, 6, 7, 10, 15, 20, 30, 31, 60, 1440)
+  driver = drive_a_month()
+  records = Records { ..month(), readings: tracker_log(driver.odometer, minutes * minute) }
+  opened = Month.read(records, hour) else panic("the sample has readings")
+  tally = Tally(opened.ledger, opened.ledger.span())
+  is_close = (driver.carried - tally.carrying).abs() * 50 <= tally.total()
+  is_called_rough = opened.cautions().any(caution => caution.contains("rough"))
+  expect is_close or is_called_rough
+  expect is_called_rough == (minutes > 6)
 }
