@@ -11,7 +11,6 @@ A web page that lays out one ride-hailing car's month as a colored strip, by hou
 
 The spec doesn't settle these, and each can mislead. No claim rules any of them out.
 
-2. **Should the paid share be shown when readings are far apart?** It is, with a caution from over 30 minutes. The sample's is 57.3%, but with a reading every 30 minutes it's 51.1%, with no caution. With one a day it's 50.0%, and unexplained miles fall from 5.7% to 1.7%. The page could caution sooner, or give a range.
 3. **Is a night with half a mile in it parked?** It isn't, if the tracker was quiet all night. So the drive home and the drive back are listed as one, after the evening's last trip. The page could count any long, slow gap as a stop.
 4. **Should a canceled job interrupt a stop?** It does, even after a minute. If that leaves no two hours on either side, two drives are listed as one. The stop could go by the odometer alone.
 5. **Should the page ask how dates and numbers are written?** It guesses. Day-first records with no day past the 12th are read as months apart, and `48.213` is 48 miles.
@@ -36,6 +35,12 @@ These typos still get through:
 - Two wild mileages in a row at one end. At least one of them stays, with a warning.
 
 `48.213` is read as 48.2 miles.
+
+### Readings that are far apart
+
+The split is an estimate between readings. The car is taken to keep a steady speed. Where readings are over 30 minutes apart, time on duty gets the miles first, at up to 60 mph. A car that averaged more than that keeps its steady speed.
+
+A caution counts the miles between readings that are over 6 minutes apart, and says that their split is rough. Closer readings get none, but aren't exact either. The sample's true paid share is 58.7%. It shows 58.5% with a reading every minute, 57.3% at five minutes, 56.0% at ten and 51.1% at thirty.
 
 ## Using it
 
@@ -62,11 +67,9 @@ Each second is in the first of these categories that fits, and so are the miles 
 | Cruising | The car is between two jobs that are at most an hour apart. The page lets you change that limit until it's reloaded. |
 | Unexplained | Any other time, such as the drive home. |
 
-The car is parked when it has no job, and is between two equal readings that are five minutes or more apart. The estimates below count as readings, so with one reading a day, parked time is a guess too.
+The car is parked when it has no job, and is between two equal readings that are five minutes or more apart. The estimates above count as readings, so with one reading a day, parked time is a guess too.
 
 An empty drive ends at a pickup, or when the car parks for two hours. The trip that led to it is the last one to drop off a passenger, and if several did so together, the last of them to be accepted. A trip whose pickup and drop-off have the same time carried nobody, so it neither ends a drive nor leads to one.
-
-**The split is an estimate between readings.** The car is taken to keep a steady speed. Where readings are over 30 minutes apart, time on duty gets the miles first, at up to 60 mph, and the page says that the split is rough. A car that averaged more than that keeps its steady speed. On the sample, readings five minutes apart undercount the miles carried by 2.3%, and one minute apart by 0.3%.
 
 ### Proved
 
@@ -98,6 +101,7 @@ These are compared with slow, plain models on generated records. Most of the mod
 
 - Which readings are kept or doubted, and the reason that each line is given.
 - Which category gets the miles between sparse readings. The split between duty and time off has to be exact, and the odometer within 0.3 mile after each step.
+- The miles that are called rough.
 - The times in the summary, each trip's miles and kind in the table, that a selection lists the trips accepted in it, and the miles by drop-off.
 - That every line of trips is used or counted as left out, and that a mileage with a comma is read whole or named.
 - That well-formed text and typed times are read back whole, and that each color's area matches its miles or hours.

@@ -2,7 +2,7 @@ import ./format
 import ./records/records { Records }
 import ./rules/axis { Axis }
 import ./rules/drives { EmptyDrive, empty_drives }
-import ./rules/estimate { resolve, sparse_distance, sparse_gap }
+import ./rules/estimate { resolve, rough_distance, rough_gap }
 import ./rules/ledger { Ledger }
 import ./rules/odometer { Odometer }
 import ./rules/span { Span, hour }
@@ -46,10 +46,10 @@ pub fn Month.set_longest_wait(edit self, seconds: Int) {
 
 pub fn Month.cautions(self) -> List<Text> {
   var cautions = @record_cautions
-  sparse = sparse_distance(@measured, @ledger, @ledger.span())
-  if sparse > 0 {
+  rough = rough_distance(@measured, @ledger, @ledger.span())
+  if rough > 0 {
     cautions.push(
-      "{format.miles(sparse)} fall between readings over {format.duration(sparse_gap)} apart, "
+      "{format.miles(rough)} fall between readings over {format.duration(rough_gap)} apart, "
         + "so their split is only a rough estimate."
     )
   }

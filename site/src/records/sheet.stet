@@ -10,7 +10,12 @@ pub type Verdict = left_out | jump | far_end
 
 // Something that's wrong with a line. A missing heading is a problem of the first line, but it
 // costs them all.
-pub data Problem { line: Size, message: Text, verdict: Verdict = :left_out, lines_affected: Size = 1 }
+pub data Problem {
+  line: Size,
+  message: Text,
+  verdict: Verdict = :left_out,
+  lines_affected: Size = 1,
+}
 
 pub fn Problem.is_left_out(self) -> Bool { @verdict == :left_out }
 

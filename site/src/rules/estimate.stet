@@ -9,7 +9,10 @@ import ./trip { Trip }
 const seconds_a_tenth = 6
 
 // Readings that are further apart than this say little about any one trip.
-pub const sparse_gap = 30 * minute
+const sparse_gap = 30 * minute
+
+// The split is already rough from here, since rides are faster than the driving around them.
+pub const rough_gap = 6 * minute
 
 pub fn resolve(measured: Odometer, take trips: List<Trip>, longest_wait: Int) -> Ledger {
   claim result.trips == trips and result.longest_wait == longest_wait
@@ -69,12 +72,12 @@ fn split_by_duty(span: Span, shifts: [Span]) -> (Int, Int) {
   (on_duty, span.seconds() - on_duty)
 }
 
-// Returns how much of the distance in `span` was driven between readings that are far apart.
-pub fn sparse_distance(measured: Odometer, ledger: Ledger, span: Span) -> Int {
+// Returns how much of the distance in `span` was driven between readings over `rough_gap` apart.
+pub fn rough_distance(measured: Odometer, ledger: Ledger, span: Span) -> Int {
   var tenths = 0
   for index in 1..measured.readings.size {
     gap = Span { from: measured.readings[index - 1].moment, to: measured.readings[index].moment }
-    if gap.seconds() > sparse_gap { tenths += ledger.odometer.distance(gap.within(span)) }
+    if gap.seconds() > rough_gap { tenths += ledger.odometer.distance(gap.within(span)) }
   }
 
   tenths

@@ -30,9 +30,12 @@ test "between close readings, the drive home isn't credited to the last ride" {
   expect totals(ledger) == [50, 0, 0, 100]
 }
 
-test "only the miles between readings over half an hour apart are sparse" {
-  measured = odometer_of([(0, 0), (30, 100), (70, 180)])
-  expect sparse_distance(measured, resolve(measured, [], 0), minutes(0, 50)) == 40
+test "only the miles between readings over six minutes apart are rough" {
+  var measured = odometer_of([(0, 0), (6, 100), (46, 180)])
+  measured.add(Reading { moment: 52 * minute + 1, tenths: 187 })
+  ledger = resolve(measured, [], 0)
+  expect rough_distance(measured, ledger, minutes(0, 26)) == 40
+  expect rough_distance(measured, ledger, ledger.span()) == 87
 }
 
 test "any records resolve, and lose no miles" (legs: List<Leg>, jobs: List<Job>) {
@@ -126,5 +129,5 @@ test "the miles that are called rough are those between readings over six minute
   }
 
   ledger = resolve(measured, grid.trips(), grid.longest_wait())
-  expect sparse_distance(measured, ledger, ledger.span()) == expected
+  expect rough_distance(measured, ledger, ledger.span()) == expected
 }

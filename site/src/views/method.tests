@@ -8,6 +8,13 @@ with test_tabs
 test "the page says how many miles a sum of the rides would count twice" {
   tab = open_morning()
   expect tab.has_text(css("#shared-miles"), "would give 34.0 mi, which is 5.0 mi too many.")
+}
+
+test "the sample month needs no caution, and the example's half-hourly readings need just one" {
+  tab = open_morning()
+  expect cautions(tab)
+    == "60.0 mi fall between readings over 6 min apart, so their split is only a rough estimate."
+  tab.click("Sample month")
   expect not tab.is_visible(css(".cautions"))
 }
 
