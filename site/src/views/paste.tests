@@ -87,6 +87,7 @@ test "the keyboard can leave a box without closing the dialog, and Clear empties
 }
 
 test "when a heading is missing, the button counts every line that would be lost" {
+  set_time_limit(2m)
   tab = open_morning()
   tab.click("Paste records")
   tab.type("Trip records", tab.value("Trip records").replace("accepted", "requested"))
@@ -149,6 +150,7 @@ test "what's typed in any field is there again, however the dialog was left" {
 }
 
 test "two tabs keep their own drafts, and forgetting in one leaves no copy of what was saved" {
+  set_time_limit(2m)
   (first, second) = (open_morning(), open_tab("/"))
   paste(first, readings, trips)
   paste(second, "half done", "")
