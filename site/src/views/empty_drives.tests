@@ -1,5 +1,7 @@
-import test_tabs { css }
-import ../driving { drawn_at, open_morning, open_records, select_times, selected }
+import test_tabs { BrowserTab, css }
+import ../driving {
+  drawn_at, figures, open_morning, open_records, records_of, select_times, selected,
+}
 import ../records/records { Records }
 
 with test_tabs
@@ -63,4 +65,42 @@ test "a drive that's under way at the first reading isn't put down to a long sto
   })
 
   expect tab.texts(css(".cause")) == ["After A, from the first reading"]
+}
+
+// The tracker is silent from 17:40 until 07:00, and `morning` has its next three mileages.
+fn open_night(morning: [Text; 3]) -> BrowserTab {
+  open_records(
+    records_of(
+      [
+        "@17:00,100",
+        "@17:20,110",
+        "@17:40,120",
+        "2026-06-02 07:00,{morning[0]}",
+        "2026-06-02 07:20,{morning[1]}",
+        "2026-06-02 07:40,{morning[2]}",
+      ],
+      ["A,@17:00,@17:00,@17:20", "B,2026-06-02 07:00,2026-06-02 07:20,2026-06-02 07:40"],
+    )
+  )
+}
+
+fn drives(tab: BrowserTab) -> List<Text> { tab.texts(css(".cause, .drive strong, .drive small")) }
+
+test "a night with half a mile in it is parked, and parts the drive home from the drive back" {
+  tab = open_night(["120.5", "128.5", "138.5"])
+  expect drives(tab) == [
+    "After A",
+    "10.5 mi",
+    "Mon Jun 1, 17:20 · 30 min · no pickup",
+    "After A and a long stop",
+    "8.0 mi",
+    "Tue Jun 2, 07:00 · 20 min · then B",
+  ]
+  expect tab.is_visible("Parked 13 h 10 min")
+  expect figures(tab) == "51.9% | 20.0 mi | 8.0 mi | 0.0 mi | 10.5 mi | 38.5 mi"
+}
+
+test "a night is parked with five miles in it, but not with a tenth more" {
+  expect open_night(["125", "133", "143"]).texts(css(".drive strong")) == ["15.0 mi", "8.0 mi"]
+  expect open_night(["125.1", "133.1", "143.1"]).texts(css(".drive strong")) == ["23.1 mi"]
 }
