@@ -1,6 +1,7 @@
 // Fills in the odometer where two readings are far apart, and span both work and time off. A steady
 // speed would be wrong there: with one reading a day, it would have the car driving all night.
-import ./ledger { Ledger }
+import ./category { true_category }
+import ./ledger { Ledger, is_parked_at }
 import ./odometer { Odometer, Reading }
 import ./span { Span, minute }
 import ./trip { Trip }
@@ -14,12 +15,31 @@ const sparse_gap = 30 * minute
 // The split is already rough from here, since rides are faster than the driving around them.
 pub const rough_gap = 6 * minute
 
+// The readings are over two hours and at most five miles apart, with only unexplained time between.
+spec fn is_quiet_gap(start: Reading, end: Reading, trips: [Trip], longest_wait: Int) -> Bool {
+  end.moment - start.moment > 2 * 3600
+    and end.tenths - start.tenths <= 50
+    and every moment in start.moment..end.moment {
+      true_category(trips, longest_wait, moment) == :unexplained
+    }
+}
+
 pub fn resolve(measured: Odometer, take trips: List<Trip>, longest_wait: Int) -> Ledger {
   claim result.trips == trips and result.longest_wait == longest_wait
   claim result.span() == measured.span()
 
   // No estimate ever contradicts a reading that was given.
   claim every reading in measured.readings { result.odometer.at(reading.moment) == reading.tenths }
+
+  // The car is parked for all but the first ten minutes of a quiet gap.
+  claim every index in 1..measured.readings.size {
+    (start, end) = (measured.readings[index - 1], measured.readings[index])
+    if is_quiet_gap(start, end, trips, longest_wait) {
+      every moment in start.moment + 600..end.moment {
+        is_parked_at(result.odometer, trips, moment)
+      }
+    }
+  }
 
   shifts = find_shifts(Ledger(copy measured, copy trips, longest_wait))
   Ledger(with_estimates(measured, shifts), trips, longest_wait)

@@ -65,6 +65,33 @@ test "the first and last dates and mileages that can be pasted don't overflow" {
   expect totals(ledger) == [400, 200, 0, 9_999_399]
 }
 
+test "a quiet gap's miles are driven steadily in its first ten minutes, up to each limit" {
+  (seconds, tenths) = (each(7200, 7201, 13 * 3600), each(0, 1, 50, 51))
+  var measured = odometer_of([(10, 0)])
+  measured.add(Reading { moment: 10 * minute + seconds, tenths })
+
+  // The job ends as the gap begins, or a minute into it.
+  ended = each(10, 11)
+  ledger = resolve(measured, [trip_of("A", 0, none, ended)], 0)
+  if ended == 11 {
+    expect ledger.odometer.at(11 * minute) == min(tenths, 10)
+  } else {
+    driving = if seconds > 7200 and tenths <= 50 { 600 } else { seconds }
+    for elapsed in [0, 60, 300, 599, 600, 601, 3600, seconds] {
+      expect ledger.odometer.at(10 * minute + elapsed) == tenths * min(elapsed, driving) / driving
+    }
+
+    expect seconds_parked(ledger, ledger.span()) == seconds - if tenths == 0 { 0 } else { driving }
+  }
+}
+
+test "a gap that counts as cruising isn't taken for a night" {
+  measured = odometer_of([(10, 0), (190, 18)])
+  trips = [trip_of("A", 0, 0, 10), trip_of("B", 190, 190, 200)]
+  expect resolve(measured, trips, 180 * minute).odometer.at(20 * minute) == 1
+  expect resolve(measured, trips, 179 * minute).odometer.at(20 * minute) == 18
+}
+
 // Keeps one reading in every `stride`, so that a gap can have several shifts in it.
 fn thinned(grid: Grid, stride: Int) -> Odometer {
   kept = List.filled_by(grid.gaps.size / stride + 1, n => grid.odometer().readings[n * stride])

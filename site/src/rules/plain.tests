@@ -29,6 +29,11 @@ pub fn tenths_by_step(start: Reading, end: Reading, categories: [Category]) -> L
   steps = F64(categories.size)
   if seconds <= 30 * 60 { return categories.map(_ => distance / steps) }
 
+  // Such a gap has steps of ten minutes or more, so its first ten are all in the first step.
+  if seconds > 2 * 3600 and distance <= 50.0 and categories.all(it => it == :unexplained) {
+    return List.filled_by(categories.size, step => if step == 0 { distance } else { 0.0 })
+  }
+
   on_duty = F64(categories.count(it => it != :unexplained))
   step_at_60_mph = 600.0 * F64(seconds) / 3600.0 / steps
   worked = if distance > step_at_60_mph * steps {
