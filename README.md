@@ -11,7 +11,6 @@ A web page that lays out one ride-hailing car's month as a colored strip, by hou
 
 The spec doesn't settle these, and each can mislead. No claim rules any of them out.
 
-3. **Is a night with half a mile in it parked?** It isn't, if the tracker was quiet all night. So the drive home and the drive back are listed as one, after the evening's last trip. The page could count any long, slow gap as a stop.
 4. **Should a canceled job interrupt a stop?** It does, even after a minute. If that leaves no two hours on either side, two drives are listed as one. The stop could go by the odometer alone.
 5. **Should the page ask how dates and numbers are written?** It guesses. Day-first records with no day past the 12th are read as months apart, and `48.213` is 48 miles.
 6. **Does it need to take more than a month, or keep more than one car?** The work grows with the square of the trips. In Chromium, 1,200 took a second or two, 6,000 about ten, and 15,000 over a minute, on every visit once they're saved. New records replace the saved ones, and neither that, Clear nor Forget can be undone.
@@ -41,6 +40,16 @@ These typos still get through:
 The split is an estimate between readings. The car is taken to keep a steady speed. Where readings are over 30 minutes apart, time on duty gets the miles first, at up to 60 mph. A car that averaged more than that keeps its steady speed.
 
 A caution counts the miles between readings that are over 6 minutes apart, and says that their split is rough. Closer readings get none, but aren't exact either. The sample's true paid share is 58.7%. It shows 58.5% with a reading every minute, 57.3% at five minutes, 56.0% at ten and 51.1% at thirty.
+
+### Nights and long stops
+
+Many trackers are silent while the engine is off. So where two successive readings are over two hours apart, all the time between them is unexplained, and the odometer gains 5.0 miles at most, those miles are taken as driven steadily in the first 10 minutes. The car is parked for the rest. If the miles were really driven in the morning, they still go to the evening's drive.
+
+These nights still aren't seen, so the drive home and the drive back can be listed as one:
+
+- A gap that gains over 5.0 miles, unless time on duty in it can account for them all.
+- A night in which the odometer creeps up between readings that are two hours apart or less.
+- A gap that gains any miles, and counts as cruising under a raised limit.
 
 ## Using it
 
@@ -79,7 +88,7 @@ These hold for any readings and trips that were accepted, in any call that retur
 - Every mile is in exactly one category. The stretches cover the records with no gap or overlap, and each has the table's category for all of its seconds.
 - In any selection, the four categories add up to the odometer's difference, to the tenth of a mile that's shown. Their shares add up to 100%, and each is within 0.1 point.
 - A mile with any passenger aboard counts once as carrying. Each category's total equals a count that goes through the selection a second at a time.
-- The estimated odometer passes through every reading, and keeps a steady speed from each reading or estimate to the next. Where the estimates go is only tested.
+- The estimated odometer passes through every reading, and keeps a steady speed from each reading or estimate to the next. In a quiet gap (over two hours, all unexplained, and 5.0 miles at most), the car is parked from the tenth minute on. That no other gap is treated so, and where the other estimates go, is only tested.
 - Time is parked just when the rule above says so, and parked time has no miles.
 - The page's flip changes the axis and keeps the same moments selected, and so does the F key's command. Neither the two buttons nor the animation can select anything. That a click or a key reaches the flip, and that no other code answers it by selecting, is only tested.
 - A point on the axis of miles stands for every moment at which the odometer read that, parked time included. Getting from the pointer to that point is only tested.

@@ -1,9 +1,9 @@
-// Fills in the odometer where two readings are far apart, and span both work and time off. A steady
-// speed would be wrong there: with one reading a day, it would have the car driving all night.
+// Fills in the odometer where two readings are far apart. A steady speed would be wrong there: it
+// would have the car driving all night.
 import ./category { true_category }
 import ./ledger { Ledger, is_parked_at }
 import ./odometer { Odometer, Reading }
-import ./span { Span, minute }
+import ./span { Span, has_moment, hour, minute }
 import ./trip { Trip }
 
 // Time on duty can account for up to a mile a minute.
@@ -14,6 +14,12 @@ const sparse_gap = 30 * minute
 
 // The split is already rough from here, since rides are faster than the driving around them.
 pub const rough_gap = 6 * minute
+
+// Many trackers are silent while the engine is off. So a long gap off duty with few miles in it is
+// taken for a short drive, and then parking.
+const quiet_gap = 2 * hour
+const quiet_tenths = 50
+const quiet_drive = 10 * minute
 
 // The readings are over two hours and at most five miles apart, with only unexplained time between.
 spec fn is_quiet_gap(start: Reading, end: Reading, trips: [Trip], longest_wait: Int) -> Bool {
@@ -45,11 +51,25 @@ pub fn resolve(measured: Odometer, take trips: List<Trip>, longest_wait: Int) ->
   Ledger(with_estimates(measured, shifts), trips, longest_wait)
 }
 
-fn find_shifts(ledger: Ledger) -> List<Span> { ledger.runs(it => it.category != :unexplained) }
+fn find_shifts(ledger: Ledger) -> List<Span> {
+  claim every moment: Int {
+    if has_moment(result, moment) {
+      true_category(ledger.trips, ledger.longest_wait, moment) != :unexplained
+    }
+  }
+
+  ledger.runs(it => it.category != :unexplained)
+}
 
 fn with_estimates(measured: Odometer, shifts: [Span]) -> Odometer {
   claim result.first() == measured.first() and result.last() == measured.last()
   claim every reading in measured.readings { result.readings.has(reading) }
+  claim every index in 1..measured.readings.size {
+    (start, end) = (measured.readings[index - 1], measured.readings[index])
+    if is_quiet(start, end, shifts) {
+      result.readings.any(it => it.moment == start.moment + quiet_drive and it.tenths == end.tenths)
+    }
+  }
 
   var odometer = Odometer(measured.first())
   for index in 1..measured.readings.size {
@@ -61,8 +81,13 @@ fn with_estimates(measured: Odometer, shifts: [Span]) -> Odometer {
   odometer
 }
 
-// Returns a reading for each moment between the two at which a shift begins or ends.
+// Returns a reading for each moment between the two at which a shift begins or ends, or for the
+// moment at which the car parks in a quiet gap.
 fn estimates_between(start: Reading, end: Reading, shifts: [Span]) -> List<Reading> {
+  if is_quiet(start, end, shifts) {
+    return [Reading { moment: start.moment + quiet_drive, tenths: end.tenths }]
+  }
+
   var estimates = List<Reading>()
   if end.moment - start.moment <= sparse_gap { return estimates }
   for shift in shifts {
@@ -74,6 +99,12 @@ fn estimates_between(start: Reading, end: Reading, shifts: [Span]) -> List<Readi
   }
 
   estimates
+}
+
+fn is_quiet(start: Reading, end: Reading, shifts: [Span]) -> Bool {
+  end.moment - start.moment > quiet_gap
+    and end.tenths - start.tenths <= quiet_tenths
+    and not shifts.any(shift => shift.overlaps(Span { from: start.moment, to: end.moment }))
 }
 
 // The time on duty gets as many of the miles as it can account for, and time off gets the rest.

@@ -30,7 +30,9 @@ pub view Method() {
       <h2>"Between two readings"</h2>
       <p>
         "The car is taken to keep a steady speed. If the readings are over 30 min apart, time on "
-        "duty gets the miles first, at up to 60 mph. The closer the readings, the truer the split."
+        "duty gets the miles first, at up to 60 mph. If they're over 2 h and at most 5 miles apart, "
+        "all off duty, the car is taken to park after 10 min. The closer the readings, the truer "
+        "the split."
       </p>
     </div>
     <div>
