@@ -104,3 +104,17 @@ test "a night is parked with five miles in it, but not with a tenth more" {
   expect open_night(["125", "133", "143"]).texts(css(".drive strong")) == ["15.0 mi", "8.0 mi"]
   expect open_night(["125.1", "133.1", "143.1"]).texts(css(".drive strong")) == ["23.1 mi"]
 }
+
+test "a job that's canceled during a long stop doesn't join the drives around it" {
+  tab = open_records(
+    records_of(
+      ["@08:00,100", "@08:20,110", "@08:40,120", "@11:40,120", "@12:00,128", "@12:20,138"],
+      ["A,@08:00,@08:00,@08:20", "B,@11:40,@12:00,@12:20", "C,@10:00,,@10:01"],
+    )
+  )
+
+  expect tab.texts(css(".cause, .drive strong"))
+    == ["After A", "10.0 mi", "After A and a long stop", "8.0 mi"]
+  expect tab.is_visible("Parked 2 h 59 min")
+  expect figures(tab) == "52.6% | 20.0 mi | 8.0 mi | 0.0 mi | 10.0 mi | 38.0 mi"
+}
