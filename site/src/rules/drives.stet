@@ -1,7 +1,7 @@
 // Finds the empty drives, and the trips that led to them.
 import ./category { is_aboard }
 import ./ledger { Ledger, is_parked_at, parking_has_no_miles }
-import ./odometer { never_runs_backward }
+import ./odometer { Reading, never_runs_backward }
 import ./span { Span, are_apart, edges_are_clear, has_moment, unbroken_time_is_in_one, hour }
 import ./trip { Trip }
 
@@ -21,16 +21,18 @@ pub fn EmptyDrive.with_its_trips(self) -> Span {
   @span.joined(first_ride else @span).joined(@next_trip?.ride() else @span)
 }
 
+// For two hours or more, the car is between equal readings and nobody's aboard. It may have a job.
 spec fn is_long_stop(ledger: Ledger, stop: Span) -> Bool {
-  stop.to - stop.from >= 2 * 3600
-    and every moment in stop.from..stop.to { is_parked_at(ledger.odometer, ledger.trips, moment) }
+  stop.to - stop.from >= 2 * 3600 and every moment in stop.from..stop.to {
+    ledger.odometer.is_stopped(2 * 3600, moment) and not is_aboard(ledger.trips, moment)
+  }
 }
 
 spec fn is_in_long_stop(ledger: Ledger, moment: Int) -> Bool {
   any stop: Span { stop.from <= moment < stop.to and is_long_stop(ledger, stop) }
 }
 
-// Nobody's aboard, and the car isn't parked for two hours on end.
+// Nobody's aboard, and the car isn't in a long stop.
 pub spec fn is_out_empty(ledger: Ledger, moment: Int) -> Bool {
   ledger.span().from <= moment < ledger.span().to
     and not is_aboard(ledger.trips, moment)
@@ -122,6 +124,19 @@ pub proof fn drives_have_just_the_empty_miles(ledger: Ledger, moment: Int) {
     never_runs_backward(ledger.odometer, span.from, moment)
     never_runs_backward(ledger.odometer, moment + 1, span.to)
   }
+}
+
+// The harm would be a trip that's blamed for driving that came hours after the car had stopped.
+pub proof fn no_drive_outlasts_a_standstill(
+  ledger: Ledger,
+  arrival: Reading,
+  departure: Reading,
+  time: Span,
+) {
+  require ledger.odometer.readings.has(arrival) and ledger.odometer.readings.has(departure)
+  require arrival.tenths == departure.tenths
+  require arrival.moment <= time.from and time.from + 2 * 3600 <= time.to <= departure.moment
+  claim every drive in empty_drives(ledger) { not drive.span.covers(time) }
 }
 
 fn empty_spans(ledger: Ledger) -> List<Span> {

@@ -1,3 +1,4 @@
+import ./estimate { resolve }
 import ./fixtures {
   Few, Grid, Job, Leg, busy_morning, generated_ledger, minutes, odometer_of, trip_of,
 }
@@ -40,10 +41,23 @@ fn around_a_stop(departure: Int, other: [Trip]) -> List<Text> {
   top(Ledger(odometer, trips, hour), minutes(0, 210), 9)
 }
 
-test "a stop ends a drive only if the car has no job for two hours of it" {
-  expect around_a_stop(149, []) == ["A 100 B"]
-  expect around_a_stop(150, []) == ["A 70 -", "A 30 B"]
-  expect around_a_stop(190, [trip_of("X", 100, none, 101)]) == ["A 100 B"]
+test "a stop ends a drive just if it lasts two hours, whatever jobs come and go" {
+  (accepted, canceled) = each((0, 0), (100, 101), (20, 40), (140, 195), (20, 195))
+  jobs = [trip_of("X", accepted, none, canceled)]
+  expect around_a_stop(149, jobs) == ["A 100 B"]
+  expect around_a_stop(each(150, 190), jobs) == ["A 70 -", "A 30 B"]
+}
+
+test "time with a passenger aboard doesn't count toward a stop's two hours" {
+  expect around_a_stop(190, [trip_of("X", 60, 60, 70)]) == ["A 70 X", "X 30 B"]
+  expect around_a_stop(190, [trip_of("X", 150, 150, 160)]) == ["A 70 -", "X 30 B"]
+  expect around_a_stop(190, [trip_of("X", 149, 149, 160)]) == ["A 70 X", "X 30 B"]
+}
+
+test "estimates part two drives as readings do" {
+  odometer = odometer_of([(0, 0), (10, 20), (20, 50), (400, 55), (410, 85), (420, 95)])
+  trips = [trip_of("A", 0, 0, 10), trip_of("X", 200, none, 201), trip_of("B", 400, 410, 420)]
+  expect top(resolve(odometer, trips, hour), minutes(0, 420), 9) == ["A 30 -", "A 30 B", "A 5 -"]
 }
 
 test "a job that takes no time doesn't break up a stop, or lead to a drive" {

@@ -56,11 +56,16 @@ pub fn is_parked(readings: [Reading], trips: [Trip], moment: Int) -> Bool {
   }))
 }
 
-// Returns the moments at which the car is empty, and isn't parked for two hours on end. `moments`
-// are `step` seconds apart, and nothing changes between them.
+// Returns the moments at which the car is empty, and doesn't stand so for two hours on end.
+// `moments` are `step` seconds apart, and nothing changes between them.
 pub fn empty_moments(readings: [Reading], trips: [Trip], moments: [Int], step: Int) -> List<Int> {
-  parked = moments.filter(moment => is_parked(readings, trips, moment))
-  long_stops = runs(parked, step).filter(((from, to)) => to - from >= 2 * 3600)
+  standing = moments.filter(moment => {
+    not is_aboard(trips, moment) and readings.any(earlier => readings.any(later => {
+      earlier.tenths == later.tenths and earlier.moment <= moment < later.moment
+    }))
+  })
+
+  long_stops = runs(standing, step).filter(((from, to)) => to - from >= 2 * 3600)
   moments.filter(moment => {
     not is_aboard(trips, moment) and not long_stops.any(((from, to)) => from <= moment < to)
   })
