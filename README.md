@@ -11,7 +11,6 @@ A web page that lays out one ride-hailing car's month as a colored strip, by hou
 
 The spec doesn't settle these, and each can mislead. No claim rules any of them out.
 
-4. **Should a canceled job interrupt a stop?** It does, even after a minute. If that leaves no two hours on either side, two drives are listed as one. The stop could go by the odometer alone.
 5. **Should the page ask how dates and numbers are written?** It guesses. Day-first records with no day past the 12th are read as months apart, and `48.213` is 48 miles.
 6. **Does it need to take more than a month, or keep more than one car?** The work grows with the square of the trips. In Chromium, 1,200 took a second or two, 6,000 about ten, and 15,000 over a minute, on every visit once they're saved. New records replace the saved ones, and neither that, Clear nor Forget can be undone.
 
@@ -44,6 +43,8 @@ A caution counts the miles between readings that are over 6 minutes apart, and s
 ### Nights and long stops
 
 Many trackers are silent while the engine is off. So where two successive readings are over two hours apart, all the time between them is unexplained, and the odometer gains 5.0 miles at most, those miles are taken as driven steadily in the first 10 minutes. The car is parked for the rest. If the miles were really driven in the morning, they still go to the evening's drive.
+
+A long stop is two hours or more between equal readings, with nobody aboard. It ends a drive, whatever jobs are accepted or canceled meanwhile, and the next drive begins at the last of those readings. Estimates count as readings here too. Time with a job in hand is still fetching, and not parked.
 
 These nights still aren't seen, so the drive home and the drive back can be listed as one:
 
@@ -78,7 +79,7 @@ Each second is in the first of these categories that fits, and so are the miles 
 
 The car is parked when it has no job, and is between two equal readings that are five minutes or more apart. The estimates above count as readings, so with one reading a day, parked time is a guess too.
 
-An empty drive ends at a pickup, or when the car parks for two hours. The trip that led to it is the last one to drop off a passenger, and if several did so together, the last of them to be accepted. A trip whose pickup and drop-off have the same time carried nobody, so it neither ends a drive nor leads to one.
+An empty drive ends at a pickup, or at a long stop. The trip that led to it is the last one to drop off a passenger, and if several did so together, the last of them to be accepted. A trip whose pickup and drop-off have the same time carried nobody, so it neither ends a drive nor leads to one.
 
 ### Proved
 
@@ -93,7 +94,7 @@ These hold for any readings and trips that were accepted, in any call that retur
 - The page's flip changes the axis and keeps the same moments selected, and so does the F key's command. Neither the two buttons nor the animation can select anything. That a click or a key reaches the flip, and that no other code answers it by selecting, is only tested.
 - A point on the axis of miles stands for every moment at which the odometer read that, parked time included. Getting from the pointer to that point is only tested.
 - Every empty drive is found once, and begins and ends where the rule says. A mile is in a drive just when nobody's aboard.
-- Each drive names the last trip to drop off before it, and the one whose pickup ends it, or none if there isn't one. It follows a long stop just when the car had been parked for two hours. Which trip it names when several tie is only tested.
+- Each drive names the last trip to drop off before it, and the one whose pickup ends it, or none if there isn't one. It's said to follow a long stop just when it does, and no drive runs through two hours between equal readings. Which trip it names when several tie is only tested.
 - A selection's list has its five longest drives, by their selected miles, or all of them if there are fewer. They're longest first, none is there twice, and a tie goes to the earlier.
 - After records are opened, a selection is made, the axis is flipped or the cruising limit is changed, the totals and that list are those of the current selection, from all the readings and trips that were accepted. Changing the cruising limit keeps the records and the selection, and finds the drives again. That the right records are opened is only tested.
 

@@ -1,11 +1,13 @@
 // Finds the empty drives, and the trips that led to them.
 import ./category { is_aboard }
-import ./ledger { Ledger, is_parked_at, parking_has_no_miles }
+import ./ledger { Ledger }
 import ./odometer { Reading, never_runs_backward }
-import ./span { Span, are_apart, edges_are_clear, has_moment, unbroken_time_is_in_one, hour }
+import ./span {
+  Span, are_apart, edges_are_clear, has_moment, unbroken_time_is_in_one, without, hour,
+}
 import ./trip { Trip }
 
-// Parking for this long ends a drive, so that the way home and the way back count as two.
+// Standing empty for this long ends a drive, so that the way home and the way back count as two.
 const long_stop = 2 * hour
 
 // `last_trip` is the latest one to drop off a passenger, and `next_trip` is the one whose pickup
@@ -109,10 +111,8 @@ pub proof fn drives_have_just_the_empty_miles(ledger: Ledger, moment: Int) {
   claim empty_drives(ledger).any(drive => drive.span.has(moment))
     == not is_aboard(ledger.trips, moment)
 
-  // A car that's moving isn't parked, so it's out empty just when nobody's aboard.
-  if is_parked_at(ledger.odometer, ledger.trips, moment) {
-    parking_has_no_miles(ledger.odometer, ledger.trips, moment)
-  }
+  // A car that's moving isn't in a stop, so it's out empty just when nobody's aboard.
+  prove not ledger.odometer.is_stopped(2 * 3600, moment)
 
   spans = empty_spans(ledger)
   prove has_moment(spans, moment) == not is_aboard(ledger.trips, moment)
@@ -137,58 +137,51 @@ pub proof fn no_drive_outlasts_a_standstill(
   require arrival.tenths == departure.tenths
   require arrival.moment <= time.from and time.from + 2 * 3600 <= time.to <= departure.moment
   claim every drive in empty_drives(ledger) { not drive.span.covers(time) }
+
+  // Nobody's aboard during a drive, so one that covered this time would begin with a long stop.
+  prove every moment in time.from..time.to { ledger.odometer.is_stopped(2 * 3600, moment) }
+  prove every drive in empty_drives(ledger) {
+    if drive.span.covers(time) {
+      is_long_stop(ledger, time) and is_out_empty(ledger, time.from)
+    }
+  }
 }
 
 fn empty_spans(ledger: Ledger) -> List<Span> {
   claim are_apart(result)
   claim every moment: Int { has_moment(result, moment) == is_out_empty(ledger, moment) }
 
-  stops = long_stops(ledger)
-  ledger.runs(it => it.category != :carrying and not stops.any(stop => stop.has(it.span.from)))
+  without(ledger.runs(it => it.category != :carrying), long_stops(ledger))
 }
 
-// One stop can be several stretches, as when a job is canceled the moment that it's accepted.
 fn long_stops(ledger: Ledger) -> List<Span> {
+  claim are_apart(result)
   claim every moment: Int {
     has_moment(result, moment) == is_in_long_stop(ledger, moment)
   }
 
-  claim every stretch in ledger.stretches {
-    every stop in result {
-      if stop.overlaps(stretch.span) { stop.covers(stretch.span) }
-    }
+  carrying = ledger.runs(it => it.category == :carrying)
+  standing = without(ledger.odometer.stops(long_stop), carrying)
+
+  prove every moment: Int {
+    has_moment(standing, moment)
+      == (ledger.odometer.is_stopped(2 * 3600, moment) and not is_aboard(ledger.trips, moment))
   }
 
-  parked = ledger.parked_runs()
+  // A run of standing empty is a long stop if it lasts, and every long stop is inside one.
+  prove every run in standing {
+    if run.seconds() >= long_stop { is_long_stop(ledger, run) }
+  }
 
-  // Every long stop is inside one run of parking.
   prove every stop: Span {
     if is_long_stop(ledger, stop) {
-      any run in parked { run.covers(stop) }
+      any run in standing { run.covers(stop) }
     }
   } by {
-    unbroken_time_is_in_one(parked, stop)
+    unbroken_time_is_in_one(standing, stop)
   }
 
-  // So is every parked stretch, and a run overlaps no stretch of another kind.
-  prove every stretch in ledger.stretches {
-    if stretch.is_parked {
-      any run in parked { run.covers(stretch.span) }
-    }
-  } by {
-    unbroken_time_is_in_one(parked, stretch.span)
-  }
-
-  prove every stretch in ledger.stretches {
-    every run in parked {
-      if run.overlaps(stretch.span) { run.covers(stretch.span) }
-    }
-  } by {
-    prove has_moment(parked, max(run.from, stretch.span.from))
-    prove stretch.is_parked
-  }
-
-  parked.filter(stop => stop.seconds() >= long_stop)
+  standing.filter(stop => stop.seconds() >= long_stop)
 }
 
 // `part` is as much of the drive as is selected, and `tenths` is how far that is.

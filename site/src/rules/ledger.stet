@@ -121,15 +121,6 @@ pub fn Ledger.runs(self, is_wanted: fn(Stretch) -> Bool) -> List<Span> {
   joined_up(@stretches.filter(is_wanted).map(it => it.span))
 }
 
-pub fn Ledger.parked_runs(self) -> List<Span> {
-  claim are_apart(result)
-  claim every moment: Int {
-    has_moment(result, moment) == is_parked_at(@odometer, @trips, moment)
-  }
-
-  @runs(it => it.is_parked)
-}
-
 // Returns the stretch at `moment`, joined with those of its neighbors that look the same.
 pub fn Ledger.run_at(self, moment: Int) -> Stretch {
   require @span().has(moment)

@@ -1,6 +1,6 @@
 // Distances are whole tenths of a mile, as on a real odometer. So the figures on the page add up
 // exactly, with nothing left to round.
-import ./span { Span, are_in_order, has_moment }
+import ./span { Span, are_apart, has_moment }
 
 // An odometer has six digits and a tenth, and a date has a year of four digits. Within those
 // limits, no estimate between two readings can overflow.
@@ -105,7 +105,7 @@ pub spec fn Odometer.is_stopped(self, shortest: Int, moment: Int) -> Bool {
 // Returns the times, in order, when the odometer stood still for `shortest` seconds or more.
 pub fn Odometer.stops(self, shortest: Int) -> List<Span> {
   require shortest > 0
-  claim are_in_order(result)
+  claim are_apart(result)
   claim every moment: Int { has_moment(result, moment) == @is_stopped(shortest, moment) }
 
   var stops = List<Span>(), arrival = @first()
@@ -117,7 +117,7 @@ pub fn Odometer.stops(self, shortest: Int) -> List<Span> {
     }
 
     // The stops so far are in order, and all end before the mileages that are still to come.
-    invariant are_in_order(stops)
+    invariant are_apart(stops)
     invariant every stop in stops {
       every other in @readings {
         if index < @readings.size and other.tenths >= @readings[index].tenths {

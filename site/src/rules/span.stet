@@ -89,5 +89,47 @@ pub fn joined_up(spans: [Span]) -> List<Span> {
   runs
 }
 
+// Returns the parts of `spans` that are in none of the holes.
+pub fn without(spans: [Span], holes: [Span]) -> List<Span> {
+  proved require are_apart(spans) and are_apart(holes)
+  claim are_apart(result)
+  claim every moment: Int {
+    has_moment(result, moment) == (has_moment(spans, moment) and not has_moment(holes, moment))
+  }
+
+  var parts = List<Span>()
+  for span in spans { parts.append(parts_outside(span, holes)) }
+
+  parts
+}
+
+fn parts_outside(span: Span, holes: [Span]) -> List<Span> {
+  proved require are_apart(holes)
+  claim are_apart(result) and result.all(part => span.covers(part))
+  claim every moment: Int {
+    has_moment(result, moment) == (span.has(moment) and not has_moment(holes, moment))
+  }
+
+  var parts = List<Span>(), from = span.from
+  for index, hole in holes {
+    // `from` is past the holes so far, and `parts` has all that's wanted before it.
+    invariant from == span.from or holes[..index].any(it => it.to == from)
+    invariant holes[..index].all(it => it.to <= from or it.from >= span.to)
+    invariant span.from <= from and are_apart(parts)
+    invariant parts.all(part => span.covers(part) and part.to < from)
+    invariant every moment: Int {
+      has_moment(parts, moment)
+        == (span.has(moment) and moment < from and not has_moment(holes, moment))
+    }
+
+    if hole.to <= from or hole.from >= span.to { continue }
+    if from < hole.from { parts.push(Span { from, to: hole.from }) }
+    from = hole.to
+  }
+
+  if from < span.to { parts.push(Span { from, to: span.to }) }
+  parts
+}
+
 expect Span.day_of(day + 5) == Span { from: day, to: 2 * day }
 expect not Span { from: 0, to: 5 }.overlaps(Span { from: 5, to: 9 })
