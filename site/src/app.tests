@@ -1,5 +1,7 @@
 import test_tabs { css, open_tab, wait }
-import ./driving { drawn_at, figures, flip_to, open_morning, open_records, select_times, selected }
+import ./driving {
+  drawn_at, figures, flip_to, open_morning, open_records, records_of, select_times, selected,
+}
 import ./records/records { Records }
 
 with test_tabs
@@ -89,6 +91,16 @@ test "the longest records that can be pasted add up in the browser too" {
   })
 
   expect figures(tab) == "0.0% | 40.0 mi | 20.0 mi | 0.0 mi | 999,939.9 mi | 999,999.9 mi"
+}
+
+test "dates that don't show their order are read so as to be close together" {
+  for (a, b, c) in [("1/6", "2/6", "3/6"), ("6/1", "6/2", "6/3")] {
+    log = records_of(["{a}/2026 08:00,100", "{b}/2026 08:00,200", "{c}/2026 08:00,300"], [])
+    expect selected(open_records(log)) == "Mon Jun 1, 08:00 to Wed Jun 3, 08:00"
+  }
+
+  one_day = records_of(["1/6/2026 08:00,100", "1/6/2026 09:00,120"], [])
+  expect selected(open_records(one_day)) == "Tue Jan 6, 08:00 to 09:00"
 }
 
 test "the page fits a phone" {
