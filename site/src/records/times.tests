@@ -25,6 +25,21 @@ test "one mistyped date is outvoted" {
   expect not TimeStyle.guess(["16/2/2026", "6/13/2026", "6/14/2026"]).is_day_first
 }
 
+test "a date that shows its order outranks how close the rest would be" {
+  expect not TimeStyle.guess(["1/6/2026", "2/6/2026", "6/13/2026"]).is_day_first
+  expect TimeStyle.guess(["6/1/2026", "6/2/2026", "13/6/2026"]).is_day_first
+}
+
+test "dates that contradict each other equally don't show an order" {
+  expect TimeStyle.guess(["1/6/2026", "13/6/2026", "6/14/2026"]).is_day_first
+  expect not TimeStyle.guess(["6/1/2026", "13/6/2026", "6/14/2026"]).is_day_first
+}
+
+test "dates that are written another way count toward which order is closer" {
+  expect TimeStyle.guess([each("2026-06-01 08:00", "2026/06/01"), "1/6/2026 09:00"]).is_day_first
+  expect not TimeStyle.guess(["2026-01-06 08:00", "1/6/2026 09:00"]).is_day_first
+}
+
 test "times with offsets are moved to the first one's clock" {
   style = TimeStyle.guess(["2026-06-01T09:00-05:00", "2026-06-01T23:05Z"])
   expect style.read("2026-06-01T23:05Z") == evening
