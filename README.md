@@ -11,7 +11,6 @@ A web page that lays out one ride-hailing car's month as a colored strip, by hou
 
 The spec doesn't settle these, and each can mislead. No claim rules any of them out.
 
-5. **Should the page ask how dates and numbers are written?** It guesses. Day-first records with no day past the 12th are read as months apart, and `48.213` is 48 miles.
 6. **Does it need to take more than a month, or keep more than one car?** The work grows with the square of the trips. In Chromium, 1,200 took a second or two, 6,000 about ten, and 15,000 over a minute, on every visit once they're saved. New records replace the saved ones, and neither that, Clear nor Forget can be undone.
 
 ## Rules for imperfect records, and their limits
@@ -52,6 +51,12 @@ These nights still aren't seen, so the drive home and the drive back can be list
 - A night in which the odometer creeps up between readings that are two hours apart or less.
 - A gap that gains any miles, and counts as cruising under a raised limit.
 
+### The order of dates
+
+A day past the 12th shows whether the day or the month comes first, and if such dates disagree, the majority wins. Where the dates don't show their order, they're read in the order that puts the earliest and latest times, of readings and trips together, closer to each other. On a tie the month comes first.
+
+So one day's records that are written day first are still read month first, and readings on the first of each month can be read as days in a row. The order is chosen before any line is left out, so a mistyped date can tip it. Dates such as `2026-06-01` are never misread.
+
 ## Using it
 
 - It opens on a made-up sample month. **Paste records** takes your own, and has a short example. The last records of your own that were drawn are saved in the browser until you forget them, and what's typed but not yet drawn is kept until the tab is closed.
@@ -64,7 +69,7 @@ Records are CSV, or cells copied from a spreadsheet. Readings need `time` and `o
 
 A line that can't be used is named and left out, as is a job that lasts a day or more, a trip that repeats another, or a mileage that may have been cut at its comma, as `48,213` is in CSV unless it's quoted.
 
-Times look like `2026-06-01 18:05` or `6/1/2026 6:05 PM`. The month comes first unless the dates show otherwise. Across a clock change, give times with offsets, as in `2026-11-01T01:30-05:00`. They're all shown at the first offset given.
+Times look like `2026-06-01 18:05` or `6/1/2026 6:05 PM`. Across a clock change, give times with offsets, as in `2026-11-01T01:30-05:00`. They're all shown at the first offset given.
 
 ## The rules
 
@@ -111,7 +116,7 @@ These are compared with slow, plain models on generated records. Most of the mod
 
 - Which readings are kept or doubted, and the reason that each line is given.
 - Which category gets the miles between sparse readings. The split between duty and time off has to be exact, and the odometer within 0.3 mile after each step.
-- The miles that are called rough.
+- Which order dates are read in, and the miles that are called rough.
 - The times in the summary, each trip's miles and kind in the table, that a selection lists the trips accepted in it, and the miles by drop-off.
 - That every line of trips is used or counted as left out, and that a mileage with a comma is read whole or named.
 - That well-formed text and typed times are read back whole, and that each color's area matches its miles or hours.

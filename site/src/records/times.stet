@@ -9,17 +9,32 @@ const clock_patterns: List<Text> = ["%H:%M", "%H:%M:%S", "%I:%M %p", "%I:%M:%S %
 pub data TimeStyle { is_day_first: Bool = false, offset: Int = 0 }
 
 pub fn TimeStyle.guess(cells: [Text]) -> TimeStyle {
-  TimeStyle {
-    is_day_first: cells.count(cell => must_be_day(cell, 0))
-      > cells.count(cell => must_be_day(cell, 1)),
-    offset: cells.filter_map(cell => offset_in(cell)).first() else 0,
+  offset = cells.filter_map(cell => offset_in(cell)).first() else 0
+  (day_first, month_first) = (TimeStyle { is_day_first: true, offset }, TimeStyle { offset })
+  lead = cells.count(cell => date_part(cell, 0) is some(13..=31))
+    - cells.count(cell => date_part(cell, 1) is some(13..=31))
+  if lead != 0 {
+    return if lead > 0 { day_first } else { month_first }
   }
+
+  // No date settles it. The wrong order would turn days into months, so the closer one is taken.
+  is_closer = cells.any(cell => date_part(cell, 0) is some(1..=31))
+    and day_first.spread(cells) is some(by_day)
+    and month_first.spread(cells) is some(by_month)
+    and by_day < by_month
+  if is_closer { day_first } else { month_first }
 }
 
-// Whether one part of a date such as 13/6/2026 is too large to be its month.
-fn must_be_day(cell: Str, part: Int) -> Bool {
+// Returns one of the numbers in a date such as 13/6/2026.
+fn date_part(cell: Str, part: Int) -> Int? {
   parts = cell.split('/').list()
-  parts.size == 3 and parts[part].to_int() is some(13..=31)
+  if parts.size == 3 { parts[part].to_int() } else { none }
+}
+
+// Returns the seconds from the earliest time to the latest.
+fn TimeStyle.spread(self, cells: [Text]) -> Int? {
+  moments = cells.filter_map(cell => @read(cell))
+  (try moments.max()) - (try moments.min())
 }
 
 pub fn offset_in(cell: Str) -> Int? { (try zone.parse_iso8601(cell)).offset }
