@@ -166,3 +166,17 @@ test "two tabs keep their own drafts, and forgetting in one leaves no copy of wh
     expect tab.value("Odometer readings") == ""
   }
 }
+
+// The harm would be a reading that's left out, with no way to learn which.
+test "every line that's left out can be seen by name, however many there are" {
+  set_time_limit(2m)
+  for count in [50, 51, 120] {
+    bad_lines = "\nlots\t6/2/2026 9:30 AM".repeat(count)
+    tab = driving.open_records(Records { readings: readings + bad_lines, trips })
+    tab.click("Paste records")
+    if tab.is_visible(css(".problems button")) { tab.click(css(".problems button")) }
+    expect tab.texts(css(".problems li"))
+      == List.filled_by(count, index => "Line {index + 4}: “lots” isn't a mileage.")
+    tab.close()
+  }
+}
