@@ -17,7 +17,7 @@ The spec doesn't settle these, and each can mislead. No claim rules any of them 
 
 ### Mistyped readings
 
-The records can't always show a typo, so these simple rules apply, in this order. Each reading that's left out is named in the dialog, with its reason, unless it repeats another.
+The records can't always show a typo, so these simple rules apply, in this order. Each reading that's left out is named in the dialog, with its reason, unless it repeats another. The list shows 50 lines until you ask for the rest.
 
 1. A reading that's over 180 days from every other is left out, unless fewer than two would remain.
 2. If the odometer runs backward, as few readings as possible are left out. Where there's a choice, the lower ones are kept, but the first reading is the highest that fits.

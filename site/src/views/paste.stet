@@ -144,13 +144,22 @@ view SheetField(label: Str, edit text: Text, found: Str, problems: [Problem], ch
 }
 
 view ProblemList(problems: [Problem]) {
+  var shows_all = false
+  shown = if @shows_all { problems } else { listed(problems) }
+
   <ul class="problems">
-    for problem in listed(problems) key problem.line {
+    for problem in shown key problem.line {
       <li class={if problem.is_left_out() { "danger" } else { "warning" }}>
         "Line {problem.line}: {problem.message}"
       </li>
     }
-    if problems.size > problems_listed { <li>"And {problems.size - problems_listed} more."</li> }
+    if shown.size < problems.size {
+      <li>
+        <button type="button" class="link" on.click={@shows_all = true}>
+          "Show {(problems.size - shown.size).with_commas()} more"
+        </button>
+      </li>
+    }
   </ul>
 }
 
