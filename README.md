@@ -7,12 +7,6 @@ A web page that lays out one ride-hailing car's month as a colored strip, by hou
     stet test           # runs the tests (needs Chromium)
     stet release        # writes the site to site/dist
 
-## Open questions
-
-The spec doesn't settle these, and each can mislead. No claim rules any of them out.
-
-6. **Does it need to take more than a month, or keep more than one car?** The work grows with the square of the trips. In Chromium, 1,200 took a second or two, 6,000 about ten, and 15,000 over a minute, on every visit once they're saved. New records replace the saved ones, and neither that, Clear nor Forget can be undone.
-
 ## Rules for imperfect records, and their limits
 
 ### Mistyped readings
@@ -30,6 +24,8 @@ These typos still get through:
 - A wrong mileage that's still in step with those around it. It moves miles from one time to another. If it's the second or the last but one, and makes a jump with the end, the good end is left out in its place, and the total loses the miles between them.
 - A wrong date that's within 180 days of any other reading, as with a wrong month, or the same wrong year on two lines. Near an end it can stretch the strip, and cost a good reading.
 - Two wild mileages in a row at one end. At least one of them stays, with a warning.
+
+If the only readings that are near each other in time are out of step, the first two rules can leave just one, and nothing is drawn.
 
 `48.213` is read as 48.2 miles.
 
@@ -56,6 +52,12 @@ These nights still aren't seen, so the drive home and the drive back can be list
 A day past the 12th shows whether the day or the month comes first, and if such dates disagree, the majority wins. Where the dates don't show their order, they're read in the order that puts the earliest and latest times, of readings and trips together, closer to each other. On a tie the month comes first.
 
 So one day's records that are written day first are still read month first, and readings on the first of each month can be read as days in a row. The order is chosen before any line is left out, so a mistyped date can tip it. Dates such as `2026-06-01` are never misread.
+
+### How much it takes
+
+The page is for about a month of one car. The work grows with the square of the trips, and is done on every visit once they're saved. In Chromium, 1,200 trips take a second or two, 6,000 take five to ten, and 15,000 take from twenty seconds to over a minute.
+
+It saves one set of records. New ones replace it, and neither that, Clear nor Forget can be undone.
 
 ## Using it
 
