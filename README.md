@@ -23,7 +23,7 @@ These typos still get through:
 - A first reading that's too low, or a last one that's too high, if it's within 500 miles of its neighbor and a car could have gone that far. It changes the total, with no warning.
 - A wrong mileage that's still in step with those around it. It moves miles from one time to another. If it's the second or the last but one, and makes a jump with the end, the good end is left out in its place, and the total loses the miles between them.
 - A wrong date that's within 180 days of any other reading, as with a wrong month, or the same wrong year on two lines. Near an end it can stretch the strip, and cost a good reading.
-- Two wild mileages in a row at one end. At least one of them stays, with a warning.
+- Two wrong mileages in a row at one end, if they're in step. At least one stays, and there may be no warning unless it makes a jump.
 
 If the only readings that are near each other in time are out of step, the first two rules can leave just one, and nothing is drawn.
 
@@ -43,9 +43,10 @@ A long stop is two hours or more between equal readings, with nobody aboard. It 
 
 These nights still aren't seen, so the drive home and the drive back can be listed as one:
 
-- A gap that gains over 5.0 miles, unless time on duty in it can account for them all.
+- A silent night that gains over 5.0 miles.
+- A silent night with any time on duty in it, even a minute's canceled job, if it gains more miles than that time can account for.
 - A night in which the odometer creeps up between readings that are two hours apart or less.
-- A gap that gains any miles, and counts as cruising under a raised limit.
+- A gap that gains any miles, and is all cruising under a raised limit.
 
 ### The order of dates
 
