@@ -48,7 +48,19 @@ pub fn resolve(measured: Odometer, take trips: List<Trip>, longest_wait: Int) ->
   }
 
   shifts = find_shifts(Ledger(copy measured, copy trips, longest_wait))
-  Ledger(with_estimates(measured, shifts), trips, longest_wait)
+  odometer = with_estimates(measured, shifts)
+
+  // No shift touches a quiet gap, so it has an estimate that equals the reading at its end.
+  prove every index in 1..measured.readings.size {
+    (start, end) = (measured.readings[index - 1], measured.readings[index])
+    if is_quiet_gap(start, end, trips, longest_wait) {
+      is_quiet(start, end, shifts)
+        and odometer.readings.has(end)
+        and every moment in start.moment + 600..end.moment { odometer.is_stopped(5 * 60, moment) }
+    }
+  }
+
+  Ledger(odometer, trips, longest_wait)
 }
 
 fn find_shifts(ledger: Ledger) -> List<Span> {
@@ -61,20 +73,39 @@ fn find_shifts(ledger: Ledger) -> List<Span> {
   ledger.runs(it => it.category != :unexplained)
 }
 
+// If the gap is quiet, one of the readings has the car at its end after the short drive.
+spec fn shows_parking(readings: [Reading], start: Reading, end: Reading, shifts: [Span]) -> Bool {
+  if is_quiet(start, end, shifts) {
+    readings.any(it => it.moment == start.moment + quiet_drive and it.tenths == end.tenths)
+  } else {
+    true
+  }
+}
+
 fn with_estimates(measured: Odometer, shifts: [Span]) -> Odometer {
   claim result.first() == measured.first() and result.last() == measured.last()
   claim every reading in measured.readings { result.readings.has(reading) }
   claim every index in 1..measured.readings.size {
     (start, end) = (measured.readings[index - 1], measured.readings[index])
-    if is_quiet(start, end, shifts) {
-      result.readings.any(it => it.moment == start.moment + quiet_drive and it.tenths == end.tenths)
-    }
+    shows_parking(result.readings, start, end, shifts)
   }
 
   var odometer = Odometer(measured.first())
   for index in 1..measured.readings.size {
+    invariant odometer.last() == measured.readings[index - 1]
+    invariant every done in 1..index {
+      shows_parking(odometer.readings, measured.readings[done - 1], measured.readings[done], shifts)
+    }
+
     next = measured.readings[index]
-    for estimate in estimates_between(odometer.last(), next, shifts) { odometer.add(estimate) }
+    spec before = odometer.readings
+    estimates = estimates_between(odometer.last(), next, shifts)
+    for count, estimate in estimates {
+      invariant odometer.readings == before + estimates[..count]
+
+      odometer.add(estimate)
+    }
+
     odometer.add(next)
   }
 
@@ -84,6 +115,8 @@ fn with_estimates(measured: Odometer, shifts: [Span]) -> Odometer {
 // Returns a reading for each moment between the two at which a shift begins or ends, or for the
 // moment at which the car parks in a quiet gap.
 fn estimates_between(start: Reading, end: Reading, shifts: [Span]) -> List<Reading> {
+  claim shows_parking(result, start, end, shifts)
+
   if is_quiet(start, end, shifts) {
     return [Reading { moment: start.moment + quiet_drive, tenths: end.tenths }]
   }
