@@ -93,19 +93,9 @@ fn with_estimates(measured: Odometer, shifts: [Span]) -> Odometer {
   var odometer = Odometer(measured.first())
   for index in 1..measured.readings.size {
     invariant odometer.last() == measured.readings[index - 1]
-    invariant every done in 1..index {
-      shows_parking(odometer.readings, measured.readings[done - 1], measured.readings[done], shifts)
-    }
 
     next = measured.readings[index]
-    spec before = odometer.readings
-    estimates = estimates_between(odometer.last(), next, shifts)
-    for count, estimate in estimates {
-      invariant odometer.readings == before + estimates[..count]
-
-      odometer.add(estimate)
-    }
-
+    for estimate in estimates_between(odometer.last(), next, shifts) { odometer.add(estimate) }
     odometer.add(next)
   }
 

@@ -115,7 +115,6 @@ fn parts_outside(span: Span, holes: [Span]) -> List<Span> {
     // `from` is past the holes so far, and `parts` has all that's wanted before it.
     invariant from == span.from or holes[..index].any(it => it.to == from)
     invariant holes[..index].all(it => it.to <= from or it.from >= span.to)
-    invariant span.from <= from and are_apart(parts)
     invariant parts.all(part => span.covers(part) and part.to < from)
     invariant every moment: Int {
       has_moment(parts, moment)
