@@ -33,7 +33,28 @@ If the only readings that are near each other in time are out of step, the first
 
 The split is an estimate between readings. The car is taken to keep a steady speed. Where readings are over 30 minutes apart, time on duty gets the miles first, at up to 60 mph. A car that averaged more than that keeps its steady speed.
 
-A caution counts the miles between readings that are over 6 minutes apart, and says that their split is rough. Closer readings get none, but aren't exact either. The sample's true paid share is 58.7%. It shows 58.5% with a reading every minute, 57.3% at five minutes, 56.0% at ten and 51.1% at thirty.
+A caution counts the miles between readings that are over 6 minutes apart, less any that were placed as below, and says that their split is rough. Closer readings get none, but aren't exact either. The sample's true paid share is 58.7%. Without its stated miles, it shows 58.5% with a reading every minute, 57.3% at five minutes, 56.0% at ten and 51.1% at thirty.
+
+### Miles that the trips state
+
+Trips may have a column headed `miles`, `trip miles`, `distance (mi)`, `distance (miles)`, `trip distance` or `distance`. If there are several, the first in that list is used, and trips with no headings have none. It gives the distance from pickup to drop-off, written and rounded as mileages are, and such a ride is *stated*.
+
+A blank, a zero, or any cell of a canceled job states nothing. Nor does a cell that isn't a mileage, or that needs over 150 mph, but then the trip is kept, its line is named with a warning, and a caution counts it. A trip repeats another whatever their miles, and the first line's cell is the one that's used. In CSV, `15,900` is 15 miles and then another cell, since a ride is hardly ever a thousand miles long.
+
+A stated ride asks for its miles at a steady speed from pickup to drop-off, even if readings fall inside it or it runs outside them. Where stated rides overlap, the fastest alone sets the speed. Nothing changes between readings that are 6 minutes apart or less, or that have no stated ride aboard between them. Between any other two:
+
+1. The time with a stated ride aboard gets the miles that it asks for.
+2. If that's more than the odometer gained, it's all scaled down alike to fit, and the other time gets nothing.
+3. Otherwise the other time, including rides that aren't stated, shares the rest: at a steady speed, or duty first if the readings are over 30 minutes apart.
+4. But the other time may average at most 60 mph, or the average between the two readings if that's more. Miles that it can't take go to the stated time, all scaled up alike.
+
+The miles that stated time gets are *placed*, and the selection's are shown beside the paid share. They never change the total or contradict a reading. Their limits are these:
+
+- Shared rides can come out a little long, since the fastest sets the speed for all who are aboard.
+- With sparse readings, the split among the empty categories is still a guess.
+- What's placed between two readings is rounded to the nearest tenth. So a ride can be a tenth out for each reading that falls inside it.
+
+A stated ride is *overstated* if, between the two readings that most closely enclose it, the odometer gains over 2.0 miles less than it states, or than the unshared rides wholly between them state together. A ride is shared if any other passenger is aboard during it, stated or not. One that no readings enclose is never overstated. A caution counts these rides, and the trips' table marks them and can list them alone. That changes no figure.
 
 ### Nights and long stops
 
@@ -68,9 +89,9 @@ It saves one set of records. New ones replace it, and neither that, Clear nor Fo
 - **Hours** and **Miles**, or the F key, flip the axis.
 - The close-up shows the overlapping trip records under the colors that they became. Click a drive or a trip to see it there.
 
-Records are CSV, or cells copied from a spreadsheet. Readings need `time` and `odometer`, in miles. Trips need the times `accepted`, `pickup` and `dropoff`, and may have `trip`, `from` and `to`. A trip with no pickup is a canceled job, and the time that it ended goes under `dropoff` or `canceled`. A date and its time share one cell, and a reading with just a date is at midnight. A column headed `miles`, `mileage` or `reading` is taken for the odometer only if no heading has “odometer” in it.
+Records are CSV, or cells copied from a spreadsheet. Readings need `time` and `odometer`, in miles. Trips need the times `accepted`, `pickup` and `dropoff`, and may have `trip`, `from`, `to` and `miles`. A trip with no pickup is a canceled job, and the time that it ended goes under `dropoff` or `canceled`. A date and its time share one cell, and a reading with just a date is at midnight. In the readings, a column headed `miles`, `mileage` or `reading` is taken for the odometer only if no heading has “odometer” in it.
 
-A line that can't be used is named and left out, as is a job that lasts a day or more, a trip that repeats another, or a mileage that may have been cut at its comma, as `48,213` is in CSV unless it's quoted.
+A line that can't be used is named and left out, as is a job that lasts a day or more, a trip that repeats another, or a reading that may have been cut at its comma, as `48,213` is in CSV unless it's quoted.
 
 Times look like `2026-06-01 18:05` or `6/1/2026 6:05 PM`. Across a clock change, give times with offsets, as in `2026-11-01T01:30-05:00`. They're all shown at the first offset given.
 
