@@ -14,7 +14,7 @@ pub const columns: List<Column> = [
   },
 ]
 
-const fastest_mph = 150
+pub const fastest_mph = 150
 
 // A reading that's further than this from every other most likely has the wrong year.
 const stray_days = 180
@@ -86,7 +86,7 @@ fn read_row(row: Row, style: TimeStyle) -> Reading {
 }
 
 // A comma marks thousands if three digits follow it, and is otherwise a decimal mark.
-fn read_mileage(cell: Str) -> Mileage? {
+pub fn read_mileage(cell: Str) -> Mileage? {
   number = (cell.strip_suffix("mi") else cell).trim()
   groups = number.cut('.').0.split(',').list()
   is_grouped = groups.size > 1 and groups[1..].all(group => group.size == 3)

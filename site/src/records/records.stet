@@ -58,6 +58,7 @@ pub fn Parsed.cautions(self) -> List<Text> {
   outside = @trips.count(trip => not odometer.span().covers(trip.job()))
   left_out = @lines_left_out()
   jumps = @reading_problems.count(problem => problem.verdict == :jump)
+  unusable = @trip_problems.count(problem => problem.verdict == :unusable_miles)
   if left_out > 0 {
     cautions.push("{left_out.with_noun("line was", "lines were")} left out.")
   }
@@ -70,6 +71,10 @@ pub fn Parsed.cautions(self) -> List<Text> {
     if problem.verdict == :far_end {
       cautions.push("The reading on line {problem.line} may be mistyped.")
     }
+  }
+
+  if unusable > 0 {
+    cautions.push("{unusable.with_noun("line has", "lines have")} trip miles that can't be used.")
   }
 
   if @trips.is_empty() {

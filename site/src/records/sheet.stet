@@ -5,8 +5,8 @@ import ./times { is_time }
 const digits = ascii_set("0123456789")
 
 // A reading is kept, but doubted, if it makes an impossible jump or is an end that's far from the
-// rest.
-pub type Verdict = left_out | jump | far_end
+// rest. A trip is kept without its miles if they can't be used.
+pub type Verdict = left_out | jump | far_end | unusable_miles
 
 // Something that's wrong with a line. A missing heading is a problem of the first line, but it
 // costs them all.
@@ -28,6 +28,7 @@ pub data Column {
   vague_names: List<Text> = [],
   content: Content = :words,
   is_required: Bool = true,
+  needs_heading: Bool = false,
 }
 
 // A row has a cell for each column that was asked for, in that order.
@@ -37,14 +38,15 @@ pub fn Row.problem(self, message: Str) -> Problem { Problem { line: @line, messa
 
 pub data Sheet { rows: List<Row> = [], problems: List<Problem> = [] }
 
-// Text that has no headings is taken to have `columns` in order.
+// Text that has no headings is taken to have `columns` in order, but for those that need one.
 pub fn Sheet.read(text: Str, columns: [Column]) -> Sheet {
   separator = csv.guess_separator(text)
   Sheet { rows, problems } = split(text, separator)
   var sheet = Sheet { problems }
   first = rows.first() else return sheet
   has_headings = not first.cells.any(cell => is_time(cell))
-  headings = if has_headings { first.cells } else { columns.map(column => column.names[0]) }
+  assumed = columns.filter(column => not column.needs_heading).map(column => column.names[0])
+  headings = if has_headings { first.cells } else { assumed }
   places = columns.map(column => find_column(headings, column))
   for index, column in columns {
     if column.is_required and places[index] is none {

@@ -1,6 +1,8 @@
 // Reads trip records.
-import ../rules/span { day }
+import ../rules/odometer { Mileage }
+import ../rules/span { day, hour }
 import ../rules/trip { Trip }
+import ./readings { fastest_mph, read_mileage }
 import ./sheet { Column, Problem, Row }
 import ./times { TimeStyle }
 
@@ -12,6 +14,12 @@ pub const columns: List<Column> = [
   Column { names: ["from", "origin", "pickupaddress", "pickuplocation"], is_required: false },
   Column { names: ["to", "destination", "dropoffaddress", "dropofflocation"], is_required: false },
   Column { names: ["canceled", "cancelled"], content: :time, is_required: false },
+  // This isn't marked as a mileage, or 15 miles before a cell of 900 would be taken for 15,900.
+  Column {
+    names: ["miles", "tripmiles", "distancemi", "distancemiles", "tripdistance", "distance"],
+    is_required: false,
+    needs_heading: true,
+  },
 ]
 
 pub fn time_cells(row: Row) -> List<Text> { [1, 2, 3, 6].map(column => row.cells[column]) }
@@ -27,11 +35,17 @@ pub fn read(rows: [Row], style: TimeStyle, edit problems: List<Problem>) -> List
 
     // A repeat may write its times another way, and has a made-up name of its own if it had none.
     first_line = first_lines.get_or_insert(Trip { ..trip, name: row.cells[0] }, row.line)
-    if first_line == row.line {
-      trips.push(trip)
-    } else {
+    if first_line != row.line {
       problems.push(row.problem("It repeats line {first_line}."))
+      continue
     }
+
+    stated = read_stated(row, trip) catch problem {
+      problems.push(Problem { ..problem, verdict: :unusable_miles })
+      none
+    }
+
+    trips.push(Trip { ..trip, stated })
   }
 
   trips.sorted_by(trip => trip.accepted)
@@ -54,6 +68,18 @@ fn read_row(row: Row, style: TimeStyle) -> Trip {
   if ended - accepted >= day { fail row.problem("It lasts a day or more.") }
   name = if row.cells[0].is_empty() { "Line {row.line}" } else { row.cells[0] }
   Trip { name, accepted, pickup, ended, origin: row.cells[4], destination: row.cells[5] }
+}
+
+fn read_stated(row: Row, trip: Trip) -> Mileage? {
+  cell = row.cells[7]
+  if cell.is_empty() or trip.pickup is none { return none }
+  tenths = read_mileage(cell)
+    else fail row.problem("“{cell}” isn't a mileage, so the trip is kept without it.")
+  if tenths * hour > fastest_mph * 10 * trip.ride().seconds() {
+    fail row.problem("“{cell}” needs over {fastest_mph} mph, so the trip is kept without it.")
+  }
+
+  if tenths == 0 { none } else { tenths }
 }
 
 fn read_time(row: Row, cell: Str, style: TimeStyle) -> Int? {

@@ -1,6 +1,8 @@
+import ./odometer { Mileage }
 import ./span { Span }
 
 // One job. It has no pickup if it was canceled, and otherwise it ends with the drop-off.
+// `stated` is how many tenths of a mile the record says that the ride was.
 pub data Trip {
   name: Text,
   accepted: Int,
@@ -8,7 +10,9 @@ pub data Trip {
   ended: Int,
   origin: Text = "",
   destination: Text = "",
+  stated: Mileage? = none,
 } where accepted <= (pickup else ended) <= ended
+  and (stated is none or stated != 0 and (pickup else ended) < ended)
 
 pub fn Trip.job(self) -> Span { Span { from: @accepted, to: @ended } }
 

@@ -75,7 +75,8 @@ view PasteForm() {
         problems={@parsed.trip_problems}
       >
         "Needs the times " <b>"accepted"</b> ", " <b>"pickup"</b> " and " <b>"dropoff"</b>
-        ", and may have " <b>"trip"</b> ", " <b>"from"</b> " and " <b>"to"</b>
+        ", and may have " <b>"trip"</b> ", " <b>"from"</b> ", " <b>"to"</b> " and " <b>"miles"</b>
+        ", the ride's stated miles from pickup to drop-off"
         ". For a canceled job, leave pickup blank, and put the time that it ended under dropoff."
       </SheetField>
     </div>
@@ -179,5 +180,7 @@ fn readings_found(parsed: Parsed) -> Text {
 
 fn trips_found(parsed: Parsed) -> Text {
   canceled = parsed.trips.count(trip => trip.pickup is none)
-  "{parsed.trips.size.with_noun("trip", "trips")}, {canceled} canceled"
+  stated = parsed.trips.count(trip => trip.stated is not none)
+  found = "{parsed.trips.size.with_noun("trip", "trips")}, {canceled} canceled"
+  if stated == 0 { found } else { "{found}, {stated.with_commas()} with stated miles" }
 }

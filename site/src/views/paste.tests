@@ -180,3 +180,15 @@ test "every line that's left out can be seen by name, however many there are" {
     tab.close()
   }
 }
+
+test "the dialog counts the stated rides, and warns of miles that it can't use" {
+  tab = open_morning()
+  lines = "trip,accepted,pickup,dropoff,miles\nA,,@09:04,@09:08,2\nB,,@09:10,@09:18,far"
+  paste(tab, readings, lines.replace("@", "2026-06-02 "))
+  expect tab.has_text(css(".sheet-field:last-child"), "miles, the ride's stated miles")
+  expect tab.texts(css(".found"))[1] == "2 trips, 0 canceled, 1 with stated miles"
+  expect tab.texts(css(".problems .warning"))
+    == ["Line 3: “far” isn't a mileage, so the trip is kept without it."]
+  tab.click("Draw the strip")
+  expect tab.has_text(css(".cautions"), "1 line has trip miles that can't be used.")
+}
