@@ -4,6 +4,7 @@ import ./category { true_category }
 import ./ledger { Ledger, is_parked_at }
 import ./odometer { Odometer, Reading }
 import ./span { Span, has_moment, hour, minute }
+import ./stated { Progress, StatedRide, parts_of_a_tenth, progress_through, stated_rides }
 import ./trip { Trip }
 
 // Time on duty can account for up to a mile a minute.
@@ -48,7 +49,7 @@ pub fn resolve(measured: Odometer, take trips: List<Trip>, longest_wait: Int) ->
   }
 
   shifts = find_shifts(Ledger(copy measured, copy trips, longest_wait))
-  odometer = with_estimates(measured, shifts)
+  odometer = with_estimates(measured, shifts, stated_rides(trips))
 
   // No shift touches a quiet gap, so it has an estimate that equals the reading at its end.
   prove every index in 1..measured.readings.size {
@@ -82,7 +83,7 @@ spec fn shows_parking(readings: [Reading], start: Reading, end: Reading, shifts:
   }
 }
 
-fn with_estimates(measured: Odometer, shifts: [Span]) -> Odometer {
+fn with_estimates(measured: Odometer, shifts: [Span], rides: [StatedRide]) -> Odometer {
   claim result.first() == measured.first() and result.last() == measured.last()
   claim every reading in measured.readings { result.readings.has(reading) }
   claim every index in 1..measured.readings.size {
@@ -95,16 +96,24 @@ fn with_estimates(measured: Odometer, shifts: [Span]) -> Odometer {
     invariant odometer.last() == measured.readings[index - 1]
 
     next = measured.readings[index]
-    for estimate in estimates_between(odometer.last(), next, shifts) { odometer.add(estimate) }
+    for estimate in estimates_between(odometer.last(), next, shifts, rides) {
+      odometer.add(estimate)
+    }
+
     odometer.add(next)
   }
 
   odometer
 }
 
-// Returns a reading for each moment between the two at which a shift begins or ends, or for the
-// moment at which the car parks in a quiet gap.
-fn estimates_between(start: Reading, end: Reading, shifts: [Span]) -> List<Reading> {
+// Returns a reading for each moment between the two at which a shift or a stated ride begins or
+// ends, or for the moment at which the car parks in a quiet gap.
+fn estimates_between(
+  start: Reading,
+  end: Reading,
+  shifts: [Span],
+  rides: [StatedRide],
+) -> List<Reading> {
   claim shows_parking(result, start, end, shifts)
 
   if is_quiet(start, end, shifts) {
@@ -112,7 +121,16 @@ fn estimates_between(start: Reading, end: Reading, shifts: [Span]) -> List<Readi
   }
 
   var estimates = List<Reading>()
-  if end.moment - start.moment <= sparse_gap { return estimates }
+  gap = Span { from: start.moment, to: end.moment }
+  if gap.seconds() <= rough_gap { return estimates }
+  aboard = rides.filter(ride => ride.span.overlaps(gap))
+  if not aboard.is_empty() {
+    // Unless the readings are sparse, duty doesn't come first, so the other time is all alike.
+    duty = shifts.filter(shift => gap.seconds() > sparse_gap and shift.overlaps(gap))
+    return place_miles(start, end, progress_through(gap, aboard, duty))
+  }
+
+  if gap.seconds() <= sparse_gap { return estimates }
   for shift in shifts {
     for moment in [shift.from, shift.to] {
       if start.moment < moment < end.moment {
@@ -130,20 +148,68 @@ fn is_quiet(start: Reading, end: Reading, shifts: [Span]) -> Bool {
     and not shifts.any(shift => shift.overlaps(Span { from: start.moment, to: end.moment }))
 }
 
-// The time on duty gets as many of the miles as it can account for, and time off gets the rest.
 fn estimate_at(moment: Int, start: Reading, end: Reading, shifts: [Span]) -> Reading {
-  (on_duty, off_duty) = split_by_duty(Span { from: start.moment, to: end.moment }, shifts)
-  (on_so_far, off_so_far) = split_by_duty(Span { from: start.moment, to: moment }, shifts)
-  distance = end.tenths - start.tenths
-  even_share = distance * on_duty / (on_duty + off_duty)
+  whole = split_by_duty(Span { from: start.moment, to: end.moment }, shifts)
+  so_far = split_by_duty(Span { from: start.moment, to: moment }, shifts)
+  Reading { moment, tenths: start.tenths + duty_first(end.tenths - start.tenths, whole, so_far) }
+}
+
+// Returns how much of the distance has been driven so far, given the seconds on duty and off. The
+// time on duty gets as many of the miles as it can account for, and time off gets the rest.
+fn duty_first(distance: Int, whole: (Int, Int), so_far: (Int, Int)) -> Int {
+  (on_duty, off_duty) = whole
+  even_share = portion(distance, on_duty, on_duty + off_duty)
   worked = (on_duty / seconds_a_tenth).clamp(even_share, distance)
-  driven = worked * on_so_far / on_duty + (distance - worked) * off_so_far / off_duty
-  Reading { moment, tenths: start.tenths + driven }
+  portion(worked, so_far.0, on_duty) + portion(distance - worked, so_far.1, off_duty)
+}
+
+// Stated rides can leave a gap with no other time on duty, or none off, and then `whole` is zero.
+fn portion(distance: Int, part: Int, whole: Int) -> Int {
+  if part == 0 { 0 } else { distance * part / whole }
 }
 
 fn split_by_duty(span: Span, shifts: [Span]) -> (Int, Int) {
   on_duty = shifts.sum(shift => shift.within(span).seconds())
   (on_duty, span.seconds() - on_duty)
+}
+
+// Returns a reading for each of the marks but the first and the last, which are the two given.
+fn place_miles(start: Reading, end: Reading, marks: [Progress]) -> List<Reading> {
+  marks[1..marks.size - 1].map(mark => placed_at(mark, start, end, marks[marks.size - 1]))
+}
+
+// The stated time and the other time are rounded apart, so that neither takes a tenth of the
+// other's.
+fn placed_at(so_far: Progress, start: Reading, end: Reading, whole: Progress) -> Reading {
+  placed = placed_tenths(start, end, whole)
+  stated = if placed == nearest(whole.asked, parts_of_a_tenth) {
+    nearest(so_far.asked, parts_of_a_tenth)
+  } else {
+    nearest(i128(placed) * so_far.asked, whole.asked)
+  }
+
+  other = duty_first(
+    end.tenths - start.tenths - placed,
+    (whole.on_duty, whole.off_duty),
+    (so_far.on_duty, so_far.off_duty),
+  )
+
+  Reading { moment: so_far.moment, tenths: start.tenths + stated + other }
+}
+
+// The stated time gets what it asks for, but no more than the odometer gained, and no less than the
+// other time has to leave.
+fn placed_tenths(start: Reading, end: Reading, whole: Progress) -> Int {
+  (distance, seconds) = (end.tenths - start.tenths, end.moment - start.moment)
+  other_seconds = whole.on_duty + whole.off_duty
+  left_at_60_mph = nearest(distance * seconds_a_tenth - other_seconds, seconds_a_tenth)
+  left_at_average = nearest(distance * (seconds - other_seconds), seconds)
+  nearest(whole.asked, parts_of_a_tenth).clamp(min(left_at_60_mph, left_at_average), distance)
+}
+
+// Rounding down in every gap would add up to a paid share that's too low.
+fn nearest(dividend: i128, divisor: Int) -> Int {
+  Int((2 * dividend + divisor).floor_div(2 * i128(divisor)))
 }
 
 // Returns how much of the distance in `span` was driven between readings over `rough_gap` apart.

@@ -5,7 +5,7 @@ import ./fixtures {
 import ./plain
 import ./tally { Tally, seconds_parked }
 
-fn totals(ledger: Ledger) -> List<Int> {
+pub fn totals(ledger: Ledger) -> List<Int> {
   Category.all.map(category => Tally(ledger, ledger.span()).tenths(category))
 }
 
@@ -93,7 +93,7 @@ test "a gap that counts as cruising isn't taken for a night" {
 }
 
 // Keeps one reading in every `stride`, so that a gap can have several shifts in it.
-fn thinned(grid: Grid, stride: Int) -> Odometer {
+pub fn thinned(grid: Grid, stride: Int) -> Odometer {
   kept = List.filled_by(grid.gaps.size / stride + 1, n => grid.odometer().readings[n * stride])
   Odometer.from_readings(kept) else panic("a grid's readings are in order")
 }

@@ -1,6 +1,6 @@
 // Builds records for the rules' tests, which count time in minutes.
 import ./ledger { Ledger }
-import ./odometer { Odometer, Reading }
+import ./odometer { Mileage, Odometer, Reading }
 import ./span { Span, hour, minute }
 import ./trip { Trip }
 
@@ -112,4 +112,26 @@ pub fn Grid.ledger(self) -> Ledger { Ledger(@odometer(), @trips(), @longest_wait
 pub fn Grid.moments(self) -> List<Int> {
   whole = @odometer().span()
   List.filled_by(whole.seconds() / @seconds(1), steps => whole.from + @seconds(steps))
+}
+
+pub fn stating(trip: Trip, tenths: Int) -> Trip { Trip { ..trip, stated: Mileage(tenths) } }
+
+// A grid whose rides may state their miles. Its jobs can be crowded together, so that many overlap.
+pub data StatedGrid { grid: Grid, speeds: [Few?; 6], is_crowded: Bool }
+
+// A ride states up to 87 mph, and seldom a whole number of tenths for each step.
+pub fn StatedGrid.trips(self) -> List<Trip> {
+  var grid = @grid
+  for edit slot in grid.jobs {
+    if @is_crowded and edit slot is some(job) { job.delay = job.delay / 5 }
+  }
+
+  var trips = grid.trips()
+  for index, edit trip in trips {
+    speed = @speeds[index] else continue
+    seconds = trip.ride().seconds()
+    if seconds > 0 { trip = stating(trip, seconds * speed * speed / 600 + 1) }
+  }
+
+  trips
 }

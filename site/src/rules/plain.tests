@@ -47,6 +47,42 @@ pub fn tenths_by_step(start: Reading, end: Reading, categories: [Category]) -> L
   })
 }
 
+// Returns the tenths a second of the fastest stated ride that's aboard.
+pub fn stated_speed(trips: [Trip], moment: Int) -> F64? {
+  var fastest: F64? = none
+  for trip in trips {
+    if trip.stated is some(tenths) and trip.pickup is some(pickup) and pickup <= moment < trip.ended {
+      fastest = max(fastest else 0.0, F64(tenths) / F64(trip.ended - pickup))
+    }
+  }
+
+  fastest
+}
+
+// The same as `tenths_by_step`, where `speeds` has the stated speed in each step that has one.
+pub fn placed_by_step(start: Reading, end: Reading, categories: [Category], speeds: [F64?]) -> List<F64> {
+  (seconds, distance) = (end.moment - start.moment, F64(end.tenths - start.tenths))
+  if seconds <= 6 * 60 or speeds.all(it => it is none) {
+    return tenths_by_step(start, end, categories)
+  }
+
+  step = F64(seconds) / F64(speeds.size)
+  asked = speeds.sum(speed => (speed else 0.0) * step)
+  others = F64(speeds.count(it => it is none))
+  step_at_60_mph = 600.0 * step / 3600.0
+  most = others * max(step_at_60_mph, distance / F64(speeds.size))
+  rest = if asked > distance { 0.0 } else { min(distance - asked, most) }
+  is_steady = seconds <= 30 * 60 or rest > step_at_60_mph * others
+  on_duty = others - F64(categories.count(it => it == :unexplained))
+  worked = min(rest, step_at_60_mph * on_duty)
+  List.filled_by(speeds.size, at => match speeds[at] {
+    some(speed) => speed * step * (distance - rest) / asked
+    none if is_steady => rest / others
+    none if categories[at] == :unexplained => (rest - worked) / (others - on_duty)
+    none => worked / on_duty
+  })
+}
+
 // There's no job, and two readings around the moment, five minutes or more apart, are the same.
 pub fn is_parked(readings: [Reading], trips: [Trip], moment: Int) -> Bool {
   not has_job(trips, moment) and readings.any(earlier => readings.any(later => {

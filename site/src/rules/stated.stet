@@ -1,0 +1,60 @@
+// Works out what the rides that state their miles ask for, between two readings.
+import ./span { Span }
+import ./trip { Trip }
+
+// Part of a ride asks for a fraction of a tenth, so asking is done in millionths of one.
+pub const parts_of_a_tenth = 1_000_000
+
+pub data StatedRide { span: Span, tenths: Int } where span.from < span.to and tenths > 0
+
+pub fn stated_rides(trips: [Trip]) -> List<StatedRide> {
+  trips.filter_map(trip => trip.stated.map(tenths => StatedRide { span: trip.ride(), tenths }))
+}
+
+// This rounds up, so that even a second of the slowest ride asks for something.
+fn StatedRide.asks_in(self, seconds: Int) -> Int {
+  (@tenths * parts_of_a_tenth * seconds).ceil_div(@span.seconds())
+}
+
+// How the time went from a reading up to `moment`. `asked` is what the time with a stated ride
+// aboard asks for, and the other seconds are either on duty or off.
+pub data Progress { moment: Int, asked: Int = 0, on_duty: Int = 0, off_duty: Int = 0 }
+
+// Returns the progress at each end of the gap, and wherever the speed may change between them.
+pub fn progress_through(gap: Span, rides: [StatedRide], shifts: [Span]) -> List<Progress> {
+  spans = rides.map(ride => ride.span)
+  var now = Progress { moment: gap.from }
+  var marks: List<Progress> = [now]
+  while now.moment < gap.to {
+    now = now.advanced(next_edge(spans, now.moment, gap.to), rides, shifts)
+    marks.push(now)
+  }
+
+  marks
+}
+
+// No stated ride begins or ends before `limit`.
+fn Progress.advanced(self, limit: Int, rides: [StatedRide], shifts: [Span]) -> Progress {
+  aboard = rides.filter(ride => ride.span.has(@moment))
+  if aboard.map(ride => ride.asks_in(limit - @moment)).max() is some(fastest) {
+    return Progress { ..self, moment: limit, asked: @asked + fastest }
+  }
+
+  moment = next_edge(shifts, @moment, limit)
+  if shifts.any(shift => shift.has(@moment)) {
+    Progress { ..self, moment, on_duty: @on_duty + moment - @moment }
+  } else {
+    Progress { ..self, moment, off_duty: @off_duty + moment - @moment }
+  }
+}
+
+// Returns the next moment at which one of the spans begins or ends, or else `limit`.
+fn next_edge(spans: [Span], moment: Int, limit: Int) -> Int {
+  var next = limit
+  for span in spans {
+    if moment < span.from < next { next = span.from }
+    if moment < span.to < next { next = span.to }
+  }
+
+  next
+}
