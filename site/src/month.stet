@@ -2,7 +2,7 @@ import ./format
 import ./records/records { Records }
 import ./rules/axis { Axis }
 import ./rules/drives { EmptyDrive, empty_drives }
-import ./rules/estimate { resolve, rough_distance, rough_gap }
+import ./rules/estimate { placed_time, resolve, rough_distance, rough_gap }
 import ./rules/ledger { Ledger }
 import ./rules/odometer { Odometer }
 import ./rules/span { Span, hour }
@@ -15,6 +15,7 @@ pub type Month {
   pub readonly measured: Odometer,
   pub readonly ledger: Ledger,
   pub readonly drives: List<EmptyDrive>,
+  placed: List<Span>,
   record_cautions: List<Text>,
 }
   claim @ledger.span() == @measured.span()
@@ -22,6 +23,7 @@ pub type Month {
     @ledger.odometer.at(reading.moment) == reading.tenths
   }
   claim @drives == empty_drives(@ledger)
+  claim @placed == placed_time(@measured, @ledger.trips)
 
 pub fn Month.read(records: Records, longest_wait: Int) -> Month? {
   claim result?.measured == records.parse().odometer
@@ -33,7 +35,14 @@ pub fn Month.read(records: Records, longest_wait: Int) -> Month? {
   measured = try parsed.odometer
   ledger = resolve(measured, parsed.trips, longest_wait)
   car = if records.car.is_blank() { "Your car" } else { records.car.trim() }
-  Month { car, measured, ledger, drives: empty_drives(ledger), record_cautions: parsed.cautions() }
+  Month {
+    car,
+    measured,
+    ledger,
+    drives: empty_drives(ledger),
+    placed: placed_time(measured, ledger.trips),
+    record_cautions: parsed.cautions(),
+  }
 }
 
 pub fn Month.set_longest_wait(edit self, seconds: Int) {
@@ -44,9 +53,14 @@ pub fn Month.set_longest_wait(edit self, seconds: Int) {
   @drives = empty_drives(@ledger)
 }
 
+// Returns how much of the distance in `span` was placed from the trips' own miles.
+pub fn Month.placed_distance(self, span: Span) -> Int {
+  @placed.sum(time => @ledger.odometer.distance(time.within(span)))
+}
+
 pub fn Month.cautions(self) -> List<Text> {
   var cautions = @record_cautions
-  rough = rough_distance(@measured, @ledger, @ledger.span())
+  rough = rough_distance(@measured, @ledger, @ledger.span()) - @placed_distance(@ledger.span())
   if rough > 0 {
     cautions.push(
       "{format.miles(rough)} fall between readings over {format.duration(rough_gap)} apart, "

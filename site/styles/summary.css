@@ -16,6 +16,7 @@
 
 .paid { background: var(--asphalt); color: #e8edf3 }
 .paid strong { font-size: 2.9rem; line-height: 1.05; color: #4fdccf }
+.paid small { color: inherit }
 
 /* The signs between the figures make them read as a sum. */
 .term { position: relative }

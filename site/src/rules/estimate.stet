@@ -3,7 +3,7 @@
 import ./category { true_category }
 import ./ledger { Ledger, is_parked_at }
 import ./odometer { Odometer, Reading }
-import ./span { Span, has_moment, hour, minute }
+import ./span { Span, has_moment, hour, merged, minute, without }
 import ./stated { Progress, StatedRide, parts_of_a_tenth, progress_through, stated_rides }
 import ./trip { Trip }
 
@@ -221,4 +221,17 @@ pub fn rough_distance(measured: Odometer, ledger: Ledger, span: Span) -> Int {
   }
 
   tenths
+}
+
+// Returns the time whose miles were placed: a stated ride is aboard, between readings that are over
+// `rough_gap` apart.
+pub fn placed_time(measured: Odometer, trips: [Trip]) -> List<Span> {
+  var close_gaps = List<Span>()
+  for index in 1..measured.readings.size {
+    gap = Span { from: measured.readings[index - 1].moment, to: measured.readings[index].moment }
+    if gap.seconds() <= rough_gap { close_gaps.push(gap) }
+  }
+
+  aboard = stated_rides(trips).map(ride => ride.span.within(measured.span()))
+  without(merged(aboard), merged(close_gaps))
 }

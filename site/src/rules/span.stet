@@ -89,6 +89,23 @@ pub fn joined_up(spans: [Span]) -> List<Span> {
   runs
 }
 
+// Makes one span of each run of spans that overlap or touch, in whatever order they come.
+pub fn merged(spans: [Span]) -> List<Span> {
+  claim are_apart(result)
+  claim every moment: Int { has_moment(result, moment) == has_moment(spans, moment) }
+
+  var runs = List<Span>()
+  for span in spans.sorted_by(it => it.from) {
+    if runs.last() is some(last) and span.from <= last.to {
+      runs[runs.size - 1] = last.joined(span)
+    } else if span.from < span.to {
+      runs.push(span)
+    }
+  }
+
+  runs
+}
+
 // Returns the parts of `spans` that are in none of the holes.
 pub fn without(spans: [Span], holes: [Span]) -> List<Span> {
   proved require are_apart(spans) and are_apart(holes)

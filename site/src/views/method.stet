@@ -36,6 +36,14 @@ pub view Method() {
       </p>
     </div>
     <div>
+      <h2>"Stated miles"</h2>
+      <p>
+        "Between readings over 6 min apart, rides get their stated miles first, and the other time "
+        "shares the rest. They're scaled down if the odometer gained less, and up if the rest would "
+        "need over 60 mph and over the car's average. Where they overlap, the fastest sets the speed."
+      </p>
+    </div>
+    <div>
       <h2>"Stacked colors"</h2>
       <p>
         "Stretches that are too thin to see share a column, and each color's area is still its share "

@@ -5,6 +5,8 @@ import ../state
 
 // The selection's figures, laid out as the sum that they are. They're the strip's legend too.
 pub view Summary() {
+  live placed = state.open.placed_distance(state.looking.selection)
+
   <section class="summary" aria-label="Totals">
     <div class="paid">
       <h2>"Paid share"</h2>
@@ -16,6 +18,7 @@ pub view Summary() {
           "{format.miles(state.totals.total() - state.totals.carrying)} driven empty"
         }
       </p>
+      if @placed > 0 { <small>"{format.miles(@placed)} placed from the trips' own miles"</small> }
     </div>
     for category in Category.all { <Term category={category}/> }
     <div class="term total">

@@ -1,0 +1,114 @@
+// Cases of trips that state their miles, which were worked out by hand.
+import test_tabs { BrowserTab, css }
+import ./driving { figures, flip_to, open_records, records_of, select_times }
+
+with test_tabs
+
+fn open(readings: List<Text>, trips: List<Text>, heading: Str = "miles") -> BrowserTab {
+  open_records(records_of(readings, ["trip,accepted,pickup,dropoff,{heading}"] + trips))
+}
+
+// The only readings are six hours apart.
+fn open_two_rides(last: Int = 1056, cell: Str = "23", heading: Str = "miles") -> BrowserTab {
+  trips: List<Text> = ["A,@08:00,@08:10,@08:30,15", "B,@08:40,@08:50,@09:10,{cell}"]
+  open(["@06:00,1000", "@12:00,{last}"], trips, heading: heading)
+}
+
+// The miles that are carrying, fetching, cruising and unexplained.
+fn split(tab: BrowserTab) -> Text {
+  tab.texts(css(".term strong"))[..4].join(", ").replace(" mi", "")
+}
+
+fn placed(tab: BrowserTab) -> Text { tab.texts(css(".paid small")).join("") }
+
+fn cautions(tab: BrowserTab) -> Text { tab.texts(css(".cautions")).join("") }
+
+// Returns a column of the trips' table, in order of the trips' names.
+fn cells(tab: BrowserTab, number: Int) -> List<Text> {
+  names = tab.texts(css(".trips tbody tr > :first-child"))
+  texts = tab.texts(css(".trips tbody tr > :nth-child({number})"))
+  names.sorted().map(name => texts[names.find(name) else panic("it's one of the names")])
+}
+
+fn rides(tab: BrowserTab) -> List<Text> { cells(tab, 6) }
+
+test "rides get their stated miles, and only the rest are called rough" {
+  tab = open_two_rides()
+  expect figures(tab) == "67.9% | 38.0 mi | 12.0 mi | 6.0 mi | 0.0 mi | 56.0 mi"
+  expect placed(tab) == "38.0 mi placed from the trips' own miles"
+  expect cautions(tab)
+    == "18.0 mi fall between readings over 6 min apart, so their split is only a rough estimate."
+  expect rides(tab) == ["15.0 mi", "23.0 mi"]
+  expect tab.texts(css(".cause, .drive strong"))[..2] == ["After A", "12.0 mi"]
+  expect tab.has_text(css(".method"), "rides get their stated miles first")
+}
+
+test "half of a stated ride has half of its miles, on either axis" {
+  set_time_limit(2m)
+  tab = open_two_rides()
+  tab.set_frame_rate(4)
+  select_times(tab, "08:10", "08:20")
+  for axis in ["Hours", "Miles"] {
+    flip_to(tab, axis)
+    expect split(tab) == "7.5, 0.0, 0.0, 0.0" and placed(tab).starts_with("7.5 mi placed")
+  }
+
+  select_times(tab, "08:30", "08:50")
+  expect placed(tab) == ""
+}
+
+test "what duty can't account for is unexplained" {
+  expect split(open_two_rides(last: 1078)) == "38.0, 20.0, 10.0, 10.0"
+}
+
+test "a ride that states nothing shares the rest, and a bad cell gets a caution" {
+  cell = each("abc", "-3", "8 km", "50.1", "", "0")
+  tab = open_two_rides(cell: cell)
+  expect split(tab) == "31.4, 16.4, 8.2, 0.0" and placed(tab).starts_with("15.0 mi placed")
+  warning = if ["", "0"].has(cell) { "" } else { "1 line has trip miles that can't be used. " }
+  expect cautions(tab).starts_with("{warning}41.0 mi fall between")
+}
+
+test "a column of kilometers is ignored" {
+  tab = open_two_rides(heading: "distance (km)")
+  expect split(tab) == "32.0, 16.0, 8.0, 0.0" and placed(tab) == ""
+  expect cautions(tab).starts_with("56.0 mi fall between")
+}
+
+test "the faster of two shared rides sets the speed" {
+  readings: List<Text> = ["@08:00,100", "@09:00,130"]
+  both = open(readings, ["A,@08:00,@08:00,@08:20,4", "B,@08:00,@08:10,@08:30,10"])
+  expect split(both) == "12.0, 0.0, 0.0, 18.0" and rides(both) == ["7.0 mi", "10.0 mi"]
+  one = open(readings, ["A,@08:00,@08:00,@08:20,4", "B,@08:00,@08:10,@08:30,"])
+  expect split(one) == "14.0, 0.0, 0.0, 16.0" and placed(one).starts_with("4.0 mi placed")
+}
+
+test "a ride keeps its speed across a reading, and outside the readings" {
+  trips: List<Text> = ["A,@08:00,@08:10,@08:30,16"]
+  expect split(open(["@08:00,100", "@08:20,110", "@08:40,125"], trips)) == "16.0, 2.0, 0.0, 7.0"
+  tab = open(["@08:20,110", "@08:40,125"], trips)
+  expect split(tab) == "8.0, 0.0, 0.0, 7.0"
+}
+
+test "rides that state more than the odometer gained are scaled down alike" {
+  trips: List<Text> = ["A,@08:00,@08:05,@08:25,10", "B,@08:30,@08:35,@08:55,15"]
+  far = open(["@08:00,100", "@09:00,120"], trips)
+  expect rides(far) == ["8.0 mi", "12.0 mi"] and figures(far).starts_with("100.0%")
+  expect far.is_visible("There are no empty miles in this selection.")
+  near = open(["@08:00,100", "@09:00,123"], trips)
+  expect rides(near) == ["9.2 mi", "13.8 mi"]
+}
+
+test "miles that the other time can't take go to the stated ride" {
+  trips: List<Text> = ["A,@08:00,@08:05,@08:30,5"]
+  expect split(open(["@08:00,100", "@08:30,120"], trips)) == "15.0, 5.0, 0.0, 0.0"
+  expect split(open(["@08:00,100", "@08:30,145"], trips)) == "37.5, 7.5, 0.0, 0.0"
+}
+
+test "nothing is placed between readings that are six minutes apart" {
+  miles = each("8", "8.1")
+  readings: List<Text> = ["@08:00,100", "@08:06,102", "@08:12,104", "@08:18,108"]
+  tab = open(readings, ["A,@08:00,@08:06,@08:18,{miles}"])
+  expect split(tab) == "6.0, 2.0, 0.0, 0.0" and placed(tab) == ""
+  expect cautions(tab) == ""
+}
