@@ -5,7 +5,9 @@ import ./rules/drives { EmptyDrive, empty_drives }
 import ./rules/estimate { placed_time, resolve, rough_distance, rough_gap }
 import ./rules/ledger { Ledger }
 import ./rules/odometer { Odometer }
+import ./rules/overstated { overstated_trips }
 import ./rules/span { Span, hour }
+import ./rules/trip { Trip }
 import ./rules/viewer { Viewer }
 
 // One car's records, with all that's worked out from them just once. `measured` has only the
@@ -15,6 +17,7 @@ pub type Month {
   pub readonly measured: Odometer,
   pub readonly ledger: Ledger,
   pub readonly drives: List<EmptyDrive>,
+  pub readonly overstated: List<Trip>,
   placed: List<Span>,
   record_cautions: List<Text>,
 }
@@ -23,6 +26,7 @@ pub type Month {
     @ledger.odometer.at(reading.moment) == reading.tenths
   }
   claim @drives == empty_drives(@ledger)
+  claim @overstated == overstated_trips(@measured, @ledger.trips)
   claim @placed == placed_time(@measured, @ledger.trips)
 
 pub fn Month.read(records: Records, longest_wait: Int) -> Month? {
@@ -40,6 +44,7 @@ pub fn Month.read(records: Records, longest_wait: Int) -> Month? {
     measured,
     ledger,
     drives: empty_drives(ledger),
+    overstated: overstated_trips(measured, ledger.trips),
     placed: placed_time(measured, ledger.trips),
     record_cautions: parsed.cautions(),
   }
@@ -60,6 +65,12 @@ pub fn Month.placed_distance(self, span: Span) -> Int {
 
 pub fn Month.cautions(self) -> List<Text> {
   var cautions = @record_cautions
+  if not @overstated.is_empty() {
+    cautions.push(
+      "{@overstated.size.with_noun("ride is", "rides are")} overstated: the odometer gained less than the trips state."
+    )
+  }
+
   rough = rough_distance(@measured, @ledger, @ledger.span()) - @placed_distance(@ledger.span())
   if rough > 0 {
     cautions.push(

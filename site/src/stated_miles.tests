@@ -79,6 +79,7 @@ test "the faster of two shared rides sets the speed" {
   readings: List<Text> = ["@08:00,100", "@09:00,130"]
   both = open(readings, ["A,@08:00,@08:00,@08:20,4", "B,@08:00,@08:10,@08:30,10"])
   expect split(both) == "12.0, 0.0, 0.0, 18.0" and rides(both) == ["7.0 mi", "10.0 mi"]
+  expect not cautions(both).contains("overstated")
   one = open(readings, ["A,@08:00,@08:00,@08:20,4", "B,@08:00,@08:10,@08:30,"])
   expect split(one) == "14.0, 0.0, 0.0, 16.0" and placed(one).starts_with("4.0 mi placed")
 }
@@ -87,7 +88,7 @@ test "a ride keeps its speed across a reading, and outside the readings" {
   trips: List<Text> = ["A,@08:00,@08:10,@08:30,16"]
   expect split(open(["@08:00,100", "@08:20,110", "@08:40,125"], trips)) == "16.0, 2.0, 0.0, 7.0"
   tab = open(["@08:20,110", "@08:40,125"], trips)
-  expect split(tab) == "8.0, 0.0, 0.0, 7.0"
+  expect split(tab) == "8.0, 0.0, 0.0, 7.0" and not cautions(tab).contains("overstated")
 }
 
 test "rides that state more than the odometer gained are scaled down alike" {
@@ -95,8 +96,9 @@ test "rides that state more than the odometer gained are scaled down alike" {
   far = open(["@08:00,100", "@09:00,120"], trips)
   expect rides(far) == ["8.0 mi", "12.0 mi"] and figures(far).starts_with("100.0%")
   expect far.is_visible("There are no empty miles in this selection.")
+  expect cautions(far) == "2 rides are overstated: the odometer gained less than the trips state."
   near = open(["@08:00,100", "@09:00,123"], trips)
-  expect rides(near) == ["9.2 mi", "13.8 mi"]
+  expect rides(near) == ["9.2 mi", "13.8 mi"] and cautions(near) == ""
 }
 
 test "miles that the other time can't take go to the stated ride" {
@@ -106,9 +108,11 @@ test "miles that the other time can't take go to the stated ride" {
 }
 
 test "nothing is placed between readings that are six minutes apart" {
-  miles = each("8", "8.1")
+  (miles, caution) =
+    each(("8", ""), ("8.1", "1 ride is overstated: the odometer gained less than the trips state."))
+
   readings: List<Text> = ["@08:00,100", "@08:06,102", "@08:12,104", "@08:18,108"]
   tab = open(readings, ["A,@08:00,@08:06,@08:18,{miles}"])
   expect split(tab) == "6.0, 2.0, 0.0, 0.0" and placed(tab) == ""
-  expect cautions(tab) == ""
+  expect cautions(tab) == caution
 }

@@ -83,6 +83,25 @@ pub fn placed_by_step(start: Reading, end: Reading, categories: [Category], spee
   })
 }
 
+// The trips must all differ.
+pub fn is_overstated(readings: [Reading], trips: [Trip], trip: Trip) -> Bool {
+  (some(stated), some(pickup)) = (trip.stated, trip.pickup) else return false
+  start = readings.last_where(it => it.moment <= pickup) else return false
+  end = readings.first_where(it => it.moment >= trip.ended) else return false
+  var together = 0
+  for other in trips {
+    (some(tenths), some(from)) = (other.stated, other.pickup) else continue
+    is_shared = trips.any(third => {
+      third != other and has_ride(third) and third.pickup is some(at) and at < other.ended and from < third.ended
+    })
+
+    if not is_shared and start.moment <= from and other.ended <= end.moment { together += tenths }
+  }
+
+  gained = end.tenths - start.tenths
+  gained < stated - 20 or gained < together - 20
+}
+
 // There's no job, and two readings around the moment, five minutes or more apart, are the same.
 pub fn is_parked(readings: [Reading], trips: [Trip], moment: Int) -> Bool {
   not has_job(trips, moment) and readings.any(earlier => readings.any(later => {

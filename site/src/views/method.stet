@@ -40,7 +40,9 @@ pub view Method() {
       <p>
         "Between readings over 6 min apart, rides get their stated miles first, and the other time "
         "shares the rest. They're scaled down if the odometer gained less, and up if the rest would "
-        "need over 60 mph and over the car's average. Where they overlap, the fastest sets the speed."
+        "need over 60 mph and over the car's average. Where they overlap, the fastest sets the speed. "
+        "A ride is overstated if the readings around it gain over 2 miles less than it states, or "
+        "than the unshared rides between them state together."
       </p>
     </div>
     <div>
