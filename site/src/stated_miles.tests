@@ -72,6 +72,7 @@ test "a ride that states nothing shares the rest, and a bad cell gets a caution"
 test "a column of kilometers is ignored" {
   tab = open_two_rides(heading: "distance (km)")
   expect split(tab) == "32.0, 16.0, 8.0, 0.0" and placed(tab) == ""
+  expect not tab.has_text(css(".trips"), "Stated")
   expect cautions(tab).starts_with("56.0 mi fall between")
 }
 
@@ -79,6 +80,7 @@ test "the faster of two shared rides sets the speed" {
   readings: List<Text> = ["@08:00,100", "@09:00,130"]
   both = open(readings, ["A,@08:00,@08:00,@08:20,4", "B,@08:00,@08:10,@08:30,10"])
   expect split(both) == "12.0, 0.0, 0.0, 18.0" and rides(both) == ["7.0 mi", "10.0 mi"]
+  expect cells(both, 7) == ["4.0 mi", "10.0 mi"]
   expect not cautions(both).contains("overstated")
   one = open(readings, ["A,@08:00,@08:00,@08:20,4", "B,@08:00,@08:10,@08:30,"])
   expect split(one) == "14.0, 0.0, 0.0, 16.0" and placed(one).starts_with("4.0 mi placed")
@@ -115,4 +117,5 @@ test "nothing is placed between readings that are six minutes apart" {
   tab = open(readings, ["A,@08:00,@08:06,@08:18,{miles}"])
   expect split(tab) == "6.0, 2.0, 0.0, 0.0" and placed(tab) == ""
   expect cautions(tab) == caution
+  expect cells(tab, 7) == [if caution == "" { "8.0 mi" } else { "Overstated 8.1 mi" }]
 }

@@ -13,6 +13,8 @@ pub data TripRow {
   destination: Text,
   kind: Text,
   ride: Int,
+  stated: Int?,
+  is_overstated: Bool,
   empty_after: Int,
   // This is the end of the empty drive that the trip led to, or else of the trip itself.
   until: Int,
@@ -30,6 +32,7 @@ pub fn TripRow.is_in(self, selection: Span) -> Bool {
 pub fn rows_of(month: Month) -> List<TripRow> {
   ledger = month.ledger
   drives = Map.of(month.drives.filter(it => it.starts_at_drop_off()), it => (it.last_trip, it.span))
+  overstated = Set.of(month.overstated)
   List.filled_by(ledger.trips.size, position => {
     trip = ledger.trips[position]
     drive = drives.get(trip) else Span.at(trip.ended)
@@ -41,6 +44,8 @@ pub fn rows_of(month: Month) -> List<TripRow> {
       destination: trip.destination,
       kind: kind_of(trip, ledger.trips),
       ride: ledger.odometer.distance(trip.ride()),
+      stated: trip.stated.map(tenths => Int(tenths)),
+      is_overstated: overstated.has(trip),
       empty_after: ledger.odometer.distance(drive),
       until: drive.to,
     }

@@ -10,7 +10,12 @@ pub view TripTable() {
   var query = Query { page_size: 10 }
 
   live all_rows = rows_of(state.open)
-  live rows = @all_rows.filter(row => row.is_in(state.looking.selection))
+  live has_stated = @all_rows.any(row => row.stated is not none)
+  live has_overstated = not state.open.overstated.is_empty()
+  live only_overstated = @query.filter_value("overstated") != ""
+  live rows = @all_rows.filter(
+    row => row.is_in(state.looking.selection) and (row.is_overstated or not @only_overstated)
+  )
   live columns = [
     column("name", "Trip"),
     column("accepted", "Accepted", searchable: false),
@@ -18,14 +23,16 @@ pub view TripTable() {
     column("destination", "To"),
     column("kind", "Kind", filter: true),
     column("ride", "Ride", searchable: false),
+    column("stated", "Stated", searchable: false),
     column("empty_after", "Empty after", searchable: false),
-  ]
+  ].filter(it => it.field != "stated" or @has_stated)
   live table = data_table.table(
     @rows,
     row => "{row.position}",
     @columns,
     @query,
     default_sort: "-empty_after",
+    own_filters: ["overstated"],
     on.query: @query = value,
   )
 
@@ -33,6 +40,13 @@ pub view TripTable() {
     restart on state.looking.selection
 
     @query.page = 1
+  }
+
+  // Otherwise a box that's no longer drawn would hide all the trips of the next records.
+  task drop_unused_filter {
+    restart on @has_overstated
+
+    if not @has_overstated { @query = @query.with_filter_value("overstated", "") }
   }
 
   <section class="trips" aria-label="Trips">
@@ -43,6 +57,20 @@ pub view TripTable() {
       cards={false}
       empty="There are no trips in this selection."
     >
+      view filters() {
+        if @has_overstated {
+          <label>
+            <input
+              type="checkbox"
+              checked={@only_overstated}
+              on.change={@table.show(
+                @query.with_filter_value("overstated", if checked { "yes" } else { "" })
+              )}
+            />
+            "Only overstated"
+          </label>
+        }
+      }
       view cell(row, field) {
         match field {
           "name" => <button
@@ -54,12 +82,20 @@ pub view TripTable() {
           </button>
           "accepted" => "{format.when(row.accepted)}"
           "ride" => "{format.miles(row.ride)}"
+          "stated" => <Stated row={row}/>
           "empty_after" => "{format.miles(row.empty_after)}"
           else => "{@table.cell_text(row, field)}"
         }
       }
     </DataTable>
   </section>
+}
+
+view Stated(row: TripRow) {
+  tenths = row.stated else return
+
+  if row.is_overstated { <span class="badge warning">"Overstated"</span>" " }
+  "{format.miles(tenths)}"
 }
 
 pub view Destinations() {
