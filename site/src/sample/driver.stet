@@ -1,6 +1,6 @@
 // Makes up a month in the life of a car, in a made-up town.
 import random { Rng }
-import ../rules/odometer { Odometer, Reading }
+import ../rules/odometer { Mileage, Odometer, Reading }
 import ../rules/span { day, hour, minute }
 import ../rules/trip { Trip }
 
@@ -119,7 +119,8 @@ fn Driver.do_a_job(edit self, accepted: Int) {
 fn Driver.end_trip(edit self, accepted: Int, pickup: Int?, origin: Place) {
   destination = if pickup is none { "" } else { @place.title }
   name = "T{101 + @trips.size}"
-  @trips.push(Trip { name, accepted, pickup, ended: @now(), origin: origin.title, destination })
+  stated = pickup.map(moment => Mileage(@odometer.last().tenths - @odometer.at(moment)))
+  @trips.push(Trip { name, accepted, pickup, ended: @now(), origin: origin.title, destination, stated })
 }
 
 fn Driver.somewhere_else(edit self) -> Place { @choose(Place.all.filter(place => place != @place)) }

@@ -32,10 +32,11 @@ fn tracker_log(odometer: Odometer, interval: Int) -> Text {
 }
 
 fn trip_log(trips: [Trip]) -> Text {
-  var text = "trip,accepted,pickup,dropoff,from,to\n"
+  var text = "trip,accepted,pickup,dropoff,from,to,miles\n"
   for trip in trips {
     times = "{stamp(trip.accepted)},{trip.pickup.map(stamp) else ""},{stamp(trip.ended)}"
-    text.add("{trip.name},{times},{trip.origin},{trip.destination}\n")
+    miles = trip.stated.map(tenths => "{tenths / 10}.{tenths % 10}") else ""
+    text.add("{trip.name},{times},{trip.origin},{trip.destination},{miles}\n")
   }
 
   text
