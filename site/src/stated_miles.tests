@@ -53,8 +53,9 @@ test "half of a stated ride has half of its miles, on either axis" {
     expect split(tab) == "7.5, 0.0, 0.0, 0.0" and placed(tab).starts_with("7.5 mi placed")
   }
 
+  height = tab.bounding_box(css(".summary")).height
   select_times(tab, "08:30", "08:50")
-  expect placed(tab) == ""
+  expect placed(tab) == "" and tab.bounding_box(css(".summary")).height == height
 }
 
 test "what duty can't account for is unexplained" {

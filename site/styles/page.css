@@ -57,7 +57,7 @@ main h2 { font-size: 1rem }
 
 .method {
   display: grid;
-  grid-template-columns: repeat(auto-fit, minmax(11rem, 1fr));
+  grid-template-columns: repeat(auto-fit, minmax(10rem, 1fr));
   gap: 1.25rem 2rem;
   margin-top: 2.5rem;
   padding-top: 1.25rem;

@@ -16,7 +16,7 @@
 
 .paid { background: var(--asphalt); color: #e8edf3 }
 .paid strong { font-size: 2.9rem; line-height: 1.05; color: #4fdccf }
-.paid small { color: inherit }
+.paid small { min-height: 2lh; margin: 0; color: inherit; line-height: 1.25 }
 
 /* The signs between the figures make them read as a sum. */
 .term { position: relative }

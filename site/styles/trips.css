@@ -1,6 +1,10 @@
 .trips, .destinations { margin-top: 0.75rem }
 .trips h2, .destinations h2 { margin-bottom: 0.6rem }
 
+/* With the Stated column, the table fits a laptop only if it's packed closer. */
+.trips :is(th, td):not(:first-child) { padding-inline-start: 0.25rem }
+.trips .badge { display: flex; width: fit-content; margin-inline-start: auto }
+
 .destinations ol { margin: 0; padding: 0 }
 
 .destinations li {

@@ -6,6 +6,7 @@ import ../state
 // The selection's figures, laid out as the sum that they are. They're the strip's legend too.
 pub view Summary() {
   live placed = state.open.placed_distance(state.looking.selection)
+  live has_placed = state.open.placed_distance(state.open.ledger.span()) > 0
 
   <section class="summary" aria-label="Totals">
     <div class="paid">
@@ -18,7 +19,10 @@ pub view Summary() {
           "{format.miles(state.totals.total() - state.totals.carrying)} driven empty"
         }
       </p>
-      if @placed > 0 { <small>"{format.miles(@placed)} placed from the trips' own miles"</small> }
+      // The line keeps its room when it's empty, or the strip would jump during a drag.
+      if @has_placed {
+        <small>if @placed > 0 { "{format.miles(@placed)} placed from the trips' own miles" }</small>
+      }
     </div>
     for category in Category.all { <Term category={category}/> }
     <div class="term total">

@@ -1,4 +1,4 @@
-import test_tabs { BrowserTab, css }
+import test_tabs { BrowserTab, css, open_tab, role }
 import ../driving { open_morning, open_records, records_of, select_times }
 import ../sample/sample
 
@@ -98,4 +98,13 @@ test "records that state nothing are listed as ever, however the last were sorte
 
   expect headings(tab).ends_with("Ride, Empty after") and not tab.is_visible("Only overstated")
   expect cells(tab, 1) == "C, E, B, A, D"
+}
+
+test "on a laptop, no column of the sample's trips is cut off" {
+  set_time_limit(2m)
+  tab = open_tab("/")
+  tab.resize(1280, 800)
+  (section, last) =
+    (tab.bounding_box(css(".trips")), tab.bounding_box(role(:button, "Empty after")))
+  expect last.x + last.width <= section.x + section.width + 8.0
 }
