@@ -51,7 +51,9 @@ pub fn tenths_by_step(start: Reading, end: Reading, categories: [Category]) -> L
 pub fn stated_speed(trips: [Trip], moment: Int) -> F64? {
   var fastest: F64? = none
   for trip in trips {
-    if trip.stated is some(tenths) and trip.pickup is some(pickup) and pickup <= moment < trip.ended {
+    if trip.stated is some(tenths)
+        and trip.pickup is some(pickup)
+        and pickup <= moment < trip.ended {
       fastest = max(fastest else 0.0, F64(tenths) / F64(trip.ended - pickup))
     }
   }
@@ -60,7 +62,12 @@ pub fn stated_speed(trips: [Trip], moment: Int) -> F64? {
 }
 
 // The same as `tenths_by_step`, where `speeds` has the stated speed in each step that has one.
-pub fn placed_by_step(start: Reading, end: Reading, categories: [Category], speeds: [F64?]) -> List<F64> {
+pub fn placed_by_step(
+  start: Reading,
+  end: Reading,
+  categories: [Category],
+  speeds: [F64?],
+) -> List<F64> {
   (seconds, distance) = (end.moment - start.moment, F64(end.tenths - start.tenths))
   if seconds <= 6 * 60 or speeds.all(it => it is none) {
     return tenths_by_step(start, end, categories)
@@ -92,7 +99,11 @@ pub fn is_overstated(readings: [Reading], trips: [Trip], trip: Trip) -> Bool {
   for other in trips {
     (some(tenths), some(from)) = (other.stated, other.pickup) else continue
     is_shared = trips.any(third => {
-      third != other and has_ride(third) and third.pickup is some(at) and at < other.ended and from < third.ended
+      third != other
+        and has_ride(third)
+        and third.pickup is some(at)
+        and at < other.ended
+        and from < third.ended
     })
 
     if not is_shared and start.moment <= from and other.ended <= end.moment { together += tenths }

@@ -11,8 +11,9 @@ pub data Trip {
   origin: Text = "",
   destination: Text = "",
   stated: Mileage? = none,
-} where accepted <= (pickup else ended) <= ended
-  and (stated is none or stated != 0 and (pickup else ended) < ended)
+}
+  where accepted <= (pickup else ended) <= ended
+    and (stated is none or stated != 0 and (pickup else ended) < ended)
 
 pub fn Trip.job(self) -> Span { Span { from: @accepted, to: @ended } }
 

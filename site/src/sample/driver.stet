@@ -120,7 +120,15 @@ fn Driver.end_trip(edit self, accepted: Int, pickup: Int?, origin: Place) {
   destination = if pickup is none { "" } else { @place.title }
   name = "T{101 + @trips.size}"
   stated = pickup.map(moment => Mileage(@odometer.last().tenths - @odometer.at(moment)))
-  @trips.push(Trip { name, accepted, pickup, ended: @now(), origin: origin.title, destination, stated })
+  @trips.push(Trip {
+    name,
+    accepted,
+    pickup,
+    ended: @now(),
+    origin: origin.title,
+    destination,
+    stated,
+  })
 }
 
 fn Driver.somewhere_else(edit self) -> Place { @choose(Place.all.filter(place => place != @place)) }

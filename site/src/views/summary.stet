@@ -21,7 +21,9 @@ pub view Summary() {
       </p>
       // The line keeps its room when it's empty, or the strip would jump during a drag.
       if @has_placed {
-        <small>if @placed > 0 { "{format.miles(@placed)} placed from the trips' own miles" }</small>
+        <small>
+          if @placed > 0 { "{format.miles(@placed)} placed from the trips' own miles" }
+        </small>
       }
     </div>
     for category in Category.all { <Term category={category}/> }
