@@ -3,7 +3,7 @@
 import ./category { true_category }
 import ./ledger { Ledger, is_parked_at }
 import ./odometer { Odometer, Reading }
-import ./span { Span, has_moment, hour, merged, minute, without }
+import ./span { Span, are_apart, has_moment, hour, merged, minute, without }
 import ./stated { Progress, StatedRide, parts_of_a_tenth, progress_through, stated_rides }
 import ./trip { Trip }
 
@@ -223,15 +223,48 @@ pub fn rough_distance(measured: Odometer, ledger: Ledger, span: Span) -> Int {
   tenths
 }
 
+spec fn is_between_close_readings(readings: [Reading], moment: Int) -> Bool {
+  any index in 1..readings.size {
+    (start, end) = (readings[index - 1], readings[index])
+    start.moment <= moment < end.moment and end.moment - start.moment <= 6 * 60
+  }
+}
+
 // Returns the time whose miles were placed: a stated ride is aboard, between readings that are over
 // `rough_gap` apart.
 pub fn placed_time(measured: Odometer, trips: [Trip]) -> List<Span> {
-  var close_gaps = List<Span>()
-  for index in 1..measured.readings.size {
-    gap = Span { from: measured.readings[index - 1].moment, to: measured.readings[index].moment }
-    if gap.seconds() <= rough_gap { close_gaps.push(gap) }
+  claim are_apart(result)
+  claim every moment: Int {
+    has_moment(result, moment)
+      == (measured.span().has(moment)
+        and not is_between_close_readings(measured.readings, moment)
+        and any trip in trips { trip.stated is not none and trip.ride().has(moment) })
   }
 
   aboard = stated_rides(trips).map(ride => ride.span.within(measured.span()))
-  without(merged(aboard), merged(close_gaps))
+  prove every moment: Int {
+    has_moment(aboard, moment)
+      == (measured.span().has(moment)
+        and any trip in trips { trip.stated is not none and trip.ride().has(moment) })
+  }
+
+  without(merged(aboard), merged(close_gaps(measured)))
+}
+
+fn close_gaps(measured: Odometer) -> List<Span> {
+  claim every moment: Int {
+    has_moment(result, moment) == is_between_close_readings(measured.readings, moment)
+  }
+
+  var gaps = List<Span>()
+  for index in 1..measured.readings.size {
+    invariant every moment: Int {
+      has_moment(gaps, moment) == is_between_close_readings(measured.readings[..index], moment)
+    }
+
+    gap = Span { from: measured.readings[index - 1].moment, to: measured.readings[index].moment }
+    if gap.seconds() <= rough_gap { gaps.push(gap) }
+  }
+
+  gaps
 }

@@ -94,8 +94,16 @@ pub fn merged(spans: [Span]) -> List<Span> {
   claim are_apart(result)
   claim every moment: Int { has_moment(result, moment) == has_moment(spans, moment) }
 
+  sorted = spans.sorted_by(it => it.from)
   var runs = List<Span>()
-  for span in spans.sorted_by(it => it.from) {
+  for index, span in sorted {
+    // The runs have just the time of the spans so far, and begin no later than those to come.
+    invariant are_apart(runs)
+    invariant runs.all(run => sorted[index..].all(it => run.from <= it.from))
+    invariant every moment: Int {
+      has_moment(runs, moment) == has_moment(sorted[..index], moment)
+    }
+
     if runs.last() is some(last) and span.from <= last.to {
       runs[runs.size - 1] = last.joined(span)
     } else if span.from < span.to {

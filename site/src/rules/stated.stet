@@ -8,6 +8,16 @@ pub const parts_of_a_tenth = 1_000_000
 pub data StatedRide { span: Span, tenths: Int } where span.from < span.to and tenths > 0
 
 pub fn stated_rides(trips: [Trip]) -> List<StatedRide> {
+  claim every ride in result {
+    trips.any(trip => trip.ride() == ride.span and trip.stated == ride.tenths)
+  }
+
+  claim every trip in trips {
+    if trip.stated is some(tenths) {
+      result.any(ride => ride.span == trip.ride() and ride.tenths == tenths)
+    }
+  }
+
   trips.filter_map(trip => trip.stated.map(tenths => StatedRide { span: trip.ride(), tenths }))
 }
 
