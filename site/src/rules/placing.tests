@@ -1,7 +1,6 @@
 import ./estimate { resolve, thinned, totals }
 import ./fixtures { StatedGrid, odometer_of, stating, trip_of }
 import ./ledger { Ledger }
-import ./odometer { Odometer, Reading }
 import ./plain
 import ./span { hour, minute }
 

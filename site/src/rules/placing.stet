@@ -1,0 +1,207 @@
+// Shares the miles between two readings among the stated rides and the other time.
+import ./estimate { duty_first, rough_gap, seconds_a_tenth, sparse_gap }
+import ./odometer { Odometer, Reading }
+import ./span { Span, are_apart, has_moment, merged, without }
+import ./stated {
+  Progress, StatedRide, has_step, is_alone, is_step, parts_of_a_tenth, progress_through,
+  stated_rides,
+}
+import ./trip { Trip }
+
+// What the stated time asks for is no more than the odometer gained, and the other time can take
+// the rest at 60 mph or at the average between the readings.
+pub spec fn is_unscaled(start: Reading, end: Reading, whole: Progress) -> Bool {
+  gained = (end.tenths - start.tenths) * parts_of_a_tenth
+  (rest, other_seconds) = (gained - whole.asked, whole.on_duty + whole.off_duty)
+  rest >= 0
+    and (rest * 3600 <= 600 * parts_of_a_tenth * other_seconds
+      or rest * (end.moment - start.moment) <= gained * other_seconds)
+}
+
+// The ride is unshared, and wholly between two readings that are over six minutes apart.
+pub spec fn is_alone_between(
+  ride: StatedRide,
+  start: Reading,
+  end: Reading,
+  rides: [StatedRide],
+) -> Bool {
+  end.moment - start.moment > 6 * 60
+    and start.moment <= ride.span.from
+    and ride.span.to <= end.moment
+    and is_alone(ride, rides)
+}
+
+// Two of the readings are at the ride's two ends, and just its miles apart.
+pub spec fn shows_miles(readings: [Reading], ride: StatedRide) -> Bool {
+  any pickup in readings {
+    any drop_off in readings {
+      pickup.moment == ride.span.from
+        and drop_off.moment == ride.span.to
+        and drop_off.tenths - pickup.tenths == ride.tenths
+    }
+  }
+}
+
+pub fn progress_between(
+  start: Reading,
+  end: Reading,
+  shifts: [Span],
+  rides: [StatedRide],
+) -> List<Progress> {
+  claim result.size >= 1 and result[0] == Progress { moment: start.moment }
+  claim result[result.size - 1].moment == end.moment
+  claim result[result.size - 1].on_duty >= 0 and result[result.size - 1].off_duty >= 0
+  claim every ride in rides {
+    if start.moment <= ride.span.from and ride.span.to <= end.moment and is_alone(ride, rides) {
+      has_step(result, ride)
+    }
+  }
+
+  gap = Span { from: start.moment, to: end.moment }
+
+  // Unless the readings are sparse, duty doesn't come first, so the other time is all alike.
+  duty = shifts.filter(shift => gap.seconds() > sparse_gap and shift.overlaps(gap))
+  progress_through(gap, rides.filter(ride => ride.span.overlaps(gap)), duty)
+}
+
+// Returns a reading for each of the marks but the first and the last, which are the two given.
+pub fn place_miles(start: Reading, end: Reading, marks: [Progress]) -> List<Reading> {
+  proved require start.moment < end.moment and start.tenths <= end.tenths
+  proved require marks.size >= 1 and marks[0] == Progress { moment: start.moment }
+  proved require marks[marks.size - 1].moment == end.moment
+  proved require marks[marks.size - 1].on_duty >= 0 and marks[marks.size - 1].off_duty >= 0
+  claim every ride: StatedRide {
+    if has_step(marks, ride) and is_unscaled(start, end, marks[marks.size - 1]) {
+      shows_miles([start] + result + [end], ride)
+    }
+  }
+
+  whole = marks[marks.size - 1]
+  readings = marks.map(mark => placed_at(mark, start, end, whole))
+  prove readings[0] == start and readings[readings.size - 1] == end
+  prove [start] + readings[1..readings.size - 1] + [end] == readings
+  prove every ride: StatedRide {
+    every index in 1..marks.size {
+      if is_step(marks[index - 1], marks[index], ride) and is_unscaled(start, end, whole) {
+        readings[index].tenths - readings[index - 1].tenths == ride.tenths
+          and readings[index - 1].moment == ride.span.from
+          and readings[index].moment == ride.span.to
+      }
+    }
+  }
+
+  readings[1..readings.size - 1]
+}
+
+// The stated time and the other time are rounded apart, so that neither takes a tenth of the
+// other's.
+fn placed_at(so_far: Progress, start: Reading, end: Reading, whole: Progress) -> Reading {
+  require whole.on_duty >= 0 and whole.off_duty >= 0
+  claim if so_far == Progress { moment: start.moment } { result == start }
+  claim if so_far == whole and whole.moment == end.moment { result == end }
+
+  placed = placed_tenths(start, end, whole)
+  stated = if placed == nearest(whole.asked, parts_of_a_tenth) {
+    nearest(so_far.asked, parts_of_a_tenth)
+  } else {
+    nearest(i128(placed) * so_far.asked, whole.asked)
+  }
+
+  other = duty_first(
+    end.tenths - start.tenths - placed,
+    (whole.on_duty, whole.off_duty),
+    (so_far.on_duty, so_far.off_duty),
+  )
+
+  Reading { moment: so_far.moment, tenths: start.tenths + stated + other }
+}
+
+// The stated time gets what it asks for, but no more than the odometer gained, and no less than the
+// other time has to leave.
+fn placed_tenths(start: Reading, end: Reading, whole: Progress) -> Int {
+  require end.can_follow(start)
+  claim if is_unscaled(start, end, whole) { is_nearest(result, whole.asked, parts_of_a_tenth) }
+  claim result <= end.tenths - start.tenths
+  claim if whole.on_duty + whole.off_duty == 0 { result == end.tenths - start.tenths }
+
+  (distance, seconds) = (end.tenths - start.tenths, end.moment - start.moment)
+  other_seconds = whole.on_duty + whole.off_duty
+  asked = nearest(whole.asked, parts_of_a_tenth)
+  left_at_60_mph = nearest(distance * seconds_a_tenth - other_seconds, seconds_a_tenth)
+  left_at_average = nearest(distance * (seconds - other_seconds), seconds)
+  proof rounding_keeps_order(
+    left_at_average,
+    distance * (seconds - other_seconds),
+    seconds,
+    asked,
+    whole.asked,
+  )
+  asked.clamp(min(left_at_60_mph, left_at_average), distance)
+}
+
+spec fn is_nearest(rounded: Int, dividend: Int, divisor: Int) -> Bool {
+  (2 * rounded - 1) * divisor <= 2 * dividend < (2 * rounded + 1) * divisor
+}
+
+proof fn rounding_keeps_order(low: Int, dividend: Int, divisor: Int, high: Int, parts: Int) {
+  require divisor > 0
+    and is_nearest(low, dividend, divisor)
+    and is_nearest(high, parts, parts_of_a_tenth)
+  claim if dividend * parts_of_a_tenth <= parts * divisor { low <= high }
+
+  prove 2 * parts * divisor < (2 * high + 1) * parts_of_a_tenth * divisor
+}
+
+// Rounding down in every gap would add up to a paid share that's too low.
+fn nearest(dividend: i128, divisor: Int) -> Int {
+  require divisor > 0
+  claim (2 * result - 1) * divisor <= 2 * dividend < (2 * result + 1) * divisor
+
+  Int((2 * dividend + divisor).floor_div(2 * i128(divisor)))
+}
+
+spec fn is_between_close_readings(readings: [Reading], moment: Int) -> Bool {
+  any index in 1..readings.size {
+    (start, end) = (readings[index - 1], readings[index])
+    start.moment <= moment < end.moment and end.moment - start.moment <= 6 * 60
+  }
+}
+
+// Returns the time whose miles were placed: a stated ride is aboard, between readings that are over
+// `rough_gap` apart.
+pub fn placed_time(measured: Odometer, trips: [Trip]) -> List<Span> {
+  claim are_apart(result)
+  claim every moment: Int {
+    has_moment(result, moment)
+      == (measured.span().has(moment)
+        and not is_between_close_readings(measured.readings, moment)
+        and any trip in trips { trip.stated is not none and trip.ride().has(moment) })
+  }
+
+  aboard = stated_rides(trips).map(ride => ride.span.within(measured.span()))
+  prove every moment: Int {
+    has_moment(aboard, moment)
+      == (measured.span().has(moment)
+        and any trip in trips { trip.stated is not none and trip.ride().has(moment) })
+  }
+
+  without(merged(aboard), merged(close_gaps(measured)))
+}
+
+fn close_gaps(measured: Odometer) -> List<Span> {
+  claim every moment: Int {
+    has_moment(result, moment) == is_between_close_readings(measured.readings, moment)
+  }
+
+  var gaps = List<Span>()
+  for index in 1..measured.readings.size {
+    invariant every moment: Int {
+      has_moment(gaps, moment) == is_between_close_readings(measured.readings[..index], moment)
+    }
+
+    gap = Span { from: measured.readings[index - 1].moment, to: measured.readings[index].moment }
+    if gap.seconds() <= rough_gap { gaps.push(gap) }
+  }
+
+  gaps
+}
