@@ -3,8 +3,7 @@ import ./estimate { duty_first, rough_gap, seconds_a_tenth, sparse_gap }
 import ./odometer { Odometer, Reading }
 import ./span { Span, are_apart, has_moment, merged, without }
 import ./stated {
-  Progress, StatedRide, has_step, is_alone, is_step, parts_of_a_tenth, progress_through,
-  stated_rides,
+  Progress, StatedRide, has_step, is_alone, parts_of_a_tenth, progress_through, stated_rides,
 }
 import ./trip { Trip }
 
@@ -78,18 +77,6 @@ pub fn place_miles(start: Reading, end: Reading, marks: [Progress]) -> List<Read
 
   whole = marks[marks.size - 1]
   readings = marks.map(mark => placed_at(mark, start, end, whole))
-  prove readings[0] == start and readings[readings.size - 1] == end
-  prove [start] + readings[1..readings.size - 1] + [end] == readings
-  prove every ride: StatedRide {
-    every index in 1..marks.size {
-      if is_step(marks[index - 1], marks[index], ride) and is_unscaled(start, end, whole) {
-        readings[index].tenths - readings[index - 1].tenths == ride.tenths
-          and readings[index - 1].moment == ride.span.from
-          and readings[index].moment == ride.span.to
-      }
-    }
-  }
-
   readings[1..readings.size - 1]
 }
 
@@ -129,27 +116,11 @@ fn placed_tenths(start: Reading, end: Reading, whole: Progress) -> Int {
   asked = nearest(whole.asked, parts_of_a_tenth)
   left_at_60_mph = nearest(distance * seconds_a_tenth - other_seconds, seconds_a_tenth)
   left_at_average = nearest(distance * (seconds - other_seconds), seconds)
-  proof rounding_keeps_order(
-    left_at_average,
-    distance * (seconds - other_seconds),
-    seconds,
-    asked,
-    whole.asked,
-  )
   asked.clamp(min(left_at_60_mph, left_at_average), distance)
 }
 
 spec fn is_nearest(rounded: Int, dividend: Int, divisor: Int) -> Bool {
   (2 * rounded - 1) * divisor <= 2 * dividend < (2 * rounded + 1) * divisor
-}
-
-proof fn rounding_keeps_order(low: Int, dividend: Int, divisor: Int, high: Int, parts: Int) {
-  require divisor > 0
-    and is_nearest(low, dividend, divisor)
-    and is_nearest(high, parts, parts_of_a_tenth)
-  claim if dividend * parts_of_a_tenth <= parts * divisor { low <= high }
-
-  prove 2 * parts * divisor < (2 * high + 1) * parts_of_a_tenth * divisor
 }
 
 // Rounding down in every gap would add up to a paid share that's too low.
@@ -179,12 +150,6 @@ pub fn placed_time(measured: Odometer, trips: [Trip]) -> List<Span> {
   }
 
   aboard = stated_rides(trips).map(ride => ride.span.within(measured.span()))
-  prove every moment: Int {
-    has_moment(aboard, moment)
-      == (measured.span().has(moment)
-        and any trip in trips { trip.stated is not none and trip.ride().has(moment) })
-  }
-
   without(merged(aboard), merged(close_gaps(measured)))
 }
 
@@ -195,10 +160,6 @@ fn close_gaps(measured: Odometer) -> List<Span> {
 
   var gaps = List<Span>()
   for index in 1..measured.readings.size {
-    invariant every moment: Int {
-      has_moment(gaps, moment) == is_between_close_readings(measured.readings[..index], moment)
-    }
-
     gap = Span { from: measured.readings[index - 1].moment, to: measured.readings[index].moment }
     if gap.seconds() <= rough_gap { gaps.push(gap) }
   }

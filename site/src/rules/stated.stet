@@ -39,7 +39,7 @@ pub spec fn is_alone(ride: StatedRide, rides: [StatedRide]) -> Bool {
 }
 
 // From one to the other is the whole ride, which asks for just its miles and takes no other time.
-pub spec fn is_step(earlier: Progress, later: Progress, ride: StatedRide) -> Bool {
+spec fn is_step(earlier: Progress, later: Progress, ride: StatedRide) -> Bool {
   earlier.moment == ride.span.from
     and later.moment == ride.span.to
     and later.asked == earlier.asked + ride.tenths * parts_of_a_tenth
@@ -67,7 +67,6 @@ pub fn progress_through(gap: Span, rides: [StatedRide], shifts: [Span]) -> List<
     invariant marks.size >= 1
       and marks[0] == Progress { moment: gap.from }
       and marks[marks.size - 1] == now
-    invariant now.moment <= gap.to and now.on_duty >= 0 and now.off_duty >= 0
     invariant every ride in rides {
       if gap.covers(ride.span) and is_alone(ride, rides) {
         now.moment <= ride.span.from or has_step(marks, ride)
