@@ -123,3 +123,25 @@ test "between close readings, or with no stated ride aboard, stated miles change
     }
   }
 }
+
+type Seconds = Int where 1 <= it <= 1500
+type Tenths = Int where 1 <= it <= 400
+data OddRide { pickup: Seconds, length: Seconds, tenths: Tenths }
+
+test "rides that begin and end at any second get their miles to the nearest tenth" (
+  drawn: [OddRide; 3],
+  length: Seconds,
+  gained: Tenths,
+) {
+  trips: List<Trip> = drawn.map(it => {
+    (pickup, ended) = (2 * it.pickup - 100, 2 * it.pickup - 100 + it.length)
+    stating(Trip { name: "", accepted: pickup - 90, pickup, ended }, it.tenths)
+  })
+
+  end = Reading { moment: 360 + 2 * length, tenths: gained - 1 }
+  speeds = List.filled_by(end.moment, moment => plain.stated_speed(trips, moment))
+  categories = List.filled_by(end.moment, moment => plain.category(trips, hour, moment))
+  gains = plain.placed_by_step(Reading { moment: 0, tenths: 0 }, end, categories, speeds)
+  placed = List.filled_by(end.moment, at => if speeds[at] is none { 0.0 } else { gains[at] }).sum()
+  expect (F64(totals(one_gap(end.moment, end.tenths, trips))[0]) - placed).abs() < 0.501
+}
