@@ -33,7 +33,7 @@ If the only readings that are near each other in time are out of step, the first
 
 The split is an estimate between readings. The car is taken to keep a steady speed. Where readings are over 30 minutes apart, time on duty gets the miles first, at up to 60 mph. A car that averaged more than that keeps its steady speed.
 
-A caution counts the miles between readings that are over 6 minutes apart, less any that were placed as below, and says that their split is rough. Closer readings get none, but aren't exact either. The sample's true paid share is 58.7%. Without its stated miles, it shows 58.5% with a reading every minute, 57.3% at five minutes, 56.0% at ten and 51.1% at thirty.
+A caution counts the miles between readings that are over 6 minutes apart, less any that were placed as below, and says that their split is rough. Closer readings get none, but aren't exact either. The sample's true paid share is 58.7%. Without its stated miles, it shows 58.5% with a reading every minute, 57.3% at five minutes, 56.0% at ten and 51.1% at thirty. With them, it shows 59.6% at ten or thirty minutes, and 59.7% with a reading a day.
 
 ### Miles that the trips state
 
@@ -77,7 +77,7 @@ So one day's records that are written day first are still read month first, and 
 
 ### How much it takes
 
-The page is for about a month of one car. The work grows with the square of the trips, and is done on every visit once they're saved. In Chromium, 1,200 trips take a second or two, 6,000 take five to ten, and 15,000 take from twenty seconds to over a minute.
+The page is for about a month of one car. The work grows with the square of the trips, and is done on every visit once they're saved. In Chromium, 1,200 trips take a second or two, 6,000 take five to ten, and 15,000 take from twenty seconds to over a minute. Stated miles add about a tenth to the first of those, and about half to the last.
 
 It saves one set of records. New ones replace it, and neither that, Clear nor Forget can be undone.
 
@@ -119,6 +119,9 @@ These hold for any readings and trips that were accepted, in any call that retur
 - In any selection, the four categories add up to the odometer's difference, to the tenth of a mile that's shown. Their shares add up to 100%, and each is within 0.1 point.
 - A mile with any passenger aboard counts once as carrying. Each category's total equals a count that goes through the selection a second at a time.
 - The estimated odometer passes through every reading, and keeps a steady speed from each reading or estimate to the next. In a quiet gap (over two hours, all unexplained, and 5.0 miles at most), the car is parked from the tenth minute on. That no other gap is treated so, and where the other estimates go, is only tested.
+- An unshared stated ride that's wholly between two successive readings, over 6 minutes apart, gets exactly its stated miles if nothing has to be scaled. Adding up what the rides ask for, which decides whether anything is scaled, is only tested. The rules above about the total, the readings and shared miles hold whatever is stated.
+- Time counts as placed just when a stated ride is aboard between readings over 6 minutes apart. Adding up its miles is only tested.
+- A ride is overstated just when the rule says so. That the caution counts those rides, and the table marks them, is only tested.
 - Time is parked just when the rule above says so, and parked time has no miles.
 - The page's flip changes the axis and keeps the same moments selected, and so does the F key's command. Neither the two buttons nor the animation can select anything. That a click or a key reaches the flip, and that no other code answers it by selecting, is only tested.
 - A point on the axis of miles stands for every moment at which the odometer read that, parked time included. Getting from the pointer to that point is only tested.
@@ -140,14 +143,16 @@ These are compared with slow, plain models on generated records. Most of the mod
 
 - Which readings are kept or doubted, and the reason that each line is given.
 - Which category gets the miles between sparse readings. The split between duty and time off has to be exact, and the odometer within 0.3 mile after each step.
-- Which order dates are read in, and the miles that are called rough.
+- The four steps that place stated miles. What the stated time gets between two readings has to be right to the nearest tenth, and the odometer within 0.4 mile after each step.
+- That stated miles change nothing between close readings, or where no stated ride is aboard. Records that state none are held to the model that knows nothing of them.
+- Which order dates are read in, and the miles that are called placed or rough.
 - The times in the summary, each trip's miles and kind in the table, that a selection lists the trips accepted in it, and the miles by drop-off.
 - That every line of trips is used or counted as left out, and that a mileage with a comma is read whole or named.
 - That well-formed text and typed times are read back whole, and that each color's area matches its miles or hours.
 
 These are tested on examples alone.
 
-- The other ways to write records, the other reasons to leave a line out, and the warnings.
+- The other ways to write records, the other reasons to leave a line out, which cells state miles, and the warnings.
 - All that's drawn, and dragging, keys, dialogs and saving. The page tests compare what shows with a morning that was worked out by hand.
 
 ## The code
