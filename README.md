@@ -88,6 +88,7 @@ It saves one set of records. New ones replace it, and neither that, Clear nor Fo
 - The N and P keys select the next and the previous stretch of one color, as a click in the close-up does.
 - **Hours** and **Miles**, or the F key, flip the axis.
 - The close-up shows the overlapping trip records under the colors that they became. Click a drive or a trip to see it there.
+- Search or filter the trips' table, and the line above its rows totals the trips that are left.
 
 Records are CSV, or cells copied from a spreadsheet. Readings need `time` and `odometer`, in miles. Trips need the times `accepted`, `pickup` and `dropoff`, and may have `trip`, `from`, `to` and `miles`. A trip with no pickup is a canceled job, and the time that it ended goes under `dropoff` or `canceled`. A date and its time share one cell, and a reading with just a date is at midnight. In the readings, a column headed `miles`, `mileage` or `reading` is taken for the odometer only if no heading has “odometer” in it.
 
@@ -109,6 +110,19 @@ Each second is in the first of these categories that fits, and so are the miles 
 The car is parked when it has no job, and is between two equal readings that are five minutes or more apart. The estimates above count as readings, so with one reading a day, parked time is a guess too.
 
 An empty drive ends at a pickup, or at a long stop. The trip that led to it is the last one to drop off a passenger, and if several did so together, the last of them to be accepted. A trip whose pickup and drop-off have the same time carried nobody, so it neither ends a drive nor leads to one.
+
+### The line that totals the listed trips
+
+    2 trips: 25.0 mi carrying, 19.0 mi empty after, 56.8% paid
+
+It's for the trips that the selection, the search, the Kind filter and “Only overstated” leave, on all the table's pages. It's the only figure outside the table that a search or a filter changes, and they never change the selection. With no trips listed, there's no line.
+
+- The count includes canceled jobs. A trip counts whole, even if only part of it is selected.
+- Carrying is the total of the Ride column, except that **a mile that listed rides share counts once**, as it does everywhere else. So it's less than the column's sum when listed rides overlap. A shared ride that's listed without the others keeps all its miles. The Stated column isn't used.
+- Empty after is the total of that column.
+- Paid is carrying as a share of those two together, to the nearest tenth of a percent, with a half going up. It's left off if both are zero.
+
+This share can differ from the one at the top, which covers all the selected miles and only those. The line takes in the unselected parts of its trips, and leaves out empty miles that follow no listed drop-off, such as those before the first ride or after a long stop.
 
 ### Proved
 
