@@ -12,6 +12,7 @@ pub data TripRow {
   origin: Text,
   destination: Text,
   kind: Text,
+  aboard: Span,
   ride: Int,
   stated: Int?,
   is_overstated: Bool,
@@ -43,6 +44,7 @@ pub fn rows_of(month: Month) -> List<TripRow> {
       origin: trip.origin,
       destination: trip.destination,
       kind: kind_of(trip, ledger.trips),
+      aboard: trip.ride(),
       ride: ledger.odometer.distance(trip.ride()),
       stated: trip.stated.map(tenths => Int(tenths)),
       is_overstated: overstated.has(trip),

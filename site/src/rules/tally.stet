@@ -137,7 +137,7 @@ pub fn Tally.share(self, category: Category) -> Int? {
   thousandths(earlier + @tenths(category), @total()) - thousandths(earlier, @total())
 }
 
-fn thousandths(part: Int, whole: Int) -> Int {
+pub fn thousandths(part: Int, whole: Int) -> Int {
   require 0 <= part <= whole and whole > 0
   claim 0 <= result <= 1000
   claim (part > 0 or result == 0) and (part < whole or result == 1000)
