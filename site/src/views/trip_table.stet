@@ -1,7 +1,8 @@
-import extra/data_table { DataTable, Query, column }
+import extra/data_table { Query, column }
 import ../format
 import ../state
 import ../trip_rows { TripRow, destinations, rows_of }
+import ../trip_totals { TripTotals }
 import ./placed { percentage }
 
 const places_listed = 8
@@ -35,6 +36,7 @@ pub view TripTable() {
     own_filters: ["overstated"],
     on.query: @query = value,
   )
+  live totals = TripTotals(@table.matching_rows(), state.open.ledger.odometer)
 
   task return_to_first_page {
     restart on state.looking.selection
@@ -51,44 +53,59 @@ pub view TripTable() {
 
   <section class="trips" aria-label="Trips">
     <h2>"Trips in the selection"</h2>
-    <DataTable
-      table={@table}
-      label="Trips"
-      cards={false}
-      empty="There are no trips in this selection."
-    >
-      view filters() {
-        if @has_overstated {
-          <label>
-            <input
-              type="checkbox"
-              checked={@only_overstated}
-              on.change={@table.show(
-                @query.with_filter_value("overstated", if checked { "yes" } else { "" })
-              )}
-            />
-            "Only overstated"
-          </label>
+    <div class="table-layout">
+      <data_table.Toolbar table={@table}>
+        view filters() {
+          if @has_overstated {
+            <label>
+              <input
+                type="checkbox"
+                checked={@only_overstated}
+                on.change={@table.show(
+                  @query.with_filter_value("overstated", if checked { "yes" } else { "" })
+                )}
+              />
+              "Only overstated"
+            </label>
+          }
         }
-      }
-      view cell(row, field) {
-        match field {
-          "name" => <button
-            class="link"
-            aria-label="Show {row.name}"
-            on.click={state.show(row.span())}
-          >
-            {row.name}
-          </button>
-          "accepted" => "{format.when(row.accepted)}"
-          "ride" => "{format.miles(row.ride)}"
-          "stated" => <Stated row={row}/>
-          "empty_after" => "{format.miles(row.empty_after)}"
-          else => "{@table.cell_text(row, field)}"
+      </data_table.Toolbar>
+      // It's under the search box, which would otherwise move as the line comes and goes.
+      if @totals.trips > 0 { <TotalsLine totals={@totals}/> }
+      <data_table.Table
+        table={@table}
+        label="Trips"
+        cards={false}
+        empty="There are no trips in this selection."
+      >
+        view cell(row, field) {
+          match field {
+            "name" => <button
+              class="link"
+              aria-label="Show {row.name}"
+              on.click={state.show(row.span())}
+            >
+              {row.name}
+            </button>
+            "accepted" => "{format.when(row.accepted)}"
+            "ride" => "{format.miles(row.ride)}"
+            "stated" => <Stated row={row}/>
+            "empty_after" => "{format.miles(row.empty_after)}"
+            else => "{@table.cell_text(row, field)}"
+          }
         }
-      }
-    </DataTable>
+      </data_table.Table>
+      <data_table.Footer table={@table}/>
+    </div>
   </section>
+}
+
+view TotalsLine(totals: TripTotals) {
+  <p class="trip-totals">
+    "{totals.trips.with_noun("trip", "trips")}: {format.miles(totals.carrying)} carrying, "
+    "{format.miles(totals.empty_after)} empty after"
+    if totals.paid_share() is some(share) { ", {format.percent(share)} paid" }
+  </p>
 }
 
 view Stated(row: TripRow) {
