@@ -1,4 +1,3 @@
-.drives { margin-top: -0.6rem }
 .drives ol { margin: 0.3rem -0.5rem 0; padding: 0; list-style: none }
 .drives li { margin: 0 }
 

@@ -57,3 +57,11 @@ test "selecting in the close-up doesn't move it, at any zoom" {
     tab.click("Zoom out")
   }
 }
+
+test "the lens stays clear of the drives' heading when the close-up shows all the records" {
+  tab = open_morning()
+  tab.resize(1280, 800)
+  while tab.is_enabled("Zoom out") { tab.click("Zoom out") }
+  (lens, heading) = (tab.bounding_box(css(".lens")), tab.bounding_box(css(".drives h2")))
+  expect lens.y + lens.height <= heading.y
+}
