@@ -75,8 +75,9 @@ pub fn TripTotals.new(rows: [TripRow], odometer: Odometer) -> TripTotals {
 
   // Adding up the Ride column would count a shared mile once for each passenger.
   aboard = merged(rows.map(row => row.aboard))
+
+  // The merged spans share no second, so they can be added up, and they have just the rides' time.
   proof unshared_spans_add_up(odometer, aboard)
-  proof unshared_spans_add_up(odometer, rides)
   proof same_time_same_distance(odometer, aboard, rides, odometer.last().moment)
   TripTotals {
     trips: rows.size,
