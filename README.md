@@ -115,7 +115,7 @@ An empty drive ends at a pickup, or at a long stop. The trip that led to it is t
 
     2 trips: 25.0 mi carrying, 19.0 mi empty after, 56.8% paid
 
-It's for the trips that the selection, the search, the Kind filter and “Only overstated” leave, on all the table's pages. It's the only figure outside the table that a search or a filter changes, and they never change the selection. With no trips listed, there's no line.
+It's for the trips that the selection, the search, the Kind filter and “Only overstated” leave, on all the table's pages. A search or a filter changes only the table and this line, and never the selection. With no trips listed, there's no line.
 
 - The count includes canceled jobs. A trip counts whole, even if only part of it is selected.
 - Carrying is the total of the Ride column, except that **a mile that listed rides share counts once**, as it does everywhere else. So it's less than the column's sum when listed rides overlap. A shared ride that's listed without the others keeps all its miles. The Stated column isn't used.
@@ -126,7 +126,7 @@ This share can differ from the one at the top, which covers all the selected mil
 
 ### Proved
 
-These hold for any readings and trips that were accepted, in any call that returns. They stop at the values that the views are given, since no claim can say what's drawn. The claims are in site/src/rules, records/readings.stet, month.stet, state.stet, keys.stet and views/overview.stet. Those about the page's state rest on Stet's experimental model of a page.
+These hold for any readings and trips that were accepted, in any call that returns. They stop at the values that the views are given, since no claim can say what's drawn. The claims are in site/src/rules, records/readings.stet, month.stet, trip_totals.stet, state.stet, keys.stet and views/overview.stet. Those about the page's state rest on Stet's experimental model of a page.
 
 - Each reading that's left out by the rules for mistyped readings has its line named. Which ones those are, and that the dialog lists them, is only tested.
 - Every mile is in exactly one category. The stretches cover the records with no gap or overlap, and each has the table's category for all of its seconds.
@@ -143,6 +143,7 @@ These hold for any readings and trips that were accepted, in any call that retur
 - Each drive names the last trip to drop off before it, and the one whose pickup ends it, or none if there isn't one. It's said to follow a long stop just when it does, and no drive runs through two hours between equal readings. Which trip it names when several tie is only tested.
 - A selection's list has its five longest drives, by their selected miles, or all of them if there are fewer. They're longest first, none is there twice, and a tie goes to the earlier.
 - After records are opened, a selection is made, the axis is flipped or the cruising limit is changed, the totals and that list are those of the current selection, from all the readings and trips that were accepted. Changing the cruising limit keeps the records and the selection, and finds the drives again. That the right records are opened is only tested.
+- The table's line counts the rows that it's given, and adds up their Empty after miles. Its carrying equals a count, a second at a time, of the miles with any of their passengers aboard. That's the sum of their rides if none overlap, and never more than the car drove. Its paid share is rounded as the rule says, and is missing just when there are no miles. That it's given just the listed trips, and that each row has the right ride and drive, is only tested.
 
 ### Checked as it runs
 
@@ -161,12 +162,14 @@ These are compared with slow, plain models on generated records. Most of the mod
 - That stated miles change nothing between close readings, or where no stated ride is aboard. Records that state none are held to the model that knows nothing of them.
 - Which order dates are read in, and the miles that are called placed or rough.
 - The times in the summary, each trip's miles and kind in the table, that a selection lists the trips accepted in it, and the miles by drop-off.
+- That the line for all the trips has the summary's carrying miles, and no more empty ones than the summary has.
 - That every line of trips is used or counted as left out, and that a mileage with a comma is read whole or named.
 - That well-formed text and typed times are read back whole, and that each color's area matches its miles or hours.
 
 These are tested on examples alone.
 
 - The other ways to write records, the other reasons to leave a line out, which cells state miles, and the warnings.
+- That the table's line follows the selection, the search, the filters, the cruising limit and new records, and not the order, the page, the columns or the axis. That a search or a filter changes nothing outside the table and its line.
 - All that's drawn, and dragging, keys, dialogs and saving. The page tests compare what shows with a morning that was worked out by hand.
 
 ## The code
