@@ -126,31 +126,58 @@ This share can differ from the one at the top, which covers all the selected mil
 
 ### Proved
 
-These hold for any readings and trips that were accepted, in any call that returns. They stop at the values that the views are given, since no claim can say what's drawn. The claims are in site/src/rules, records/readings.stet, month.stet, trip_totals.stet, state.stet, keys.stet and views/overview.stet. Those about the page's state rest on Stet's experimental model of a page.
+The proofs begin with the readings and trips that were kept, and end with the figures that are handed to the screen. They say nothing of a step that stops with an error. These parts are only tested, so a mistake in them could still give a wrong figure:
 
-- Each reading that's left out by the rules for mistyped readings has its line named. Which ones those are, and that the dialog lists them, is only tested.
-- Every mile is in exactly one category. The stretches cover the records with no gap or overlap, and each has the table's category for all of its seconds.
-- In any selection, the four categories add up to the odometer's difference, to the tenth of a mile that's shown. Their shares add up to 100%, and each is within 0.1 point.
+- Reading the pasted text, choosing which lines to keep, and opening the right records.
+- Estimating the odometer between readings, apart from what's proved of it below. Miles below are those of the estimated odometer, so the paid share is only as good as the estimates.
+- What a click, a drag or a key selects, and all that's drawn or worded on the screen.
+
+**The miles**
+
+- Every second of the records, and so every mile, is in exactly one category: the first above that fits.
 - A mile with any passenger aboard counts once as carrying. Each category's total equals a count that goes through the selection a second at a time.
-- The estimated odometer passes through every reading, and keeps a steady speed from each reading or estimate to the next. In a quiet gap (over two hours, all unexplained, and 5.0 miles at most), the car is parked from the tenth minute on. That no other gap is treated so, and where the other estimates go, is only tested.
-- An unshared stated ride that's wholly between two successive readings, over 6 minutes apart, gets exactly its stated miles if nothing has to be scaled. Adding up what the rides ask for, which decides whether anything is scaled, is only tested. The rules above about the total, the readings and shared miles hold whatever is stated.
-- Time counts as placed just when a stated ride is aboard between readings over 6 minutes apart. Adding up its miles is only tested.
-- A ride is overstated just when the rule says so. That the caution counts those rides, and the table marks them, is only tested.
+- In any selection, the four categories add up to the odometer's difference, to the tenth of a mile. Their shares add up to 100%, and each is right to within 0.1 point.
 - Time is parked just when the rule above says so, and parked time has no miles.
-- The page's flip changes the axis and keeps the same moments selected, and so does the F key's command. Neither the two buttons nor the animation can select anything. That a click or a key reaches the flip, and that no other code answers it by selecting, is only tested.
-- A point on the axis of miles stands for every moment at which the odometer read that, parked time included. Getting from the pointer to that point is only tested.
-- Every empty drive is found once, and begins and ends where the rule says. A mile is in a drive just when nobody's aboard.
-- Each drive names the last trip to drop off before it, and the one whose pickup ends it, or none if there isn't one. It's said to follow a long stop just when it does, and no drive runs through two hours between equal readings. Which trip it names when several tie is only tested.
-- A selection's list has its five longest drives, by their selected miles, or all of them if there are fewer. They're longest first, none is there twice, and a tie goes to the earlier.
-- After records are opened, a selection is made, the axis is flipped or the cruising limit is changed, the totals and that list are those of the current selection, from all the readings and trips that were accepted. Changing the cruising limit keeps the records and the selection, and finds the drives again. That the right records are opened is only tested.
-- The table's line counts the rows that it's given, and adds up their Empty after miles. Its carrying equals a count, a second at a time, of the miles with any of their passengers aboard. That's the sum of their rides if none overlap, and never more than the car drove. Its paid share is rounded as the rule says, and is missing just when there are no miles. That it's given just the listed trips, and that each row has the right ride and drive, is only tested.
+
+**The readings and stated miles**
+
+- Each reading that's left out as mistyped has its line named.
+- The estimated odometer agrees with every reading that's kept, whatever the trips state. It keeps a steady speed from each reading or estimate to the next.
+- Two rules are proved of the estimates, but that the page uses those estimates is only tested:
+  - If successive readings are over two hours and at most 5.0 miles apart, with only unexplained time between, the car is parked after the first 10 minutes. That no other gap is treated so is only tested.
+  - An unshared ride that's wholly between successive readings, over 6 minutes apart, gets exactly its stated miles unless they have to be scaled. The sums that decide whether to scale are only tested.
+- Time counts as placed just when a stated ride is aboard between readings over 6 minutes apart. Adding up its miles is only tested.
+- A ride is overstated just when the rule says so.
+
+**The empty drives**
+
+- Every empty drive is found once, and begins and ends where the rule says. A mile is in a drive just when nobody's aboard, and no drive runs through two hours between equal readings.
+- Each drive has the last trip to drop off before it, and the trip whose pickup ends it, if there are such trips. Which one it has when several tie is only tested.
+- A drive is marked as following a long stop just when it does.
+- The list has the selection's five longest drives, by their selected miles, or all of them if there are fewer. They're longest first, none is there twice, and a tie goes to the earlier.
+
+**The selection**
+
+- Flipping the axis keeps the same moments selected, including time spent parked. That a click or the F key reaches the flip, and does nothing else, is only tested.
+- A point on the axis of miles stands for every moment at which the odometer read that, parked time included.
+- The totals and the list of drives are those of the current selection, after new records, a new selection, a flip or a new cruising limit. A new limit keeps the records and the selection.
+
+**The table's line**
+
+Which trips it's given, and each row's own Ride and Empty after, are only tested. For the rows that it's given:
+
+- It counts them, and adds up their Empty after miles.
+- Its carrying counts once each mile with any of their passengers aboard. That's the sum of their rides if none overlap, and never more than the car drove.
+- Its paid share is rounded as the rule says, and is left off just when there are no miles.
+
+The claims are in site/src, in rules/, records/readings.stet, month.stet, trip_totals.stet, state.stet, keys.stet and views/overview.stet. Those about the selection rest on Stet's experimental model of a page.
 
 ### Checked as it runs
 
 A mistake in either of these would stop the step with an error, and not show a wrong figure.
 
 - The estimated odometer never runs backward. Each estimate is checked against the one before it on every call, and the rest is proved from that.
-- The selection is inside the records whenever it's added up. Tests also check after each event that the strip spans just the open records, which the proofs about the current selection take as given.
+- The selection is inside the records whenever it's added up. The proofs about the selection also take it as given that the strip spans just the open records. Only the tests check that, after each event.
 
 ### Only tested
 
