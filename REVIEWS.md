@@ -36,3 +36,37 @@ Each of these was seen, and could mislead or cost a user. None breaks a written 
 9. **Some likely exports lose every trip,** though each line is named: a `canceled` column of Yes and No, or a `Pickup` column of places to the left of `Pickup time`.
 10. **Records that are too large to save are gone after a reload,** from the dialog too, and the older saved ones open. A month of readings every 10 seconds (7 MB) does it. A notice does say that they couldn't be saved.
 11. **Forget can leave a copy in another tab.** If that tab had opened the dialog before, and opens it again, the forgotten records are still in it, and outlast a reload.
+
+## 2027-01-08, second review, at 61e4a3b
+
+One small bug was found, and no figure that breaks a written rule. The code is as it was, so the bug and the questions above still stand. Times are on 2026-06-01, and a trip's are accepted/pickup/drop-off. "Case 1" is the ticket's.
+
+### What was tried
+
+All of it was in the built page, in Chromium, and in places that the review above doesn't mention.
+
+- Files: two at once, empty, cut short, with a byte order mark, in UTF-16 and in Latin-1. Pasting spreadsheet cells from the clipboard, and then editing them.
+- About 30 more pastes: daily logs, two cars, two exports, line breaks and commas in addresses, markup in names, a clock change, and records that last a second or 8,000 years.
+- 120 generated sets of records, with gaps on each side of the limits of 5, 6, 30 and 120 minutes, and 1,200 random drags, clicks, keys, flips and changes of the cruising limit. Nothing stopped with an error. The categories always added up, the drives fitted the empty miles, a flip changed no figure, and a new limit kept the selection.
+- Typed times, keys while a dialog is open, a phone's width with touch and long names, searches of several words, and getting saved records back.
+
+### Bug: of two files that are dropped on a box together, one is lost without a word
+
+- **Input.** Case 1's readings, and two files of trips, each with its headings, as two weekly exports would be. One has A and B, and the other has C. Drop both at once on Trip records, and draw the strip.
+- **Right answer.** Either 3 trips and 56.4% paid, or a message that a box takes one file. Every other trip that's left out is named, as is a file that can't be read.
+- **What it did.** It took the drop, and kept only the last file. The dialog said "1 trip, 0 canceled", and named no problem. The page showed 18.2% paid and 43.0 mi unexplained, with no caution about missing trips.
+
+### For the owner to decide
+
+Each of these was seen, and none breaks a written rule. The first five can change the answer to the manager's question, with no warning but the usual one about a rough split.
+
+1. **A two-hour wait at the airport makes the run look fully paid.** Take readings 08:00 100, 08:30 120, 10:30 120, 11:00 140 and 11:30 150, with A 08:00/08:00/08:30 to Airport and B 10:30/11:00/11:30. A search for `Airport` gives "20.0 mi carrying, 0.0 mi empty after, 100.0% paid", and Airport isn't under "Empty miles by drop-off". With a wait that's a minute shorter, it's 50.0%. README.md says that miles after a long stop are left out, but the page doesn't, and the worst airport runs then score best.
+2. **With sparse readings, the drive back can count as paid, and the cruising limit moves the paid share.** Readings 08:00 100 and 12:00 140, with one 20-mile ride 08:00/08:00/08:40 that states no miles, give 100.0% paid and no empty drive. Readings 08:00 100 and 10:30 160, with rides from 08:00 to 08:30 and 10:00 to 10:30, give 100.0% at a limit of 1 h and 40.0% at 2 h. Both follow from "duty first", but the page offers the limit only as a choice between cruising and unexplained.
+3. **A column of clock times can be ignored.** Under `Date,Time (local),Odometer`, readings of 100, 155 and 160 at 22:00 on May 31, June 1 and June 2 are all put at midnight. Case 1's trips then give 4.7% paid, against 50.0% with each date and time in one cell. Under `Date,Time,Odometer`, the same lines are refused and named.
+4. **Another car's trips count as this car's.** A `car` column is ignored. With case 1's readings and its trip A for car 7, one more line for car 9, 08:25/08:30/09:55, took the share from 27.3% to 90.9%.
+5. **A search matches each word anywhere in the row, and the line totals all that it finds.** With one trip each to Terminals A, B and C, `Terminal A` lists all three. Quoting a phrase finds nothing. `Airport` takes in rides from the airport too: 59 trips on the sample, where 37 empty drives begin there.
+6. **A finished ride with a blank pickup is a canceled job,** as README.md says, even if it has a drop-off and states miles. Blanking B's pickup in case 1 took 56.4% to 45.5%. The dialog counts it as canceled, but doesn't name the line.
+7. **Shared rides can be more than "a little long".** Between readings 08:00 100 and 10:00 150, A rides from 08:00 to 09:00 and states 30, and B rides from 08:00 to 08:20 and states 20. Carrying is 40.0 mi, though A was aboard for all of it, and the share is 80.0% where 60.0% is right.
+8. **A day's `Miles` can be taken for the odometer,** beside `Odo (mi)`, `Mileage (mi)` or `End mileage`. Three days of 55, 105 and 120 miles were drawn as 65.0 mi in all, with no line named.
+9. **An older tab can overwrite newer records.** Draw one set in a tab, and another in a second tab. In the first, open and close the dialog, and reload. The page shows the newer set, but the dialog holds the older. So going to the sample and coming back by Paste records and Draw replaces the newer set for good.
+10. **Correcting a line is slow in long records.** With a month of readings a minute apart, each key in the trips' box takes 0.5 to 1.1 s, so typing one date and time takes 8 to 18 s. At five minutes apart it's 0.2 s a key.
