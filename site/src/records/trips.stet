@@ -51,7 +51,23 @@ pub fn read(rows: [Row], style: TimeStyle, edit problems: List<Problem>) -> List
   trips.sorted_by(trip => trip.accepted)
 }
 
+spec fn is_between_cells(style: TimeStyle, first: Str, last: Str, moment: Int) -> Bool {
+  not first.is_empty()
+    and not last.is_empty()
+    and style.read(first) is some(from)
+    and style.read(last) is some(to)
+    and from <= moment < to
+}
+
 fn read_row(row: Row, style: TimeStyle) -> Trip {
+  // The harm would be paid miles for a passenger who never rode. Someone is aboard just from the
+  // pickup to the drop-off that the line gives, so nobody is if it lacks either.
+  claim if succeeds {
+    every moment: Int {
+      result.ride().has(moment) == is_between_cells(style, row.cells[2], row.cells[3], moment)
+    }
+  }
+
   [accepted_at, pickup, drop_off, canceled] =
     time_cells(row).map(cell => read_time(row, cell, style)) else panic("a row has four times")
   ended = (if drop_off is none { canceled } else { drop_off })

@@ -81,3 +81,21 @@ test "whole miles before a cell of three digits aren't taken for thousands" {
 test "trips with no headings have no column of miles" {
   expect named(parse(["A,@9:00,@9:10,@9:30,,,,15"])) == ["1: It has more than 7 cells."]
 }
+
+// With so few minutes, a line's times come in every order, and often tie.
+type Minute = Int where 0 <= it <= 3
+
+fn at(minute: Minute?) -> Text { minute.map(it => "@9:{it}0") else "" }
+
+test "a job that's canceled with no drop-off is read as if it had no pickup and no miles" (
+  accepted: Minute?,
+  pickup: Minute?,
+  canceled: Minute,
+) {
+  headings = "trip,accepted,pickup,dropoff,canceled,miles"
+  start = if accepted is none { pickup } else { accepted }
+  parsed = parse([headings, "A,{at(accepted)},{at(pickup)},,{at(canceled)},{each("", "2", "far")}"])
+  expect parsed == parse([headings, "A,{at(start)},,,{at(canceled)},"])
+  expect parsed.trips.map(trip => (trip.approach().seconds(), trip.ride().seconds()))
+    == if start is some(from) and from <= canceled { [(600 * (canceled - from), 0)] } else { [] }
+}
