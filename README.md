@@ -90,7 +90,7 @@ It saves one set of records. New ones replace it, and neither that, Clear nor Fo
 - The close-up shows the overlapping trip records under the colors that they became. Click a drive or a trip to see it there.
 - Search or filter the trips' table, and the line above its rows totals the trips that are left.
 
-Records are CSV, or cells copied from a spreadsheet. Readings need `time` and `odometer`, in miles. Trips need the times `accepted`, `pickup` and `dropoff`, and may have `trip`, `from`, `to` and `miles`. A trip with no pickup is a canceled job, and the time that it ended goes under `dropoff` or `canceled`. A date and its time share one cell, and a reading with just a date is at midnight. In the readings, a column headed `miles`, `mileage` or `reading` is taken for the odometer only if no heading has “odometer” in it.
+Records are CSV, or cells copied from a spreadsheet. Readings need `time` and `odometer`, in miles. Trips need the times `accepted`, `pickup` and `dropoff`, and may have `trip`, `from`, `to` and `miles`. A trip with no pickup is a canceled job, and the time that it ended goes under `dropoff` or `canceled`. So is one with a `canceled` time and no drop-off, such as a no-show, whatever its pickup time. One with a pickup and a drop-off is a ride, even if it has a canceled time. With no accepted time, the pickup time stands in for it. A date and its time share one cell, and a reading with just a date is at midnight. In the readings, a column headed `miles`, `mileage` or `reading` is taken for the odometer only if no heading has “odometer” in it.
 
 A line that can't be used is named and left out, as is a job that lasts a day or more, a trip that repeats another, or a reading that may have been cut at its comma, as `48,213` is in CSV unless it's quoted.
 

@@ -68,13 +68,16 @@ fn read_row(row: Row, style: TimeStyle) -> Trip {
     }
   }
 
-  [accepted_at, pickup, drop_off, canceled] =
+  [accepted_at, pickup_at, drop_off, canceled] =
     time_cells(row).map(cell => read_time(row, cell, style)) else panic("a row has four times")
   ended = (if drop_off is none { canceled } else { drop_off })
     else fail row.problem("It has no drop-off time.")
 
   // A passenger who hails the car in the street is picked up without being fetched.
-  accepted = accepted_at else pickup else fail row.problem("It has no accepted or pickup time.")
+  accepted = accepted_at else pickup_at else fail row.problem("It has no accepted or pickup time.")
+
+  // A no-show has a pickup time too, but nobody got in.
+  pickup = if drop_off is none { none } else { pickup_at }
   arrival = pickup else ended
   if ended < accepted { fail row.problem("It ends before it's accepted.") }
   if arrival < accepted { fail row.problem("It's picked up before it's accepted.") }
