@@ -65,3 +65,12 @@ pub fn records_of(readings: List<Text>, trips: List<Text>) -> Records {
     trips: trips.join("\n").replace("@", "2026-06-01 "),
   }
 }
+
+// Two hours and 55 miles. With these three trips they're 56.4% paid, and with just A, 27.3%.
+pub const airport_readings: List<Text> = [
+  "@08:00,100", "@08:10,103", "@08:30,118", "@08:50,130", "@09:00,133", "@09:20,139",
+  "@09:30,141", "@09:50,151", "@10:00,155",
+]
+pub const trip_a = "A,@08:00,@08:10,@08:30"
+pub const trip_b = "B,@08:50,@09:00,@09:20"
+pub const trip_c = "C,@09:20,@09:30,@09:50"

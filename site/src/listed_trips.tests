@@ -25,10 +25,7 @@ fn toggle(tab: BrowserTab, menu: Str, choice: Str) {
 fn open_airport_runs() -> BrowserTab {
   open_records(
     records_of(
-      [
-        "@08:00,100", "@08:10,103", "@08:30,118", "@08:50,130", "@09:00,133", "@09:20,139",
-        "@09:30,141", "@09:50,151", "@10:00,155",
-      ],
+      driving.airport_readings,
       [
         "A,@08:00,@08:10,@08:30,Downtown,Airport",
         "B,@08:50,@09:00,@09:20,Harbor,Downtown",
