@@ -71,6 +71,7 @@ pub const airport_readings: List<Text> = [
   "@08:00,100", "@08:10,103", "@08:30,118", "@08:50,130", "@09:00,133", "@09:20,139",
   "@09:30,141", "@09:50,151", "@10:00,155",
 ]
+
 pub const trip_a = "A,@08:00,@08:10,@08:30"
 pub const trip_b = "B,@08:50,@09:00,@09:20"
 pub const trip_c = "C,@09:20,@09:30,@09:50"

@@ -23,17 +23,12 @@ fn toggle(tab: BrowserTab, menu: Str, choice: Str) {
 }
 
 fn open_airport_runs() -> BrowserTab {
-  open_records(
-    records_of(
-      driving.airport_readings,
-      [
-        "A,@08:00,@08:10,@08:30,Downtown,Airport",
-        "B,@08:50,@09:00,@09:20,Harbor,Downtown",
-        "C,@09:20,@09:30,@09:50,Downtown,Airport",
-        "D,@08:35,,@08:40",
-      ],
-    )
-  )
+  open_records(records_of(driving.airport_readings, [
+    "A,@08:00,@08:10,@08:30,Downtown,Airport",
+    "B,@08:50,@09:00,@09:20,Harbor,Downtown",
+    "C,@09:20,@09:30,@09:50,Downtown,Airport",
+    "D,@08:35,,@08:40",
+  ]))
 }
 
 fn open_overstated() -> BrowserTab {

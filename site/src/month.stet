@@ -31,12 +31,14 @@ pub type Month {
   claim @placed == placed_time(@measured, @ledger.trips)
 
 pub fn Month.read(records: Records, longest_wait: Int) -> Month? {
-  claim result?.measured == records.parse().odometer
+  spec is_one_car = records.parse().reading_cars is none and records.parse().trip_cars is none
+  claim result?.measured == if is_one_car { records.parse().odometer } else { none }
   claim if result is some(month) {
     month.ledger.trips == records.parse().trips and month.ledger.longest_wait == longest_wait
   }
 
   parsed = records.parse()
+  if not parsed.can_be_drawn() { return none }
   measured = try parsed.odometer
   ledger = resolve(measured, parsed.trips, longest_wait)
   car = if records.car.is_blank() { "Your car" } else { records.car.trim() }

@@ -47,7 +47,7 @@ fn sample_month(longest_wait: Int) -> Month {
 
 pub fn open_sample() { open_month(sample_month(@open.ledger.longest_wait)) }
 
-// Returns false, and changes nothing, if the records have too few readings to draw.
+// Returns false, and changes nothing, if the records have too few readings or more than one car.
 pub fn open_records(records: Records) -> Bool {
   open_month(Month.read(records, @open.ledger.longest_wait) else return false)
   if records != sample.morning() { @own_records.set(records) }

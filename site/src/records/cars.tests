@@ -55,3 +55,30 @@ test "records are drawn just when neither box names two cars, and then as if the
   expect Month.read(records_with(readings, trips, heading), hour)
     == if count_cars(readings) <= 1 and count_cars(trips) <= 1 { unnamed } else { none }
 }
+
+// Each of these is the end of a line of trips, after its times.
+fn cars_in(headings: Str, ends: List<Text>) -> TwoCars? {
+  lines = ends.map(end => "@9:00,@9:10,@9:20,{end}")
+  records_of([], ["accepted,pickup,dropoff,{headings}"] + lines).parse().trip_cars
+}
+
+test "the first two cars are named as they were first written" {
+  expect cars_in("Car ID", ["", " Van 9 ", "VAN 9", "van 7", "Van 7", "Van 1"])
+    == TwoCars { heading: "Car ID", first: "Van 9", second: "van 7" }
+}
+
+test "of several car columns, just the first in the list counts, wherever it is" {
+  names = ["car", "car id", "vehicle", "vehicle id", "plate", "license plate"]
+  for index, name in names {
+    for later in names[index + 1..] {
+      expect cars_in("{later},{name}", ["1,7", "2,7"]) is none
+      expect cars_in("{later},{name}", ["1,7", "1,9"])?.heading == name
+    }
+  }
+
+  expect cars_in(each("car type", "vehicle class", "driver"), ["7", "9"]) is none
+}
+
+test "a line whose cells may have shifted names no car" {
+  expect cars_in("to,car", ["Zoo,7", "Pier 4, north,7"]) is none
+}

@@ -24,6 +24,8 @@ const far_end_miles = 500
 
 data Entry { line: Size, reading: Reading }
 
+pub fn has_time(row: Row, style: TimeStyle) -> Bool { style.read(row.cells[0]) is not none }
+
 // Returns the readings in order of time.
 pub fn read(rows: [Row], style: TimeStyle, edit problems: List<Problem>) -> List<Reading> {
   var entries = List<Entry>(), seen = Set<Reading>()

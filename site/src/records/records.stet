@@ -2,6 +2,7 @@
 import json { Json }
 import ../rules/odometer { Odometer }
 import ../rules/trip { Trip }
+import ./cars { TwoCars }
 import ./readings
 import ./sheet { Problem, Sheet }
 import ./times { TimeStyle, offset_in }
@@ -20,12 +21,14 @@ pub data Parsed {
   trips: List<Trip>,
   reading_problems: List<Problem>,
   trip_problems: List<Problem>,
+  reading_cars: TwoCars?,
+  trip_cars: TwoCars?,
   mixes_clocks: Bool,
 }
 
 pub fn Records.parse(self) -> Parsed {
-  var reading_sheet = Sheet.read(@readings, readings.columns)
-  var trip_sheet = Sheet.read(@trips, trips.columns)
+  var reading_sheet = Sheet.read(@readings, readings.columns + [cars.column])
+  var trip_sheet = Sheet.read(@trips, trips.columns + [cars.column])
   time_cells =
     trip_sheet.rows.flat_map(trips.time_cells) + reading_sheet.rows.map(row => row.cells[0])
   style = TimeStyle.guess(time_cells)
@@ -42,9 +45,15 @@ pub fn Records.parse(self) -> Parsed {
     trips: found_trips,
     reading_problems: reading_sheet.problems.sorted_by(problem => problem.line),
     trip_problems: trip_sheet.problems.sorted_by(problem => problem.line),
+    reading_cars: cars.first_two(reading_sheet, row => readings.has_time(row, style)),
+    trip_cars: cars.first_two(trip_sheet, row => trips.has_times(row, style)),
     mixes_clocks: time_cells.any(cell => offset_in(cell) is not none)
       and time_cells.any(cell => offset_in(cell) is none and style.read(cell) is not none),
   }
+}
+
+pub fn Parsed.can_be_drawn(self) -> Bool {
+  @odometer is not none and @reading_cars is none and @trip_cars is none
 }
 
 pub fn Parsed.lines_left_out(self) -> Int {

@@ -36,12 +36,13 @@ pub data Row { line: Size, cells: List<Text> }
 
 pub fn Row.problem(self, message: Str) -> Problem { Problem { line: @line, message } }
 
-pub data Sheet { rows: List<Row> = [], problems: List<Problem> = [] }
+// `headings` are as they were written, and in the order of a row's cells.
+pub data Sheet { headings: List<Text> = [], rows: List<Row> = [], problems: List<Problem> = [] }
 
 // Text that has no headings is taken to have `columns` in order, but for those that need one.
 pub fn Sheet.read(text: Str, columns: [Column]) -> Sheet {
   separator = csv.guess_separator(text)
-  Sheet { rows, problems } = split(text, separator)
+  Sheet { rows, problems, .. } = split(text, separator)
   var sheet = Sheet { problems }
   first = rows.first() else return sheet
   has_headings = not first.cells.any(cell => is_time(cell))
@@ -56,6 +57,7 @@ pub fn Sheet.read(text: Str, columns: [Column]) -> Sheet {
     }
   }
 
+  sheet.headings = places.map(place => cell_at(headings, place) else "")
   for row in rows[if has_headings { 1 } else { 0 }..] {
     if (row.cells.find_last_where(cell => not cell.is_empty()) else 0) >= headings.size {
       sheet.problems.push(row.problem("It has more than {headings.size} cells."))
@@ -68,7 +70,7 @@ pub fn Sheet.read(text: Str, columns: [Column]) -> Sheet {
       continue
     }
 
-    cells = places.map(place => cell_at(row, place) else "")
+    cells = places.map(place => cell_at(row.cells, place) else "")
     sheet.rows.push(Row { line: row.line, cells })
   }
 
@@ -85,7 +87,7 @@ fn cut_mileage(row: Row, columns: [Column], places: [Int?]) -> Text? {
   if is_cut { "{thousands},{rest}" } else { none }
 }
 
-fn cell_at(row: Row, place: Int?) -> Text? { try row.cells.get(try place) }
+fn cell_at(cells: [Text], place: Int?) -> Text? { try cells.get(try place) }
 
 // Each line is read by itself, so that a stray quote can't swallow the lines after it.
 fn split(text: Str, separator: csv.Separator) -> Sheet {

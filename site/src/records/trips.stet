@@ -24,6 +24,12 @@ pub const columns: List<Column> = [
 
 pub fn time_cells(row: Row) -> List<Text> { [1, 2, 3, 6].map(column => row.cells[column]) }
 
+// The line has a time, and none that can't be read.
+pub fn has_times(row: Row, style: TimeStyle) -> Bool {
+  times = time_cells(row).map(cell => read_time(row, cell, style)) catch _ { return false }
+  times.any(time => time is not none)
+}
+
 // Returns the trips in the order that they were accepted.
 pub fn read(rows: [Row], style: TimeStyle, edit problems: List<Problem>) -> List<Trip> {
   var trips = List<Trip>(), first_lines = Map<Trip, Size>()

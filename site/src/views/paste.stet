@@ -4,6 +4,7 @@ import uploads
 import extra/code_view { CodeField, Mark }
 import widgets/dialog
 import ../format
+import ../records/cars { TwoCars }
 import ../records/records { Parsed, Records }
 import ../records/sheet { Problem }
 import ../sample/sample
@@ -60,6 +61,7 @@ view PasteForm() {
         label="Odometer readings"
         text={edit @draft.readings}
         found={readings_found(@parsed)}
+        cars={@parsed.reading_cars}
         problems={@parsed.reading_problems}
       >
         "Needs "
@@ -72,6 +74,7 @@ view PasteForm() {
         label="Trip records"
         text={edit @draft.trips}
         found={trips_found(@parsed)}
+        cars={@parsed.trip_cars}
         problems={@parsed.trip_problems}
       >
         "Needs the times " <b>"accepted"</b> ", " <b>"pickup"</b> " and " <b>"dropoff"</b>
@@ -91,7 +94,7 @@ view PasteForm() {
         <button type="button" on.click={@draft = Records {}}>"Clear"</button>
       }
       <button type="button" on.click={@is_open = false}>"Close"</button>
-      <button class="primary" disabled={@parsed.odometer is none}>
+      <button class="primary" disabled={not @parsed.can_be_drawn()}>
         left_out = @parsed.lines_left_out()
         if left_out == 0 {
           "Draw the strip"
@@ -103,7 +106,14 @@ view PasteForm() {
   </form>
 }
 
-view SheetField(label: Str, edit text: Text, found: Str, problems: [Problem], children: view()) {
+view SheetField(
+  label: Str,
+  edit text: Text,
+  found: Str,
+  cars: TwoCars?,
+  problems: [Problem],
+  children: view(),
+) {
   var is_unreadable = false
 
   action open_file(file: File) {
@@ -138,6 +148,12 @@ view SheetField(label: Str, edit text: Text, found: Str, problems: [Problem], ch
     <small class="muted">children()</small>
     if @is_unreadable {
       <p class="danger" role="alert">"That file isn't text. Save it as CSV in UTF-8."</p>
+    }
+    if cars is some(two) {
+      <p class="danger" role="alert">
+        "The “{two.heading}” column has more than one car, such as {two.first} and {two.second}. "
+        "Paste one car's records."
+      </p>
     }
     if not @text.is_blank() { <p class="found" role="status">{found}</p> }
     <ProblemList problems={problems}/>
