@@ -1,5 +1,8 @@
 import test_tabs { BrowserTab, css, open_tab }
-import ../driving { figures, open_morning, select_times, selected }
+import ../driving {
+  airport_readings, figures, open_morning, records_of, select_times, selected, trip_a, trip_b,
+  trip_c,
+}
 
 with test_tabs
 
@@ -196,7 +199,7 @@ test "the dialog counts the stated rides, and warns of miles that it can't use" 
 // The car drives eight miles from 08:00 to 08:20.
 fn open_job(job: Str) -> BrowserTab {
   driving.open_records(
-    driving.records_of(
+    records_of(
       ["@08:00,100", "@08:05,102", "@08:20,108"],
       ["trip,accepted,pickup,dropoff,canceled,miles", job],
     )
@@ -219,4 +222,22 @@ test "a job with a pickup and a drop-off is a ride, even if it has a canceled ti
   expect tab.is_visible(css(".trips td", text: "Solo"))
   tab.click("Paste records")
   expect tab.texts(css(".found"))[1] == "1 trip, 0 canceled"
+}
+
+const one_file_only = "A box takes one file at a time."
+
+test "of two files that are dropped together, neither is taken, and the box says why" {
+  set_time_limit(2m)
+  headings = "trip,accepted,pickup,dropoff"
+  records = records_of(airport_readings, [headings, trip_a])
+  tab = driving.open_records(records)
+  tab.click("Paste records")
+  tab.add_file("first.csv", "text/csv", records_of([], [headings, trip_a, trip_b]).trips.bytes)
+  tab.add_file("second.csv", "text/csv", records_of([], [headings, trip_c]).trips.bytes)
+  tab.drop_files(css(".sheet-field:last-child"), ["first.csv", "second.csv"])
+  expect tab.value("Trip records") == records.trips and tab.is_visible(one_file_only)
+  tab.drop_files(css(".sheet-field:last-child"), ["first.csv"])
+  expect tab.texts(css(".found"))[1] == "2 trips, 0 canceled" and not tab.is_visible(one_file_only)
+  tab.drop_files(css(".sheet-field:first-child"), ["first.csv", "second.csv"])
+  expect tab.value("Odometer readings") == records.readings and tab.is_visible(one_file_only)
 }
