@@ -241,3 +241,40 @@ test "of two files that are dropped together, neither is taken, and the box says
   tab.drop_files(css(".sheet-field:first-child"), ["first.csv", "second.csv"])
   expect tab.value("Odometer readings") == records.readings and tab.is_visible(one_file_only)
 }
+
+// The harm would be a file that seems to have been taken, and isn't in the box.
+test "after any drop, a box has all that was dropped, or else is unchanged and says why" {
+  set_time_limit(2m)
+  tab = driving.open_records(Records { readings, trips })
+  tab.click("Paste records")
+  for name in ["a", "b", "c"] { tab.add_file(name, "text/csv", name.bytes) }
+  tab.add_file("zip", "application/zip", [0xff, 0xfe])
+
+  // Each kind of drop follows each other kind, and the boxes take turns.
+  drops = ["a b", "c b a", "a", "b", "zip", "zip", "zip c", "zip", "c", "a zip"]
+  labels = ["Odometer readings", "Trip records"]
+  var texts: List<Text> = [readings, trips], has_refused = [false, false]
+  var alerts = List.filled(2, List<Text>())
+  for dropped in drops {
+    names = dropped.split(' ').list().map(name => Text(name))
+    for box in 0..2 {
+      tab.drop_files(css(".sheet-field:nth-child({box + 1})"), names)
+      if names.size > 1 {
+        has_refused[box] = true
+      } else if dropped != "zip" {
+        texts[box] = dropped
+        has_refused[box] = false
+      }
+
+      alerts[box] = []
+      if has_refused[box] { alerts[box].push(one_file_only) }
+      if dropped == "zip" {
+        alerts[box].push("That file isn't text. Save it as CSV in UTF-8.")
+      }
+
+      expect labels.map(label => tab.value(label)) == texts
+      expect [1, 2].map(nth => tab.texts(css(".sheet-field:nth-child({nth}) [role=alert]")))
+        == alerts
+    }
+  }
+}
