@@ -100,6 +100,8 @@ It saves one set of records. New ones replace it, and neither that, Clear nor Fo
 
 Records are CSV, or cells copied from a spreadsheet. Readings need `time` and `odometer`, in miles. Trips need the times `accepted`, `pickup` and `dropoff`, and may have `trip`, `from`, `to` and `miles`. A trip with no pickup is a canceled job, and the time that it ended goes under `dropoff` or `canceled`. So is one with a `canceled` time and no drop-off, such as a no-show, whatever its pickup time. One with a pickup and a drop-off is a ride, even if it has a canceled time. With no accepted time, the pickup time stands in for it. A date and its time share one cell, and a reading with just a date is at midnight. In the readings, a column headed `miles`, `mileage` or `reading` is taken for the odometer only if no heading has “odometer” in it.
 
+A box takes one file at a time, in place of what it had. If several are dropped together, it takes none, and says so until it next takes a file. So to use two exports, paste one under the other.
+
 A line that can't be used is named and left out, as is a job that lasts a day or more, a trip that repeats another, or a reading that may have been cut at its comma, as `48,213` is in CSV unless it's quoted.
 
 Times look like `2026-06-01 18:05` or `6/1/2026 6:05 PM`. Across a clock change, give times with offsets, as in `2026-11-01T01:30-05:00`. They're all shown at the first offset given.

@@ -115,25 +115,35 @@ view SheetField(
   children: view(),
 ) {
   var is_unreadable = false
+  var has_refused_several = false
 
-  action open_file(file: File) {
+  action open_files(files: List<File>) {
     queue if running
 
+    if files.size > 1 {
+      @has_refused_several = true
+      @is_unreadable = false
+      return
+    }
+
+    file = files.first() else return
     contents = await Files.read_text(file)
     @is_unreadable = contents is none
+    read = contents else return
 
     // The box shows a lone CR as a line break, so it has to be read as one too.
-    if contents is some(read) { @text = read.replace("\r\n", "\n").replace("\r", "\n") }
+    @text = read.replace("\r\n", "\n").replace("\r", "\n")
+    @has_refused_several = false
   }
 
-  <uploads.DropZone class="sheet-field" on.files={for file in value { open_file(file) }}>
+  <uploads.DropZone class="sheet-field" on.files={open_files(value)}>
     <div class="toolbar">
       <h3>{label}</h3>
       <uploads.FileButton
         class="small"
         aria-label="Open a file of {label.lower_ascii()}"
         multiple={false}
-        on.files={for file in value { open_file(file) }}
+        on.files={open_files(value)}
       >
         "Open a file"
       </uploads.FileButton>
@@ -146,6 +156,9 @@ view SheetField(
       marks={marks(@text, problems)}
     />
     <small class="muted">children()</small>
+    if @has_refused_several {
+      <p class="danger" role="alert">"A box takes one file at a time."</p>
+    }
     if @is_unreadable {
       <p class="danger" role="alert">"That file isn't text. Save it as CSV in UTF-8."</p>
     }
