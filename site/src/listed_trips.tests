@@ -169,3 +169,53 @@ test "searching and filtering narrow the selection's trips, and change nothing e
   expect line(tab) == [] and tab.texts(outside) == before
   expect selected(tab) == "Mon Jun 1, 08:40 to 09:40"
 }
+
+fn under_line(tab: BrowserTab) -> List<Text> { tab.texts(css(".trip-totals + .not-counted")) }
+
+// The car waits at the airport from 08:30 until `departure`, and then drives 20 miles back.
+fn open_airport_wait(departure: Str) -> BrowserTab {
+  open_records(
+    records_of(
+      ["@08:00,100", "@08:30,120", "@{departure},120", "@11:00,140", "@11:30,150"],
+      ["A,@08:00,@08:00,@08:30,Downtown,Airport", "B,@{departure},@11:00,@11:30,Harbor,Downtown"],
+    )
+  )
+}
+
+test "the drive back after a long stop is given under the line of the trip that led to it" {
+  tab = open_airport_wait("10:30")
+  search(tab, "Airport")
+  expect line(tab) == ["1 trip: 20.0 mi carrying, 0.0 mi empty after, 100.0% paid"]
+  expect under_line(tab) == ["Not counted: 20.0 mi driven empty after a long stop."]
+  expect figures(tab).starts_with("60.0%")
+  search(tab, "Harbor")
+  expect line(tab) == ["1 trip: 10.0 mi carrying, 0.0 mi empty after, 100.0% paid"]
+  expect under_line(tab) == [] and figures(tab).starts_with("60.0%")
+}
+
+test "after a stop that's a minute short of long, the drive back is in the line itself" {
+  tab = open_airport_wait("10:29")
+  search(tab, "Airport")
+  expect line(tab) == ["1 trip: 20.0 mi carrying, 20.0 mi empty after, 50.0% paid"]
+  expect under_line(tab) == []
+}
+
+test "all of a trip's drives after long stops count whole, whatever is selected" {
+  set_time_limit(2m)
+  tab = open_records(
+    records_of(
+      [
+        "@08:00,100", "@08:30,120", "@08:40,124", "@10:40,124", "@10:50,130", "@13:00,130",
+        "@13:10,133", "@13:30,143",
+      ],
+      ["A,@08:00,@08:00,@08:30", "B,@13:00,@13:10,@13:30"],
+    )
+  )
+  expect line(tab) == ["2 trips: 30.0 mi carrying, 4.0 mi empty after, 88.2% paid"]
+  expect under_line(tab) == ["Not counted: 9.0 mi driven empty after a long stop."]
+  select_times(tab, "08:00", "08:20")
+  expect line(tab) == ["1 trip: 20.0 mi carrying, 4.0 mi empty after, 83.3% paid"]
+  expect under_line(tab) == ["Not counted: 9.0 mi driven empty after a long stop."]
+  select_times(tab, "10:00", "13:30")
+  expect listed(tab) == "B" and under_line(tab) == []
+}
