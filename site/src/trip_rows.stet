@@ -17,6 +17,8 @@ pub data TripRow {
   stated: Int?,
   is_overstated: Bool,
   empty_after: Int,
+  // These are the trip's other empty drives, which each begin after a long stop.
+  after_long_stops: Int,
   // This is the end of the empty drive that the trip led to, or else of the trip itself.
   until: Int,
 }
@@ -49,6 +51,7 @@ pub fn rows_of(month: Month) -> List<TripRow> {
       stated: trip.stated.map(tenths => Int(tenths)),
       is_overstated: overstated.has(trip),
       empty_after: ledger.odometer.distance(drive),
+      after_long_stops: 0,
       until: drive.to,
     }
   })

@@ -62,11 +62,13 @@ pub type TripTotals {
   pub readonly trips: Size,
   pub readonly carrying: Int,
   pub readonly empty_after: Int,
+  pub readonly after_long_stops: Int,
 }
 
 pub fn TripTotals.new(rows: [TripRow], odometer: Odometer) -> TripTotals {
   spec rides = rows.map(row => row.aboard)
   claim result.trips == rows.size and result.empty_after == rows.sum(row => row.empty_after)
+  claim result.after_long_stops == rows.sum(row => row.after_long_stops)
   claim result.carrying == true_distance(odometer, rides, odometer.last().moment)
   claim if are_unshared(rides) { result.carrying == rides.sum(it => odometer.distance(it)) }
 
@@ -83,6 +85,7 @@ pub fn TripTotals.new(rows: [TripRow], odometer: Odometer) -> TripTotals {
     trips: rows.size,
     carrying: aboard.sum(time => odometer.distance(time)),
     empty_after: rows.sum(row => row.empty_after),
+    after_long_stops: rows.sum(row => row.after_long_stops),
   }
 }
 
