@@ -124,6 +124,7 @@ An empty drive ends at a pickup, or at a long stop. The trip that led to it is t
 ### The line that totals the listed trips
 
     2 trips: 25.0 mi carrying, 19.0 mi empty after, 56.8% paid
+    Not counted: 20.0 mi driven empty after a long stop.
 
 It's for the trips that the selection, the search, the Kind filter and “Only overstated” leave, on all the table's pages. A search or a filter changes only the table and this line, and never the selection. With no trips listed, there's no line.
 
@@ -131,8 +132,9 @@ It's for the trips that the selection, the search, the Kind filter and “Only o
 - Carrying is the total of the Ride column, except that **a mile that listed rides share counts once**, as it does everywhere else. So it's less than the column's sum when listed rides overlap. A shared ride that's listed without the others keeps all its miles. The Stated column isn't used.
 - Empty after is the total of that column.
 - Paid is carrying as a share of those two together, to the nearest tenth of a percent, with a half going up. It's left off if both are zero.
+- Not counted is the total of all the drives that follow a long stop and whose last trip is listed, such as “After A and a long stop”. They count whole, whatever is selected, and it's left off at zero. A wait at the airport can't be told from a night at home, so it has the drives to work too, and changes no other figure.
 
-This share can differ from the one at the top, which covers all the selected miles and only those. The line takes in the unselected parts of its trips, and leaves out empty miles that follow no listed drop-off, such as those before the first ride or after a long stop.
+This share can differ from the one at the top, which covers all the selected miles and only those. The line takes in the unselected parts of its trips, and leaves out empty miles that follow no listed drop-off, such as those before the first ride, and those that it says aren't counted. A selection that has only a drive after a long stop doesn't list that drive's last trip, so neither figure has its miles.
 
 ### Proved
 

@@ -32,13 +32,32 @@ pub fn TripRow.is_in(self, selection: Span) -> Bool {
   @span().overlaps(selection) or selection.covers(@span())
 }
 
+// The empty driving that one trip led to. `drive` is the one that begins at its drop-off.
+data Aftermath { drive: Span? = none, after_long_stops: Int = 0 }
+
+fn aftermaths_of(month: Month) -> Map<Trip, Aftermath> {
+  var aftermaths = Map<Trip, Aftermath>()
+  for drive in month.drives {
+    trip = drive.last_trip else continue
+    edit aftermath = aftermaths.get_or_insert(trip, Aftermath {})
+    if drive.follows_long_stop {
+      aftermath.after_long_stops += month.ledger.odometer.distance(drive.span)
+    } else if drive.starts_at_drop_off() {
+      aftermath.drive = drive.span
+    }
+  }
+
+  aftermaths
+}
+
 pub fn rows_of(month: Month) -> List<TripRow> {
   ledger = month.ledger
-  drives = Map.of(month.drives.filter(it => it.starts_at_drop_off()), it => (it.last_trip, it.span))
+  aftermaths = aftermaths_of(month)
   overstated = Set.of(month.overstated)
   List.filled_by(ledger.trips.size, position => {
     trip = ledger.trips[position]
-    drive = drives.get(trip) else Span.at(trip.ended)
+    aftermath = aftermaths.get(trip) else Aftermath {}
+    drive = aftermath.drive else Span.at(trip.ended)
     TripRow {
       position,
       name: trip.name,
@@ -51,7 +70,7 @@ pub fn rows_of(month: Month) -> List<TripRow> {
       stated: trip.stated.map(tenths => Int(tenths)),
       is_overstated: overstated.has(trip),
       empty_after: ledger.odometer.distance(drive),
-      after_long_stops: 0,
+      after_long_stops: aftermath.after_long_stops,
       until: drive.to,
     }
   })

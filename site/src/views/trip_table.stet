@@ -106,6 +106,11 @@ view TotalsLine(totals: TripTotals) {
     "{format.miles(totals.empty_after)} empty after"
     if totals.paid_share() is some(share) { ", {format.percent(share)} paid" }
   </p>
+  if totals.after_long_stops > 0 {
+    <p class="not-counted">
+      "Not counted: {format.miles(totals.after_long_stops)} driven empty after a long stop."
+    </p>
+  }
 }
 
 view Stated(row: TripRow) {
