@@ -1,4 +1,5 @@
-import ./month { stated_month }
+import ./driving { records_of }
+import ./month { Month, stated_month }
 import ./rules/fixtures { StatedGrid }
 import ./rules/plain
 import ./rules/tally { Tally }
@@ -63,6 +64,17 @@ test "each empty mile after a listed drop-off is in the line, or else after a lo
 
   totals = TripTotals(rows_of(month).filter(row => is_listed[row.position]), odometer)
   expect (totals.empty_after, totals.after_long_stops) == (at_once, after_long_stops)
+}
+
+// The nameless trip is called "Line 2" too, and isn't taken for a repeat.
+test "two trips that are alike in every way lead to each drive once" {
+  records = records_of(
+    ["@08:00,100", "@08:30,120", "@08:40,124", "@10:40,124", "@10:50,130"],
+    ["Line 2,@08:00,@08:00,@08:30", ",@08:00,@08:00,@08:30"],
+  )
+  month = Month.read(records, 3600) else panic("there are enough readings")
+  expect TripTotals(rows_of(month), month.ledger.odometer)
+    == TripTotals { trips: 2, carrying: 200, empty_after: 40, after_long_stops: 60 }
 }
 
 test "the paid share is rounded to the nearest tenth of a percent, and a half goes up" {
