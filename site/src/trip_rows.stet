@@ -51,6 +51,10 @@ fn aftermaths_of(month: Month) -> Map<Trip, Aftermath> {
 }
 
 pub fn rows_of(month: Month) -> List<TripRow> {
+  // No drive goes to two trips, or to one trip twice.
+  claim result.sum(row => row.empty_after) + result.sum(row => row.after_long_stops)
+    <= month.drives.sum(drive => month.ledger.odometer.distance(drive.span))
+
   ledger = month.ledger
   aftermaths = aftermaths_of(month)
   overstated = Set.of(month.overstated)

@@ -1,8 +1,12 @@
 // Adds up the trips that the table lists.
+import ./month { Month }
+import ./rules/category { is_aboard }
+import ./rules/drives { empty_drives }
+import ./rules/ledger { Ledger }
 import ./rules/odometer { Odometer }
 import ./rules/span { Span, has_moment, merged }
-import ./rules/tally { thousandths }
-import ./trip_rows { TripRow }
+import ./rules/tally { Tally, thousandths }
+import ./trip_rows { TripRow, rows_of }
 
 // Goes from the first reading to `to` a second at a time, and counts what the odometer gained in
 // each second that any of the spans has. It can't count a second twice.
@@ -87,6 +91,33 @@ pub fn TripTotals.new(rows: [TripRow], odometer: Odometer) -> TripTotals {
     empty_after: rows.sum(row => row.empty_after),
     after_long_stops: rows.sum(row => row.after_long_stops),
   }
+}
+
+proof fn empty_time_is_not_carrying(ledger: Ledger, spans: [Span], to: Int) {
+  require every moment: Int {
+    not (has_moment(spans, moment) and is_aboard(ledger.trips, moment))
+  }
+
+  spec first = ledger.odometer.first()
+  claim true_distance(ledger.odometer, spans, to)
+      + tally.true_distance(ledger, :carrying, first.moment, to)
+    <= ledger.odometer.at(to) - first.tenths
+
+  decreases max(to - ledger.odometer.first().moment, 0)
+
+  if to > ledger.odometer.first().moment { empty_time_is_not_carrying(ledger, spans, to - 1) }
+}
+
+// The harm would be trips that are blamed for more empty miles than the car drove.
+pub proof fn no_empty_mile_counts_twice(month: Month) {
+  spec line = TripTotals(rows_of(month), month.ledger.odometer)
+  spec summary = Tally(month.ledger, month.ledger.span())
+  claim line.empty_after + line.after_long_stops <= summary.total() - summary.carrying
+
+  // The drives share no second, with each other or with a ride.
+  spans = month.drives.map(drive => drive.span)
+  unshared_spans_add_up(month.ledger.odometer, spans)
+  empty_time_is_not_carrying(month.ledger, spans, month.ledger.span().to)
 }
 
 // Returns the paid share in tenths of a percent, or none if there are no miles.

@@ -6,7 +6,7 @@ import ./span { Span }
 
 // Goes through the time a second at a time, and counts what the odometer gained in each second
 // that's in this category. It knows nothing of stretches, and can't count a second twice.
-spec fn true_distance(ledger: Ledger, category: Category, from: Int, to: Int) -> Int {
+pub spec fn true_distance(ledger: Ledger, category: Category, from: Int, to: Int) -> Int {
   decreases max(to - from, 0)
 
   if to <= from { return 0 }
