@@ -1,6 +1,7 @@
 // Works out the trips' table, and the places where empty drives begin.
 import fields
 import ./month { Month }
+import ./rules/odometer { Odometer }
 import ./rules/span { Span }
 import ./rules/trip { Trip }
 
@@ -33,11 +34,22 @@ pub fn TripRow.is_in(self, selection: Span) -> Bool {
 }
 
 // The empty driving that one trip led to. `drive` is the one that begins at its drop-off.
-data Aftermath { drive: Span? = none, after_long_stops: Int = 0 }
+data Aftermath { drive: Span? = none, after_long_stops: Int = 0 } where after_long_stops >= 0
+
+spec fn Aftermath.tenths(self, odometer: Odometer) -> Int {
+  @after_long_stops + if @drive is some(span) { odometer.distance(span) } else { 0 }
+}
 
 fn aftermaths_of(month: Month) -> Map<Trip, Aftermath> {
+  spec odometer = month.ledger.odometer
+  claim result.values().sum(it => it.tenths(odometer))
+    <= month.drives.sum(drive => odometer.distance(drive.span))
+
   var aftermaths = Map<Trip, Aftermath>()
-  for drive in month.drives {
+  for index, drive in month.drives {
+    invariant aftermaths.values().sum(it => it.tenths(odometer))
+      <= month.drives[..index].sum(it => odometer.distance(it.span))
+
     trip = drive.last_trip else continue
     edit aftermath = aftermaths.get_or_insert(trip, Aftermath {})
     if drive.follows_long_stop {
@@ -56,13 +68,18 @@ pub fn rows_of(month: Month) -> List<TripRow> {
     <= month.drives.sum(drive => month.ledger.odometer.distance(drive.span))
 
   ledger = month.ledger
-  aftermaths = aftermaths_of(month)
   overstated = Set.of(month.overstated)
-  List.filled_by(ledger.trips.size, position => {
-    trip = ledger.trips[position]
-    aftermath = aftermaths.get(trip) else Aftermath {}
+  var aftermaths = aftermaths_of(month), rows = List<TripRow>()
+  for position, trip in ledger.trips {
+    invariant rows.sum(row => row.empty_after)
+        + rows.sum(row => row.after_long_stops)
+        + aftermaths.values().sum(it => it.tenths(ledger.odometer))
+      <= month.drives.sum(drive => ledger.odometer.distance(drive.span))
+
+    // It's taken out, since two trips can be alike in every way.
+    aftermath = aftermaths.swap_remove(trip) else Aftermath {}
     drive = aftermath.drive else Span.at(trip.ended)
-    TripRow {
+    rows.push(TripRow {
       position,
       name: trip.name,
       accepted: trip.accepted,
@@ -76,8 +93,10 @@ pub fn rows_of(month: Month) -> List<TripRow> {
       empty_after: ledger.odometer.distance(drive),
       after_long_stops: aftermath.after_long_stops,
       until: drive.to,
-    }
-  })
+    })
+  }
+
+  rows
 }
 
 fn kind_of(trip: Trip, trips: [Trip]) -> Text {
