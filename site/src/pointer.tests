@@ -1,5 +1,7 @@
-import test_tabs { css, open_tab }
-import ./driving { drawn_at, figures, flip_to, open_morning, point, select_times, selected }
+import test_tabs { BrowserTab, css, open_tab }
+import ./driving {
+  drawn_at, figures, flip_to, open_morning, open_records, point, records_of, select_times, selected,
+}
 import ./records/records { Records }
 
 with test_tabs
@@ -104,4 +106,30 @@ test "a time can be typed to the second" {
   tab = open_morning()
   select_times(tab, "08:10", "08:10:36")
   expect figures(tab) == "100.0% | 0.3 mi | 0.0 mi | 0.0 mi | 0.0 mi | 0.3 mi"
+}
+
+// The car fetches for two minutes, and later for the 50 seconds between two rides.
+fn open_two_rides() -> BrowserTab {
+  open_records(
+    records_of(
+      ["@08:00,100", "@08:05,102", "@08:10,104", "@08:15,106", "@08:20,108"],
+      ["A,@08:00:00,@08:02:00,@08:10:05", "B,@08:10:05,@08:10:55,@08:20:00"],
+    )
+  )
+}
+
+test "a click in the close-up selects a short stretch, or the very end of a longer one" {
+  set_time_limit(2m)
+  tab = open_two_rides()
+  for (axis, position, miles) in [
+    ("Hours", 0.507, "0.3 mi"), ("Hours", 0.09, "0.8 mi"), ("Hours", 0.525, "0.3 mi"),
+    ("Hours", 0.543, "0.3 mi"), ("Miles", 0.097, "0.8 mi"), ("Miles", 0.535, "0.3 mi"),
+  ] {
+    flip_to(tab, axis)
+    point(tab, position, strip: "#window")
+    expect tab.texts(css("#window .readout b")) == ["Fetching {miles}"]
+    driving.drag(tab, position, position, strip: "#window")
+    expect figures(tab) == "0.0% | 0.0 mi | {miles} | 0.0 mi | 0.0 mi | {miles}"
+    tab.click("Select all")
+  }
 }
