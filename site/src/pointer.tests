@@ -1,8 +1,12 @@
+import random
 import test_tabs { BrowserTab, css, open_tab }
 import ./driving {
   drawn_at, figures, flip_to, open_morning, open_records, point, records_of, select_times, selected,
 }
+import ./drawing/columns
+import ./format
 import ./records/records { Records }
+import ./rules/category { Category }
 
 with test_tabs
 
@@ -132,4 +136,73 @@ test "a click in the close-up selects a short stretch, or the very end of a long
     expect figures(tab) == "0.0% | 0.0 mi | {miles} | 0.0 mi | 0.0 mi | {miles}"
     tab.click("Select all")
   }
+}
+
+// Reads back where each of a color's rectangles begins and ends along a strip.
+fn rectangles(tab: BrowserTab, strip: Str, category: Category) -> List<(F64, F64)> {
+  path = tab.attribute(css("{strip} path.is-{category.name}"), "d") else panic("it's drawn")
+  words = path.replace("M", " ").replace("H", " ").replace("V", " ").replace("Z", " ")
+  numbers = words.words().list().filter_map(word => word.to_float())
+  numbers.chunks(5).map(it => (it[0] / columns.width, it[2] / columns.width))
+}
+
+// Twenty minutes, in which two jobs are accepted, picked up and dropped off at any second.
+fn random_records(seed: Int) -> Records {
+  var rng = random.new(seed), readings = List<Text>(), times = List<Text>()
+  var tenths = 1000, seconds = 0
+  for minutes in 0..=20 by 5 {
+    readings.push("@08:{minutes.zero_pad(2)},{format.decimal(tenths)}")
+    tenths += rng.below(4) * rng.below(12)
+  }
+
+  for _ in 0..6 {
+    seconds += rng.below(200)
+    times.push(format.stamp("@08:%M:%S", seconds))
+  }
+
+  records_of(readings, times.chunks(3).map(job => ",{job.join(",")}"))
+}
+
+// The harm would be figures for a ride, when someone asked for the empty stretch beside it. Each
+// run takes seconds in Chromium, so there are just a few seeds.
+test "a pixel inside either end of any stretch, pointing names it and a click selects it" {
+  set_time_limit(3m)
+  tab = open_records(random_records(each(1, 2, 3)))
+  tab.set_frame_rate(4)
+  for axis in ["Hours", "Miles"] {
+    flip_to(tab, axis)
+
+    // A column that's shared in the whole strip is under 1.2% of its width.
+    for (strip, narrowest) in [("#window", 0.004), ("#whole", 0.012)] {
+      frame = tab.bounding_box(css(strip))
+      for category in Category.all {
+        for (left, right) in rectangles(tab, strip, category) {
+          if right - left < narrowest { continue }
+          for position in [left + 1.0 / frame.width, right - 1.0 / frame.width] {
+            driving.drag(tab, position, position, strip: strip)
+            expect tab.count(css("{strip} .readout .is-{category.name}")) == 1
+            if tab.is_disabled("Select all") { continue }
+            box = tab.bounding_box(css("{strip} .selection"))
+            expect box.x <= frame.x + position * frame.width <= box.x + box.width
+          }
+        }
+      }
+    }
+  }
+}
+
+test "a click on a shared column, or one that selects a day, goes by the nearest minute or tenth" {
+  set_time_limit(2m)
+  jobs: List<Text> = ["A,,@08:00:00,@08:10:10", "B,@08:10:15,@08:10:20,@08:20:00"]
+  tab = open_records(records_of(["@08:00,100", "@08:20,108"], jobs))
+  driving.drag(tab, 0.5125, 0.5125)
+  expect selected(tab) == "Mon Jun 1, 08:00 to 08:10"
+
+  // The second mile is driven on June 5.
+  days = open_records(
+    records_of(["@08:00,100", "@08:10,101", "2026-06-05 08:00,101", "2026-06-05 08:10,102"], [])
+  )
+  flip_to(days, "Miles")
+  driving.drag(days, 0.48, 0.48)
+  expect selected(days) == "Fri Jun 5, 00:00 to 08:10"
 }
