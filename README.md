@@ -93,7 +93,8 @@ It saves one set of records. New ones replace it, and neither that, Clear nor Fo
 
 - It opens on a made-up sample month. **Paste records** takes your own, and has a short example. The last records of your own that were drawn are saved in the browser until you forget them, and what's typed but not yet drawn is kept until the tab is closed.
 - Drag along the strip, click a day, or click the dates to type exact times. The paid share, the longest empty drives and the trips all follow the selection.
-- The N and P keys select the next and the previous stretch of one color, as a click in the close-up does.
+- On a strip of three days or less, a click selects the stretch of one color that's drawn under the pointer, to within a pixel, and pointing names it. The N and P keys select the next and the previous one.
+- A drag goes by the nearest minute or tenth of a mile. So does a click that selects a day, or one on stretches that share a column, and it can land beside what was clicked.
 - **Hours** and **Miles**, or the F key, flip the axis.
 - The close-up shows the overlapping trip records under the colors that they became. Click a drive or a trip to see it there.
 - Search or filter the trips' table, and the line above its rows totals the trips that are left.

@@ -1,4 +1,5 @@
 // What a mouse or a finger is doing on a strip.
+import ./drawing/columns { Column, stretch_under }
 import ./drawing/scale { extent_of, moments_under }
 import ./rules/span { Span, day }
 import ./state
@@ -31,8 +32,8 @@ pub fn press(event: PointerEvent, window: Span) {
   }
 }
 
-pub fn move(event: PointerEvent, window: Span) {
-  @hovered = moment(event, window)
+pub fn move(event: PointerEvent, window: Span, drawn: [Column]) {
+  @hovered = pointed_moment(event, window, drawn)
   if @drag is some(drag) and drag.pointer_id == event.id {
     if not drag.has_moved and (event.x - drag.start_x).abs() < least_drag { return }
     state.select(drag.anchor.joined(moments(event, window)))
@@ -41,10 +42,10 @@ pub fn move(event: PointerEvent, window: Span) {
 }
 
 // Returns false if this pointer wasn't the one that was selecting.
-pub fn lift(event: PointerEvent, window: Span) -> Bool {
+pub fn lift(event: PointerEvent, window: Span, drawn: [Column]) -> Bool {
   pressed = @drag else return false
   if pressed.pointer_id != event.id { return false }
-  if not pressed.has_moved { state.select(clicked(moment(event, window), window)) }
+  if not pressed.has_moved { state.select(clicked(event, window, drawn)) }
   @drag = none
   true
 }
@@ -59,8 +60,9 @@ pub fn leave() { @hovered = none }
 // Over a longer time than this, single stretches are too thin to aim at.
 pub fn clicks_select_days(window: Span) -> Bool { window.seconds() > 3 * day }
 
-fn clicked(at: Int, window: Span) -> Span {
-  if clicks_select_days(window) { Span.day_of(at) } else { state.open.ledger.run_at(at).span }
+fn clicked(event: PointerEvent, window: Span, drawn: [Column]) -> Span {
+  if clicks_select_days(window) { return Span.day_of(nearest_moment(event, window)) }
+  state.open.ledger.run_at(pointed_moment(event, window, drawn)).span
 }
 
 fn moments(event: PointerEvent, window: Span) -> Span {
@@ -68,8 +70,15 @@ fn moments(event: PointerEvent, window: Span) -> Span {
 }
 
 // Of all the moments at one mile, the last is the one in which the car is sure to be moving.
-fn moment(event: PointerEvent, window: Span) -> Int {
+fn nearest_moment(event: PointerEvent, window: Span) -> Int {
   min(moments(event, window).to, window.to - 1)
+}
+
+// The nearest minute or tenth of a mile can be in the stretch beside the one under the pointer.
+fn pointed_moment(event: PointerEvent, window: Span, drawn: [Column]) -> Int {
+  nearest = nearest_moment(event, window)
+  stretch = stretch_under(event.x / event.width, drawn, state.blend) else return nearest
+  nearest.clamp(stretch.from, stretch.to - 1)
 }
 
 // If the press takes hold of one edge of the selection, this returns the part that stays put.

@@ -194,7 +194,8 @@ test "a pixel inside either end of any stretch, pointing names it and a click se
 test "a click on a shared column, or one that selects a day, goes by the nearest minute or tenth" {
   set_time_limit(2m)
   jobs: List<Text> = ["A,,@08:00:00,@08:10:10", "B,@08:10:15,@08:10:20,@08:20:00"]
-  tab = open_records(records_of(["@08:00,100", "@08:20,108"], jobs))
+  tab = open_records(records_of(["@08:00,100", "@08:20,101"], jobs))
+  expect rectangles(tab, "#whole", :cruising) == rectangles(tab, "#whole", :fetching)
   driving.drag(tab, 0.5125, 0.5125)
   expect selected(tab) == "Mon Jun 1, 08:00 to 08:10"
 

@@ -10,8 +10,9 @@ import ./scale { Extent, Measure, extent_of }
 pub const width = 1000.0
 pub const height = 100.0
 
-// `widths` has the room that each category would take up if they were side by side.
-pub data Column { extent: Extent, widths: [Measure; 4] }
+// `widths` has the room that each category would take up if they were side by side. `only_stretch`
+// is none if several share the column.
+pub data Column { extent: Extent, widths: [Measure; 4], only_stretch: Span? = none }
 
 // A column is closed once it's `narrowest` wide on either axis, so a flip keeps the same columns.
 pub fn columns_in(ledger: Ledger, window: Span, narrowest: F64) -> List<Column> {
@@ -25,6 +26,7 @@ pub fn columns_in(ledger: Ledger, window: Span, narrowest: F64) -> List<Column> 
 
     edit column = columns[columns.size - 1]
     column.extent.right = extent.right
+    column.only_stretch = if can_share { none } else { stretch.span }
     if stretch.is_parked { continue }
     edit room = column.widths[Int(stretch.category)]
     room.by_hours += extent.width().by_hours
@@ -36,6 +38,12 @@ pub fn columns_in(ledger: Ledger, window: Span, narrowest: F64) -> List<Column> 
 
 fn is_thin(extent: Extent, narrowest: F64) -> Bool {
   max(extent.width().by_hours, extent.width().by_miles) < narrowest
+}
+
+// Returns the stretch that's drawn at a position, if it has its column to itself.
+pub fn stretch_under(position: F64, columns: [Column], blend: F64) -> Span? {
+  column = try columns.first_where(it => it.extent.left.at(blend) <= position < it.extent.right.at(blend))
+  column.only_stretch
 }
 
 // Returns an SVG path that has a rectangle for the category's part of each column.

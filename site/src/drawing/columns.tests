@@ -20,6 +20,23 @@ test "a wide stretch has a column to itself, and parked time takes up no miles" 
   expect outline(columns, :cruising, 1.0) == "M333.33 0.0H1000.00V100.0H333.33Z"
 }
 
+test "a position has the stretch that's drawn there, if it's too wide to share a column" (
+  legs: List<Leg>,
+  jobs: List<Job>,
+) {
+  (ledger, narrowest, blend) = (generated_ledger(legs, jobs), each(0.0, 0.2), each(0.0, 0.5, 1.0))
+  columns = columns_in(ledger, ledger.span(), narrowest)
+  for stretch in ledger.stretches {
+    extent = extent_of(stretch.span, ledger.odometer, ledger.span())
+    (left, right) = (extent.left.at(blend), extent.right.at(blend))
+    if right - left < 0.000_002 { continue }
+    for position in [left + 0.000_001, right - 0.000_001] {
+      found = stretch_under(position, columns, blend)
+      expect found == stretch.span or (found is none and right - left < narrowest + 0.000_001)
+    }
+  }
+}
+
 test "each color's area is its share of the hours or the miles" (legs: List<Leg>, jobs: List<Job>) {
   ledger = generated_ledger(legs, jobs)
   (whole, tally) = (ledger.span(), Tally(ledger, ledger.span()))

@@ -1,4 +1,4 @@
-import ../drawing/columns { columns_in, outline }
+import ../drawing/columns { Column, columns_in, outline }
 import ../drawing/ruler
 import ../format
 import ../pointer
@@ -11,18 +11,20 @@ import ./selection { Readout, Selection }
 
 // `narrowest` is the share of the strip's width below which stretches share a column.
 pub view Strip(id: HtmlName, label: Str, window: Span, narrowest: F64, on.selected) {
+  live drawn = columns_in(state.open.ledger, window, narrowest)
+
   <div class="strip">
     <Days window={window}/>
     <div
       class="road"
       id={id}
       on.pointerdown={pointer.press(event, window)}
-      on.pointermove={pointer.move(event, window)}
-      on.pointerup={if pointer.lift(event, window) { on.selected() }}
+      on.pointermove={pointer.move(event, window, @drawn)}
+      on.pointerup={if pointer.lift(event, window, @drawn) { on.selected() }}
       on.pointercancel={pointer.cancel()}
       on.pointerleave={pointer.leave()}
     >
-      <Colors label={label} window={window} narrowest={narrowest}/>
+      <Colors label={label} drawn={@drawn}/>
       <Parking window={window}/>
       <DrivePins window={window}/>
       <Selection window={window}/>
@@ -37,9 +39,7 @@ pub view Strip(id: HtmlName, label: Str, window: Span, narrowest: F64, on.select
   </div>
 }
 
-view Colors(label: Str, window: Span, narrowest: F64) {
-  live shown = columns_in(state.open.ledger, window, narrowest)
-
+view Colors(label: Str, drawn: [Column]) {
   <svg
     viewBox="0 0 {columns.width} {columns.height}"
     preserveAspectRatio="none"
@@ -47,7 +47,7 @@ view Colors(label: Str, window: Span, narrowest: F64) {
     aria-label="{label}, by {state.looking.axis.name}"
   >
     for category in Category.all {
-      <path class="is-{category.name}" d={outline(@shown, category, state.blend)}/>
+      <path class="is-{category.name}" d={outline(drawn, category, state.blend)}/>
     }
   </svg>
 }
