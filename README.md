@@ -37,9 +37,22 @@ If the only readings that are near each other in time are out of step, the first
 
 `48.213` is read as 48.2 miles.
 
+### Mistyped trips
+
+- A wrong drop-off time gets no warning unless the job lasts a day or more. `20:30` for `08:30` makes the whole day paid.
+- A corrected trip that's pasted under its old line counts as a second, shared ride.
+- A finished ride with a blank pickup is a canceled job, even if it has a drop-off and states miles. A no-show with both a pickup and a drop-off time is a paid ride. Neither line is named.
+
+### Headings that mislead
+
+- A column of clock times beside `Date`, under a heading such as `Time (local)`, is ignored, so every reading is put at midnight.
+- A day's `Miles` is taken for the odometer beside a heading that isn't known, such as `Odo (mi)` or `End mileage`.
+- A trip's `distance` is taken for miles, even if it's in kilometers.
+- A `canceled` column of Yes and No, or a `Pickup` column of places to the left of `Pickup time`, loses every trip, though each line is named.
+
 ### Readings that are far apart
 
-The split is an estimate between readings. The car is taken to keep a steady speed. Where readings are over 30 minutes apart, time on duty gets the miles first, at up to 60 mph. A car that averaged more than that keeps its steady speed.
+The split is an estimate between readings. The car is taken to keep a steady speed. Where readings are over 30 minutes apart, time on duty gets the miles first, at up to 60 mph. A car that averaged more than that keeps its steady speed. So if a ride states no miles, the drive back can count as paid, and the cruising limit can move the paid share a long way.
 
 A caution counts the miles between readings that are over 6 minutes apart, less any that were placed as below, and says that their split is rough. Closer readings get none, but aren't exact either. The sample's true paid share is 58.7%. Without its stated miles, it shows 58.5% with a reading every minute, 57.3% at five minutes, 56.0% at ten and 51.1% at thirty. With them, it shows 59.6% at ten or thirty minutes, and 59.7% with a reading a day.
 
@@ -58,7 +71,7 @@ A stated ride asks for its miles at a steady speed from pickup to drop-off, even
 
 The miles that stated time gets are *placed*, and the selection's are shown beside the paid share. They never change the total or contradict a reading. Their limits are these:
 
-- Shared rides can come out a little long, since the fastest sets the speed for all who are aboard.
+- Shared rides can come out long, since the fastest sets the speed for all who are aboard. A 30-mile ride that shares its first 20 minutes with a 20-mile one can get 40.
 - With sparse readings, the split among the empty categories is still a guess.
 - What's placed between two readings is rounded to the nearest tenth. So a ride can be a tenth out for each reading that falls inside it.
 
@@ -70,7 +83,7 @@ Many trackers are silent while the engine is off. So where two successive readin
 
 A long stop is two hours or more between equal readings, with nobody aboard. It ends a drive, whatever jobs are accepted or canceled meanwhile, and the next drive begins at the last of those readings. Estimates count as readings here too. Time with a job in hand is still fetching, and not parked.
 
-These nights still aren't seen, so the drive home and the drive back can be listed as one:
+These nights still aren't seen, so the drive home and the drive back can be listed as one, and count as the last trip's Empty after:
 
 - A silent night that gains over 5.0 miles.
 - A silent night with any time on duty in it, even a minute's canceled job, if it gains more miles than that time can account for.
@@ -85,9 +98,11 @@ So one day's records that are written day first are still read month first, and 
 
 ### How much it takes
 
-The page is for about a month of one car. The work grows with the square of the trips, and is done on every visit once they're saved. In Chromium, 1,200 trips take a second or two, 6,000 take five to ten, and 15,000 take from twenty seconds to over a minute. Stated miles add about a tenth to the first of those, and about half to the last.
+The page is for about a month of one car. The work grows with the square of the trips, and is done on every visit once they're saved. In Chromium, 1,200 trips take a second or two, 6,000 take five to ten, and 15,000 take from twenty seconds to over a minute. Stated miles add about a tenth to the first of those, and about half to the last. The dialog reads both boxes again at each key, which takes up to a second with a month of readings a minute apart.
 
-It saves one set of records. New ones replace it, and neither that, Clear nor Forget can be undone.
+It saves one set of records. New ones replace it, and neither that, Clear nor Forget can be undone. Records that are too large to save, such as a month of readings every 10 seconds, get a notice, and a reload brings back the older ones.
+
+Each tab's dialog keeps its own copy. So forgotten records can stay in another tab, and drawing an older tab's copy replaces newer saved records.
 
 ## Using it
 
@@ -97,7 +112,7 @@ It saves one set of records. New ones replace it, and neither that, Clear nor Fo
 - A drag goes by the nearest minute or tenth of a mile. So does a click that selects a day, or one on stretches that share a column, and it can land beside what was clicked.
 - **Hours** and **Miles**, or the F key, flip the axis.
 - The close-up shows the overlapping trip records under the colors that they became. Click a drive or a trip to see it there.
-- Search or filter the trips' table, and the line above its rows totals the trips that are left.
+- Search or filter the trips' table, and the line above its rows totals the trips that are left. A search matches each word anywhere in a row, and has no phrases. So `Airport` finds rides from there too, and `Terminal A` finds Terminal B.
 
 Records are CSV, or cells copied from a spreadsheet. Readings need `time` and `odometer`, in miles. Trips need the times `accepted`, `pickup` and `dropoff`, and may have `trip`, `from`, `to` and `miles`. A trip with no pickup is a canceled job, and the time that it ended goes under `dropoff` or `canceled`. So is one with a `canceled` time and no drop-off, such as a no-show, whatever its pickup time. One with a pickup and a drop-off is a ride, even if it has a canceled time. With no accepted time, the pickup time stands in for it. A date and its time share one cell, and a reading with just a date is at midnight. In the readings, a column headed `miles`, `mileage` or `reading` is taken for the odometer only if no heading has “odometer” in it.
 
@@ -105,7 +120,7 @@ A box takes one file at a time, in place of what it had. If several are dropped 
 
 A line that can't be used is named and left out, as is a job that lasts a day or more, a trip that repeats another, or a reading that may have been cut at its comma, as `48,213` is in CSV unless it's quoted.
 
-Times look like `2026-06-01 18:05` or `6/1/2026 6:05 PM`. Across a clock change, give times with offsets, as in `2026-11-01T01:30-05:00`. They're all shown at the first offset given.
+Times look like `2026-06-01 18:05` or `6/1/2026 6:05 PM`. Across a clock change, give times with offsets, as in `2026-11-01T01:30-05:00`. They're all shown at the first offset in the trips, or else the first in the readings, and the page doesn't name it.
 
 ## The rules
 
@@ -139,11 +154,18 @@ This share can differ from the one at the top, which covers all the selected mil
 
 ### Proved
 
-The proofs begin with the readings and trips that were kept, and end with the figures that are handed to the screen. They say nothing of a step that stops with an error. These parts are only tested, so a mistake in them could still give a wrong figure:
+Most of the proofs begin with the readings and trips that were kept, and end with the figures that are handed to the screen. They say nothing of a step that stops with an error. These parts are only tested, so a mistake in them could still give a wrong figure:
 
-- Reading the pasted text, choosing which lines to keep, and opening the right records.
+- Reading the pasted text, choosing which lines to keep, and opening the right records, apart from what's proved of the records below.
 - Estimating the odometer between readings, apart from what's proved of it below. Miles below are those of the estimated odometer, so the paid share is only as good as the estimates.
 - What a click, a drag or a key selects, and all that's drawn or worded on the screen.
+
+**The records**
+
+Splitting a line into cells, finding its columns and reading a time are only tested.
+
+- A trip's passenger is aboard just from its line's pickup to its drop-off. So a job that's canceled with no drop-off carries nobody.
+- Among the lines that name a car, a second car is found just when there is one. Records are opened just when none was found in either box, and they have an odometer. Which lines name a car, that each box is searched, and which two cars are named are only tested.
 
 **The miles**
 
@@ -177,13 +199,15 @@ The proofs begin with the readings and trips that were kept, and end with the fi
 
 **The table's line**
 
-Which trips it's given, and each row's own Ride and Empty after, are only tested. For the rows that it's given:
+For all the trips together, the empty miles and those not counted never add up to more than the empty miles of the whole records.
 
-- It counts them, and adds up their Empty after miles.
+Which trips it's given, and each row's own Ride, Empty after and miles after long stops, are only tested. For the rows that it's given:
+
+- It counts them, and adds up their Empty after miles, and their miles after long stops.
 - Its carrying counts once each mile with any of their passengers aboard. That's the sum of their rides if none overlap, and never more than the car drove.
 - Its paid share is rounded as the rule says, and is left off just when there are no miles.
 
-The claims are in site/src, in rules/, records/readings.stet, month.stet, trip_totals.stet, state.stet, keys.stet and views/overview.stet. Those about the selection rest on Stet's experimental model of a page.
+The claims are in site/src, in rules/, records/, month.stet, trip_rows.stet, trip_totals.stet, state.stet, keys.stet and views/overview.stet. Those about the selection rest on Stet's experimental model of a page.
 
 ### Checked as it runs
 
@@ -202,7 +226,9 @@ These are compared with slow, plain models on generated records. Most of the mod
 - That stated miles change nothing between close readings, or where no stated ride is aboard. Records that state none are held to the model that knows nothing of them.
 - Which order dates are read in, and the miles that are called placed or rough.
 - The times in the summary, each trip's miles and kind in the table, that a selection lists the trips accepted in it, and the miles by drop-off.
-- That the line for all the trips has the summary's carrying miles, and no more empty ones than the summary has.
+- That the line for all the trips has the summary's carrying miles, and which empty miles are in the line or not counted.
+- That a no-show is read just as any canceled job is, and that records are refused just when a box names two cars.
+- That a click or the pointer finds the stretch that's drawn under it. The page itself is tried on just three sets of records.
 - That every line of trips is used or counted as left out, and that a mileage with a comma is read whole or named.
 - That well-formed text and typed times are read back whole, and that each color's area matches its miles or hours.
 
@@ -210,7 +236,7 @@ These are tested on examples alone.
 
 - The other ways to write records, the other reasons to leave a line out, which cells state miles, and the warnings.
 - That the table's line follows the selection, the search, the filters, the cruising limit and new records, and not the order, the page, the columns or the axis. That a search or a filter changes nothing outside the table and its line.
-- All that's drawn, and dragging, keys, dialogs and saving. The page tests compare what shows with a morning that was worked out by hand.
+- All that's drawn, and dragging, keys, dialogs, files and saving. The page tests compare what shows with a morning that was worked out by hand.
 
 ## The code
 

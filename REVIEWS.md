@@ -1,5 +1,7 @@
 # Reviews
 
+Both bugs below are mended, and the questions are settled. README.md has the rules and limits that hold today.
+
 ## 2027-01-08, at c961acb
 
 One small bug was found, and no wrong total. Times below are on 2026-06-01.
