@@ -165,7 +165,7 @@ Most of the proofs begin with the readings and trips that were kept, and end wit
 Splitting a line into cells, finding its columns and reading a time are only tested.
 
 - A trip's passenger is aboard just from its line's pickup to its drop-off. So a job that's canceled with no drop-off carries nobody.
-- Among the lines that name a car, a second car is found just when there is one. Records are opened just when none was found in either box, and they have an odometer. Which lines name a car, that each box is searched, and which two cars are named are only tested.
+- Among the lines that name a car, a second car is found just when there is one. Records are opened just when none was found in either box, and they have an odometer. Which lines name a car, which names are the same, that each box is searched, and which two cars are named are only tested.
 
 **The miles**
 
