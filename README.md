@@ -13,7 +13,7 @@ A web page that lays out one ride-hailing car's month as a colored strip, by hou
 
 A box's car column is the first of `car`, `car id`, `vehicle`, `vehicle id`, `plate` and `license plate` that it has as a heading. If that names two or more cars, the strip can't be drawn, and the box names the column and the first two cars. Saved records that are refused open the sample, and stay in the dialog to be corrected.
 
-Capitals and surrounding spaces don't make a different car, but anything else does, as with `7` and `07`. A blank cell names none. Nor does a line whose times can't be read, or that can't be split into its columns. A line that's left out for any other reason still names its car.
+Capitals and surrounding spaces don't make a different car, but anything else does, as with `7` and `07`. A blank cell names none. Nor does a line whose times can't be read, or whose columns can't be told apart, as when it has extra cells or a mileage that may be cut at its comma. A line that's left out for any other reason still names its car.
 
 Mixed cars aren't seen under any other heading, or with no headings. The two boxes aren't compared, so one car's readings can be drawn with another's trips.
 

@@ -1,7 +1,6 @@
 // Adds up the trips that the table lists.
 import ./month { Month }
 import ./rules/category { is_aboard }
-import ./rules/drives { empty_drives }
 import ./rules/ledger { Ledger }
 import ./rules/odometer { Odometer }
 import ./rules/span { Span, has_moment, merged }

@@ -42,7 +42,8 @@ fn is_thin(extent: Extent, narrowest: F64) -> Bool {
 
 // Returns the stretch that's drawn at a position, if it has its column to itself.
 pub fn stretch_under(position: F64, columns: [Column], blend: F64) -> Span? {
-  column = try columns.first_where(it => it.extent.left.at(blend) <= position < it.extent.right.at(blend))
+  column =
+    try columns.first_where(it => it.extent.left.at(blend) <= position < it.extent.right.at(blend))
   column.only_stretch
 }
 
