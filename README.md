@@ -228,7 +228,7 @@ These are compared with slow, plain models on generated records. Most of the mod
 - The times in the summary, each trip's miles and kind in the table, that a selection lists the trips accepted in it, and the miles by drop-off.
 - That the line for all the trips has the summary's carrying miles, and which empty miles are in the line or not counted.
 - That a no-show is read just as any canceled job is, and that records are refused just when a box names two cars.
-- That a click or the pointer finds the stretch that's drawn under it. The page itself is tried on just three sets of records.
+- That a click or the pointer finds the stretch that's drawn under it. The page itself is tried on just four sets of records.
 - That every line of trips is used or counted as left out, and that a mileage with a comma is read whole or named.
 - That well-formed text and typed times are read back whole, and that each color's area matches its miles or hours.
 

@@ -167,7 +167,8 @@ fn random_records(seed: Int) -> Records {
 // run takes seconds in Chromium, so there are just a few seeds.
 test "a pixel inside either end of any stretch, pointing names it and a click selects it" {
   set_time_limit(3m)
-  tab = open_records(random_records(each(1, 2, 3)))
+  standing = records_of(["@08:00,100", "@08:20,100"], ["A,@08:00:00,@08:00:01,@08:03:20"])
+  tab = open_records(each(standing, random_records(1), random_records(2), random_records(3)))
   tab.set_frame_rate(4)
   for axis in ["Hours", "Miles"] {
     flip_to(tab, axis)
