@@ -75,7 +75,7 @@ The miles that stated time gets are *placed*, and the selection's are shown besi
 - With sparse readings, the split among the empty categories is still a guess.
 - What's placed between two readings is rounded to the nearest tenth. So a ride can be a tenth out for each reading that falls inside it.
 
-A stated ride is *overstated* if, between the two readings that most closely enclose it, the odometer gains over 2.0 miles less than it states, or than the unshared rides wholly between them state together. A ride is shared if any other passenger is aboard during it, stated or not. One that no readings enclose is never overstated. A caution counts these rides, and the trips' table marks them and can list them alone. That changes no figure.
+A stated ride is *overstated* if, between the two readings that most closely enclose it, the odometer gains over 2.0 miles less than it states, or than the unshared rides wholly between them state together. A ride is shared if any other passenger is aboard during it, stated or not. One that no readings enclose is never overstated. A caution counts these rides, and the trips' table marks them and can list them alone. The table's line follows that filter, and no other figure changes.
 
 ### Nights and long stops
 
