@@ -1,7 +1,6 @@
 import test_tabs { css, open_tab, wait }
-import ./driving {
-  drawn_at, figures, flip_to, open_morning, open_records, records_of, select_times, selected,
-}
+import ./driving { drawn_at, figures, flip_to, open_morning, open_records, select_times, selected }
+import ./records/pasting { records_of }
 import ./records/records { Records }
 
 with test_tabs

@@ -57,21 +57,3 @@ pub fn drawn_at(tab: BrowserTab, target: Str, strip: Str = "#whole") -> (F64, F6
   left = (box.x - frame.x) / frame.width
   ((100.0 * left).round(), (100.0 * (left + box.width / frame.width)).round())
 }
-
-// Makes records of lines in which "@" stands for the example morning's date.
-pub fn records_of(readings: List<Text>, trips: List<Text>) -> Records {
-  Records {
-    readings: readings.join("\n").replace("@", "2026-06-01 "),
-    trips: trips.join("\n").replace("@", "2026-06-01 "),
-  }
-}
-
-// Two hours and 55 miles. With these three trips they're 56.4% paid, and with just A, 27.3%.
-pub const airport_readings: List<Text> = [
-  "@08:00,100", "@08:10,103", "@08:30,118", "@08:50,130", "@09:00,133", "@09:20,139",
-  "@09:30,141", "@09:50,151", "@10:00,155",
-]
-
-pub const trip_a = "A,@08:00,@08:10,@08:30"
-pub const trip_b = "B,@08:50,@09:00,@09:20"
-pub const trip_c = "C,@09:20,@09:30,@09:50"

@@ -1,8 +1,7 @@
 // Cases of the line that totals the listed trips, which were worked out by hand.
 import test_tabs { BrowserTab, css, role, wait }
-import ./driving {
-  figures, flip_to, open_morning, open_records, records_of, select_times, selected,
-}
+import ./driving { figures, flip_to, open_morning, open_records, select_times, selected }
+import ./records/pasting { airport_readings, records_of }
 
 with test_tabs
 
@@ -23,7 +22,7 @@ fn toggle(tab: BrowserTab, menu: Str, choice: Str) {
 }
 
 fn open_airport_runs() -> BrowserTab {
-  open_records(records_of(driving.airport_readings, [
+  open_records(records_of(airport_readings, [
     "A,@08:00,@08:10,@08:30,Downtown,Airport",
     "B,@08:50,@09:00,@09:20,Harbor,Downtown",
     "C,@09:20,@09:30,@09:50,Downtown,Airport",

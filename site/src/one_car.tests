@@ -1,6 +1,7 @@
 // Records are drawn only if they're for one car.
 import test_tabs { BrowserTab, css }
-import ./driving { airport_readings, figures, open_records, records_of, trip_a, trip_b, trip_c }
+import ./driving { figures, open_records }
+import ./records/pasting { airport_readings, dated, records_of, trip_a, trip_b, trip_c }
 import ./records/records { Records }
 
 with test_tabs
@@ -40,7 +41,7 @@ test "readings of two cars are refused in their own box" {
   set_time_limit(2m)
   tab = driving.open_morning()
   tab.click("Paste records")
-  readings = records_of(["time,odometer,Vehicle", "@08:00,100,7", "@09:00,120,9"], []).readings
+  readings = dated(["time,odometer,Vehicle", "@08:00,100,7", "@09:00,120,9"])
   tab.type("Odometer readings", readings)
   expect tab.is_disabled("Draw the strip") and alerts(tab) == [[refusal("Vehicle")], []]
 }

@@ -1,10 +1,11 @@
 import random
 import test_tabs { BrowserTab, css, open_tab }
-import ./driving {
-  drawn_at, figures, flip_to, open_morning, open_records, point, records_of, select_times, selected,
-}
 import ./drawing/columns
+import ./driving {
+  drawn_at, figures, flip_to, open_morning, open_records, point, select_times, selected,
+}
 import ./format
+import ./records/pasting { records_of }
 import ./records/records { Records }
 import ./rules/category { Category }
 

@@ -1,6 +1,7 @@
 // Cases of trips that state their miles, which were worked out by hand.
 import test_tabs { BrowserTab, css }
-import ./driving { figures, flip_to, open_records, records_of, select_times }
+import ./driving { figures, flip_to, open_records, select_times }
+import ./records/pasting { records_of }
 
 with test_tabs
 

@@ -1,5 +1,5 @@
-import ./driving { records_of }
 import ./month { Month, stated_month }
+import ./records/pasting { records_of }
 import ./rules/fixtures { StatedGrid }
 import ./rules/plain
 import ./rules/tally { Tally }

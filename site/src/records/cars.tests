@@ -1,6 +1,6 @@
-import ../driving { records_of }
 import ../month { Month }
 import ../rules/span { hour }
+import ./pasting { records_of }
 import ./records { Records }
 
 // `car` is which car the cell names, or 0 for none.

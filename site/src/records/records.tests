@@ -1,25 +1,7 @@
 import time
 import ../format
 import ../rules/span { day, hour }
-
-fn problems(found: [Problem]) -> List<Text> { found.map(it => "{it.line}: {it.message}") }
-
-// Each mileage is read an hour after the one before it.
-fn hourly(mileages: List<Text>) -> Parsed {
-  var text = ""
-  for index, mileage in mileages { text.add("2026-06-01 {index}:00\t{mileage}\n") }
-  Records { readings: text }.parse()
-}
-
-fn tenths(parsed: Parsed) -> List<Int> {
-  (parsed.odometer?.readings else []).map(it => Int(it.tenths))
-}
-
-// A "@" stands for the date.
-fn with_trips(lines: List<Text>) -> Parsed {
-  text = lines.join("\n").replace("@", "2026-06-01 ")
-  Records { readings: "2026-06-01 08:00,0\n2026-06-01 12:00,50", trips: text }.parse()
-}
+import ./pasting { described, hourly, tenths, with_trips }
 
 test "mileages are read to the nearest tenth, however they're written" {
   expect tenths(hourly(["999,5", "1,002", "1,010.26", "1020 mi"])) == [9995, 10020, 10103, 10200]
@@ -36,13 +18,13 @@ test "readings may be unsorted or repeated, but a moment keeps just one" {
   text = "2026-06-03,30\n2026-06-01,10\n2026-06-02,20\n2026-06-01,10\n2026-06-02,21"
   parsed = Records { readings: text }.parse()
   expect tenths(parsed) == [100, 200, 300]
-  expect problems(parsed.reading_problems) == ["5: It's out of step with the readings around it."]
+  expect described(parsed.reading_problems) == ["5: It's out of step with the readings around it."]
 }
 
 test "an impossible jump that's not at an end is kept, and pointed out" {
   parsed = hourly(["100", "120", "1400", "1420"])
   expect tenths(parsed) == [1000, 1200, 14000, 14200]
-  expect problems(parsed.reading_problems)
+  expect described(parsed.reading_problems)
     == ["3: It jumps 1,280 miles, which is faster than a car can go."]
 }
 
@@ -113,7 +95,7 @@ test "a trip that can't have happened is left out, with the reason" {
     "H,@9:00,,@8:00",
   ])
   expect parsed.trips.size == 1
-  expect problems(parsed.trip_problems) == [
+  expect described(parsed.trip_problems) == [
     "2: It repeats line 1.",
     "3: It's picked up before it's accepted.",
     "4: It's dropped off before it's picked up.",
@@ -128,7 +110,7 @@ test "a trip that can't have happened is left out, with the reason" {
 test "a repeat is left out even if it has no name, and its times are written another way" {
   parsed = with_trips([",@9:00,@9:05,@9:30", ",@09:00:00,@9:05 AM,@9:30", "B,@9:00,@9:05,@9:30"])
   expect parsed.trips.map(it => it.name) == ["Line 1", "B"]
-  expect problems(parsed.trip_problems) == ["2: It repeats line 1."]
+  expect described(parsed.trip_problems) == ["2: It repeats line 1."]
 }
 
 test "trips beyond the readings, and mixed clocks, each get a caution" {
@@ -156,7 +138,7 @@ test "a heading that names the odometer is never passed over for a vaguer one" {
   cells = if headings.ends_with(exact) { ["7,100", "9,120"] } else { ["100,7", "120,9"] }
   parsed = Records { readings: "{headings}\n2026-06-01,{cells[0]}\n2026-06-02,{cells[1]}" }.parse()
   if exact == "Start odometer" {
-    expect problems(parsed.reading_problems) == ["1: No column is headed “odometer”."]
+    expect described(parsed.reading_problems) == ["1: No column is headed “odometer”."]
   } else {
     expect tenths(parsed) == [1000, 1200]
   }
@@ -192,8 +174,8 @@ test "a mileage with thousands marked is read whole, or else its line is named" 
   (spare, filler) = each(("", ""), (",", ","), (",note", ""), (",note", ","), (",note", ",ok"))
   decimals = each(".{drawn % 10}", "")
   written = "{quote}{(drawn / 10).with_commas()}{decimals}{quote}"
-  lines = ["time,odometer{spare}", "2026-06-01,@{filler}", "2036-06-01,999999.9{filler}"]
-  log = lines.join("\n").replace(",", separator).replace("@", written)
+  lines = ["time,odometer{spare}", "2026-06-01,#{filler}", "2036-06-01,999999.9{filler}"]
+  log = lines.join("\n").replace(",", separator).replace("#", written)
   parsed = Records { readings: log }.parse()
   if separator == "," and quote == "" and drawn >= 10_000 {
     expect tenths(parsed) == [] and parsed.reading_problems.map(it => it.line) == [2]
@@ -206,7 +188,7 @@ test "a low mileage before a column of hundreds is read if it has its tenths" {
   log = "time,odometer,range\n2026-06-01,48.0,213\n2026-06-02,90,171\n2026-06-03,170,91"
   parsed = Records { readings: log }.parse()
   expect tenths(parsed) == [480, 1700]
-  expect problems(parsed.reading_problems) == ["3: “90,171” could be one number or two."]
+  expect described(parsed.reading_problems) == ["3: “90,171” could be one number or two."]
 }
 
 type Damage = no_damage | bad_time | stray_quote | extra_cell | blank

@@ -1,22 +1,15 @@
-import ./records { Parsed, Records }
-
-// A "@" stands for the date.
-fn parse(lines: List<Text>) -> Parsed {
-  trips = lines.join("\n").replace("@", "2026-06-01 ")
-  Records { readings: "2026-06-01 08:00,0\n2026-06-01 12:00,50", trips }.parse()
-}
+import ./pasting { described, with_trips }
+import ./records { Parsed }
 
 // The ride lasts twenty minutes.
 fn with_cell(cell: Str, heading: Str = "miles") -> Parsed {
-  parse(["trip;accepted;pickup;dropoff;{heading}", "A;@9:00;@9:10;@9:30;{cell}"])
+  with_trips(["trip;accepted;pickup;dropoff;{heading}", "A;@9:00;@9:10;@9:30;{cell}"])
 }
 
 // A trip that states nothing has -1.
 fn stated(parsed: Parsed) -> List<Int> {
   parsed.trips.map(trip => trip.stated.map(it => Int(it)) else -1)
 }
-
-fn named(parsed: Parsed) -> List<Text> { parsed.trip_problems.map(it => "{it.line}: {it.message}") }
 
 test "a ride's miles may be under any of six headings, and no other" {
   for heading in [
@@ -32,12 +25,12 @@ test "a ride's miles may be under any of six headings, and no other" {
 
 test "a ride's miles are written and rounded as mileages are, up to 150 mph" {
   (cell, tenths) = each(("7,5", 75), ("7.26 mi", 73), ("0.05", 1), ("50", 500), ("50.04", 500))
-  expect stated(with_cell(cell)) == [tenths] and named(with_cell(cell)) == []
+  expect stated(with_cell(cell)) == [tenths] and with_cell(cell).trip_problems == []
 }
 
 test "a blank or a zero states nothing, and isn't named" {
   parsed = with_cell(each("", "0", "0.0 mi", "0.04"))
-  expect stated(parsed) == [-1] and named(parsed) == [] and parsed.cautions() == []
+  expect stated(parsed) == [-1] and parsed.trip_problems == [] and parsed.cautions() == []
 }
 
 test "a trip whose miles can't be used is kept, named and counted" {
@@ -45,12 +38,13 @@ test "a trip whose miles can't be used is kept, named and counted" {
   reason = if ["50.1", "1,000"].has(cell) { "needs over 150 mph" } else { "isn't a mileage" }
   parsed = with_cell(cell)
   expect parsed.trips == with_cell("").trips and parsed.lines_left_out() == 0
-  expect named(parsed) == ["2: “{cell}” {reason}, so the trip is kept without it."]
+  expect described(parsed.trip_problems)
+    == ["2: “{cell}” {reason}, so the trip is kept without it."]
   expect parsed.cautions() == ["1 line has trip miles that can't be used."]
 }
 
 test "a canceled job's cell is ignored, and a ride that takes no time can have no miles" {
-  parsed = parse([
+  parsed = with_trips([
     "trip,accepted,pickup,dropoff,miles",
     "A,@9:00,,@9:30,3",
     "B,@9:00,,@9:30,abc",
@@ -58,28 +52,30 @@ test "a canceled job's cell is ignored, and a ride that takes no time can have n
     "D,@9:00,@9:30,@9:30,0.1",
   ])
   expect stated(parsed) == [-1, -1, -1, -1]
-  expect named(parsed) == ["5: “0.1” needs over 150 mph, so the trip is kept without it."]
+  expect described(parsed.trip_problems)
+    == ["5: “0.1” needs over 150 mph, so the trip is kept without it."]
 }
 
 test "a repeat is left out whatever its miles, and is named just once" {
   (first, second) = (each("", "4"), each("", "4", "5", "abc"))
-  parsed = parse([
+  parsed = with_trips([
     "accepted,pickup,dropoff,miles",
     "@9:00,@9:10,@9:30,{first}",
     "@9:00,@9:10,@9:30,{second}",
   ])
   expect stated(parsed) == stated(with_cell(first))
-  expect named(parsed) == ["3: It repeats line 2."]
+  expect described(parsed.trip_problems) == ["3: It repeats line 2."]
     and parsed.cautions() == ["1 line was left out."]
 }
 
 test "whole miles before a cell of three digits aren't taken for thousands" {
-  parsed = parse(["accepted,pickup,dropoff,miles,seconds", "@9:00,@9:15,@9:30,15,900"])
-  expect stated(parsed) == [150] and named(parsed) == []
+  parsed = with_trips(["accepted,pickup,dropoff,miles,seconds", "@9:00,@9:15,@9:30,15,900"])
+  expect stated(parsed) == [150] and parsed.trip_problems == []
 }
 
 test "trips with no headings have no column of miles" {
-  expect named(parse(["A,@9:00,@9:10,@9:30,,,,15"])) == ["1: It has more than 7 cells."]
+  parsed = with_trips(["A,@9:00,@9:10,@9:30,,,,15"])
+  expect described(parsed.trip_problems) == ["1: It has more than 7 cells."]
 }
 
 // With so few minutes, a line's times come in every order, and often tie.
@@ -94,8 +90,9 @@ test "a job that's canceled with no drop-off is read as if it had no pickup and 
 ) {
   headings = "trip,accepted,pickup,dropoff,canceled,miles"
   start = if accepted is none { pickup } else { accepted }
-  parsed = parse([headings, "A,{at(accepted)},{at(pickup)},,{at(canceled)},{each("", "2", "far")}"])
-  expect parsed == parse([headings, "A,{at(start)},,,{at(canceled)},"])
+  parsed =
+    with_trips([headings, "A,{at(accepted)},{at(pickup)},,{at(canceled)},{each("", "2", "far")}"])
+  expect parsed == with_trips([headings, "A,{at(start)},,,{at(canceled)},"])
   expect parsed.trips.map(trip => (trip.approach().seconds(), trip.ride().seconds()))
     == if start is some(from) and from <= canceled { [(600 * (canceled - from), 0)] } else { [] }
 }

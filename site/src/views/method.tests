@@ -1,5 +1,6 @@
 import test_tabs { BrowserTab, css }
-import ../driving { figures, open_morning, open_records, records_of, select_times, selected }
+import ../driving { figures, open_morning, open_records, select_times, selected }
+import ../records/pasting { described, records_of }
 import ../records/records { Records }
 import ../sample/sample
 
@@ -48,9 +49,8 @@ test "a mistyped second reading is left out, and adds no miles" {
 }
 
 test "a longer limit can turn a long stop into one empty drive" {
-  readings = "2026-06-01 08:00,0\n2026-06-01 12:00,24"
-  trips = "A,,@08:00,@08:30\nB,@11:30,@11:40,@12:00".replace("@", "2026-06-01 ")
-  tab = open_records(Records { readings, trips })
+  trips: List<Text> = ["A,,@08:00,@08:30", "B,@11:30,@11:40,@12:00"]
+  tab = open_records(records_of(["@08:00,0", "@12:00,24"], trips))
   expect tab.texts(css(".cause, .drive strong")) == ["After A and a long stop", "4.0 mi"]
   tab.type("Longest gap that counts as cruising", "4 h")
   expect tab.texts(css(".cause, .drive strong")) == ["After A", "19.0 mi"]
@@ -59,7 +59,7 @@ test "a longer limit can turn a long stop into one empty drive" {
 // Returns the page, and what the dialog would say of the readings' lines.
 fn with_one_trip(readings: List<Text>) -> (BrowserTab, List<Text>) {
   records = records_of(readings, ["A,@08:00,@08:10,@08:20"])
-  (open_records(records), records.parse().reading_problems.map(it => "{it.line}: {it.message}"))
+  (open_records(records), described(records.parse().reading_problems))
 }
 
 fn cautions(tab: BrowserTab) -> Text { tab.texts(css(".cautions")).join("") }

@@ -1,8 +1,6 @@
 import test_tabs { BrowserTab, css, open_tab }
-import ../driving {
-  airport_readings, figures, open_morning, records_of, select_times, selected, trip_a, trip_b,
-  trip_c,
-}
+import ../driving { figures, open_morning, select_times, selected }
+import ../records/pasting { airport_readings, dated, records_of, trip_a, trip_b, trip_c }
 
 with test_tabs
 
@@ -186,8 +184,9 @@ test "every line that's left out can be seen by name, however many there are" {
 
 test "the dialog counts the stated rides, and warns of miles that it can't use" {
   tab = open_morning()
-  lines = "trip,accepted,pickup,dropoff,miles\nA,,@09:04,@09:08,2\nB,,@09:10,@09:18,far"
-  paste(tab, readings, lines.replace("@", "2026-06-02 "))
+  lines =
+    dated(["trip,accepted,pickup,dropoff,miles", "A,,@09:04,@09:08,2", "B,,@09:10,@09:18,far"])
+  paste(tab, dated(["@09:00,100", "@09:20,110"]), lines)
   expect tab.has_text(css(".sheet-field:last-child"), "miles, the ride's stated miles")
   expect tab.texts(css(".found"))[1] == "2 trips, 0 canceled, 1 with stated miles"
   expect tab.texts(css(".problems .warning"))
@@ -232,8 +231,8 @@ test "of two files that are dropped together, neither is taken, and the box says
   records = records_of(airport_readings, [headings, trip_a])
   tab = driving.open_records(records)
   tab.click("Paste records")
-  tab.add_file("first.csv", "text/csv", records_of([], [headings, trip_a, trip_b]).trips.bytes)
-  tab.add_file("second.csv", "text/csv", records_of([], [headings, trip_c]).trips.bytes)
+  tab.add_file("first.csv", "text/csv", dated([headings, trip_a, trip_b]).bytes)
+  tab.add_file("second.csv", "text/csv", dated([headings, trip_c]).bytes)
   tab.drop_files(css(".sheet-field:last-child"), ["first.csv", "second.csv"])
   expect tab.value("Trip records") == records.trips and tab.is_visible(one_file_only)
   tab.drop_files(css(".sheet-field:last-child"), ["first.csv"])

@@ -1,5 +1,6 @@
 import test_tabs { BrowserTab, css, open_tab, role }
-import ../driving { open_morning, open_records, records_of, select_times }
+import ../driving { open_morning, open_records, select_times }
+import ../records/pasting { dated, records_of }
 import ../sample/sample
 
 with test_tabs
@@ -41,7 +42,7 @@ test "drives that begin at the same place are added up" {
 
 test "a job that ends in the minute that it's accepted is listed like any other" {
   var records = sample.morning()
-  records.trips += "\nX,@09:10,,@09:10\nY,,@08:12,@08:12".replace("@", "2026-06-01 ")
+  records.trips += "\n" + dated(["X,@09:10,,@09:10", "Y,,@08:12,@08:12"])
   tab = open_records(records)
   expect cells(tab, 1) == "C, E, B, A, Y, X, D"
   expect cells(tab, 5) == "Accepted early, Solo, Shared, Shared, Accepted early, Canceled, Canceled"
