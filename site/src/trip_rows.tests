@@ -1,17 +1,9 @@
-import ./month { month_of, pasted }
+import ./month_fixtures { empty_after, month_of }
 import ./rules/fixtures { Few, Grid }
 import ./rules/plain
 
-// The tenths in `selection` of the drive that begins as this trip's passenger, the last, gets out.
-fn empty_after(trip: Trip, month: Month, selection: Span) -> Int {
-  if plain.last_to_drop_off(month.ledger.trips, trip.ended) != trip { return 0 }
-  month.drives
-    .filter(drive => drive.span.from == trip.ended)
-    .sum(drive => month.ledger.odometer.distance(drive.span.within(selection)))
-}
-
 test "each trip's row has its ride, and the drive that it led to" (grid: Grid) {
-  month = month_of(pasted(grid), grid)
+  month = month_of(grid)
   odometer = month.ledger.odometer
   expect rows_of(month).map(row => (row.name, row.ride, row.empty_after)) == grid.trips().map(
     trip => (
@@ -27,7 +19,7 @@ test "a drop-off place has the selected miles of its trips' drives" (
   from: Few,
   length: Few,
 ) {
-  month = month_of(pasted(grid), grid)
+  month = month_of(grid)
   selection = Span { from: grid.seconds(from), to: grid.seconds(from + 2 * length) }
   expected = ["Airport", "Harbor"]
     .map(name => {
@@ -46,7 +38,7 @@ test "wherever the records are cut, each trip is listed on the side where it was
   grid: Grid,
   steps: Few,
 ) {
-  month = month_of(pasted(grid), grid)
+  month = month_of(grid)
   whole = month.ledger.span()
   cut = min(whole.from + grid.seconds(steps + 1), whole.to - 1)
   for row in rows_of(month).filter(row => whole.covers(row.span())) {
@@ -58,7 +50,7 @@ test "wherever the records are cut, each trip is listed on the side where it was
 }
 
 test "a trip's kind says how it overlaps the other trips" (grid: Grid) {
-  for row in rows_of(month_of(pasted(grid), grid)) {
+  for row in rows_of(month_of(grid)) {
     trip = grid.trips()[row.position]
     others = grid.trips().filter(other => other != trip)
     is_shared = List

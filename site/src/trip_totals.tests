@@ -1,4 +1,4 @@
-import ./month { Month, stated_month }
+import ./month_fixtures { stated_month }
 import ./records/pasting { records_of }
 import ./rules/fixtures { StatedGrid }
 import ./rules/plain

@@ -1,13 +1,8 @@
-import ./category { Category }
 import ./fixtures {
-  Grid, Job, Leg, generated_odometer, generated_trips, minutes, odometer_of, trip_of,
+  Grid, Job, Leg, generated_odometer, generated_trips, minutes, odometer_of, totals, trip_of,
 }
 import ./plain
 import ./tally { Tally, seconds_parked }
-
-pub fn totals(ledger: Ledger) -> List<Int> {
-  Category.all.map(category => Tally(ledger, ledger.span()).tenths(category))
-}
 
 test "with one reading a day, the miles go to the shift and the night is parked" {
   ledger = resolve(odometer_of([(0, 0), (1440, 300)]), [trip_of("A", 600, 620, 660)], 0)
@@ -92,18 +87,12 @@ test "a gap that counts as cruising isn't taken for a night" {
   expect resolve(measured, trips, 179 * minute).odometer.at(20 * minute) == 18
 }
 
-// Keeps one reading in every `stride`, so that a gap can have several shifts in it.
-pub fn thinned(grid: Grid, stride: Int) -> Odometer {
-  kept = List.filled_by(grid.gaps.size / stride + 1, n => grid.odometer().readings[n * stride])
-  Odometer.from_readings(kept) else panic("a grid's readings are in order")
-}
-
 // The code rounds down to a whole tenth up to three times: the miles on duty so far, the miles off
 // duty so far, and between two estimates. So it can be short of the model by less than that.
 const rounding = 3.0
 
 test "each step gets the miles that the rule gives it, in its own category" (grid: Grid) {
-  measured = thinned(grid, each(1, 4, 8))
+  measured = grid.thinned(each(1, 4, 8))
   ledger = resolve(measured, grid.trips(), grid.longest_wait())
   (readings, step) = (measured.readings, grid.seconds(1))
   for index in 1..readings.size {
@@ -133,7 +122,7 @@ test "each step gets the miles that the rule gives it, in its own category" (gri
 
 // The harm would be a paid share that's flattered by miles which no ride could have covered.
 test "no ride is credited with over 60 mph, unless the car averaged that" (grid: Grid) {
-  measured = thinned(grid, each(1, 4, 8))
+  measured = grid.thinned(each(1, 4, 8))
   (readings, ledger) = (measured.readings, resolve(measured, grid.trips(), grid.longest_wait()))
   for index in 1..readings.size {
     gap = Span { from: readings[index - 1].moment, to: readings[index].moment }
@@ -148,7 +137,7 @@ test "no ride is credited with over 60 mph, unless the car averaged that" (grid:
 test "the miles that are called rough are those between readings over six minutes apart" (
   grid: Grid,
 ) {
-  measured = thinned(grid, each(1, 2, 4))
+  measured = grid.thinned(each(1, 2, 4))
   var expected = 0
   for index in 1..measured.readings.size {
     (start, end) = (measured.readings[index - 1], measured.readings[index])

@@ -1,7 +1,9 @@
 // Builds records for the rules' tests, which count time in minutes.
+import ./category { Category }
 import ./ledger { Ledger }
 import ./odometer { Mileage, Odometer, Reading }
 import ./span { Span, hour, minute }
+import ./tally { Tally }
 import ./trip { Trip }
 
 pub fn minutes(from: Int, to: Int) -> Span { Span { from: from * minute, to: to * minute } }
@@ -18,6 +20,18 @@ pub fn trip_of(name: Str, accepted: Int, pickup: Int?, ended: Int) -> Trip {
     pickup: pickup.map(at => at * minute),
     ended: ended * minute,
   }
+}
+
+pub fn stating(trip: Trip, tenths: Int) -> Trip { Trip { ..trip, stated: Mileage(tenths) } }
+
+// A ride that states its miles, and is picked up as it's accepted.
+pub fn ride(name: Str, pickup: Int, ended: Int, tenths: Int) -> Trip {
+  stating(trip_of(name, pickup, pickup, ended), tenths)
+}
+
+// The tenths in each category, over all of the ledger.
+pub fn totals(ledger: Ledger) -> List<Int> {
+  Category.all.map(category => Tally(ledger, ledger.span()).tenths(category))
 }
 
 // The car covers half a mile a minute, except that it's parked from minute 80 to 100. B shares A's
@@ -91,6 +105,12 @@ pub fn Grid.odometer(self) -> Odometer {
   odometer
 }
 
+// Keeps one reading in every `stride`, so that a gap can have several shifts in it.
+pub fn Grid.thinned(self, stride: Int) -> Odometer {
+  kept = List.filled_by(@gaps.size / stride + 1, n => @odometer().readings[n * stride])
+  Odometer.from_readings(kept) else panic("a grid's readings are in order")
+}
+
 // They're in order of acceptance, as pasted trips are.
 pub fn Grid.trips(self) -> List<Trip> {
   var trips = List<Trip>(), accepted = 0
@@ -113,8 +133,6 @@ pub fn Grid.moments(self) -> List<Int> {
   whole = @odometer().span()
   List.filled_by(whole.seconds() / @seconds(1), steps => whole.from + @seconds(steps))
 }
-
-pub fn stating(trip: Trip, tenths: Int) -> Trip { Trip { ..trip, stated: Mileage(tenths) } }
 
 // A grid whose rides may state their miles. Its jobs can be crowded together, so that many overlap.
 pub data StatedGrid { grid: Grid, speeds: [Few?; 6], is_crowded: Bool }

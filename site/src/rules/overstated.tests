@@ -1,10 +1,5 @@
-import ./estimate { thinned }
-import ./fixtures { StatedGrid, odometer_of, stating, trip_of }
+import ./fixtures { StatedGrid, odometer_of, ride, stating, trip_of }
 import ./plain
-
-fn ride(name: Str, pickup: Int, ended: Int, tenths: Int) -> Trip {
-  stating(trip_of(name, pickup, pickup, ended), tenths)
-}
 
 fn names(readings: [(Int, Int)], trips: [Trip]) -> Text {
   overstated_trips(odometer_of(readings), trips).map(trip => trip.name).join("")
@@ -37,7 +32,7 @@ test "a shared ride is overstated along with the unshared ones between its readi
 }
 
 test "the rides that are overstated are those that a slow search finds" (drawn: StatedGrid) {
-  (measured, trips) = (thinned(drawn.grid, each(1, 2, 8)), drawn.trips())
+  (measured, trips) = (drawn.grid.thinned(each(1, 2, 8)), drawn.trips())
   expect overstated_trips(measured, trips)
     == trips.filter(trip => plain.is_overstated(measured.readings, trips, trip))
 }
@@ -49,5 +44,5 @@ test "a ride that states what the odometer gained is never overstated" (drawn: S
     if driven > 0 { stating(trip, driven) } else { Trip { ..trip, stated: none } }
   })
 
-  expect overstated_trips(thinned(drawn.grid, each(1, 2, 8)), trips) == []
+  expect overstated_trips(drawn.grid.thinned(each(1, 2, 8)), trips) == []
 }

@@ -1,12 +1,8 @@
-import ./estimate { resolve, thinned, totals }
-import ./fixtures { StatedGrid, odometer_of, stating, trip_of }
+import ./estimate { resolve }
+import ./fixtures { StatedGrid, odometer_of, ride, stating, totals, trip_of }
 import ./ledger { Ledger }
 import ./plain
 import ./span { hour, minute }
-
-fn ride(pickup: Int, ended: Int, tenths: Int) -> Trip {
-  stating(trip_of("", pickup, pickup, ended), tenths)
-}
 
 fn rides_of(ledger: Ledger) -> List<Int> {
   ledger.trips.map(trip => ledger.odometer.distance(trip.ride()))
@@ -25,8 +21,8 @@ fn one_gap(seconds: Int, tenths: Int, trips: List<Trip>) -> Ledger {
 }
 
 test "miles are placed from one second over six minutes" {
-  expect totals(one_gap(360, 30, [ride(0, 2, 20)])) == [10, 0, 0, 20]
-  expect totals(one_gap(361, 30, [ride(0, 2, 20)])) == [20, 0, 0, 10]
+  expect totals(one_gap(360, 30, [ride("A", 0, 2, 20)])) == [10, 0, 0, 20]
+  expect totals(one_gap(361, 30, [ride("A", 0, 2, 20)])) == [20, 0, 0, 10]
 }
 
 test "duty gets the rest first from one second over half an hour" {
@@ -37,24 +33,25 @@ test "duty gets the rest first from one second over half an hour" {
 
 test "a ride that fills a gap gets all of its miles, whatever it states" {
   gained = each(0, 7, 900)
-  expect totals(one_gap(hour, gained, [ride(0, 60, 100)])) == [gained, 0, 0, 0]
+  expect totals(one_gap(hour, gained, [ride("A", 0, 60, 100)])) == [gained, 0, 0, 0]
 }
 
 test "a fast ride inside a slow one lengthens it, and a slow one inside a fast one doesn't" {
-  expect rides_of(one_gap(hour, 200, [ride(0, 30, 60), ride(10, 20, 50)])) == [90, 50]
-  expect rides_of(one_gap(hour, 200, [ride(0, 30, 150), ride(10, 20, 20)])) == [150, 50]
+  expect rides_of(one_gap(hour, 200, [ride("A", 0, 30, 60), ride("B", 10, 20, 50)])) == [90, 50]
+  expect rides_of(one_gap(hour, 200, [ride("A", 0, 30, 150), ride("B", 10, 20, 20)])) == [150, 50]
 }
 
 // The rides at the ends ask for a third and two thirds of a tenth, or for two halves.
 test "fractions that just fit, at either limit, cost a whole ride nothing" {
-  (first, last) = each((ride(0, 15, 1), ride(35, 50, 2)), (ride(5, 15, 1), ride(35, 45, 1)))
+  (first, last) =
+    each((ride("A", 0, 15, 1), ride("B", 35, 50, 2)), (ride("A", 5, 15, 1), ride("B", 35, 45, 1)))
   gained = each(78, 178)
-  ledger = resolve(odometer_of([(10, 0), (40, gained)]), [first, ride(20, 30, 77), last], hour)
+  ledger = resolve(odometer_of([(10, 0), (40, gained)]), [first, ride("C", 20, 30, 77), last], hour)
   expect rides_of(ledger)[1] == 77 and totals(ledger)[0] == 78
 }
 
 test "the most that can be stated and gained doesn't overflow" {
-  trips = List.filled_by(30, day => ride(day * 1440, day * 1440 + 1439, 35_975))
+  trips = List.filled_by(30, day => ride("T{day}", day * 1440, day * 1440 + 1439, 35_975))
   expect totals(one_gap(253_402_300_799, 9_999_999, trips))[0] == 30 * 35_975
   expect rides_of(one_gap(30 * 24 * hour, 9_999_999, trips)).all(it => 333_101 <= it <= 333_102)
 }
@@ -64,7 +61,7 @@ const rounding = 4.0
 
 test "each step gets the miles that the four steps give it" (drawn: StatedGrid) {
   (grid, trips) = (drawn.grid, drawn.trips())
-  measured = thinned(grid, each(1, 2, 4, 8))
+  measured = grid.thinned(each(1, 2, 4, 8))
   (odometer, step) = (resolve(measured, trips, grid.longest_wait()).odometer, grid.seconds(1))
   for (start, end) in gaps_of(measured) {
     moments = grid.moments().filter(moment => start.moment <= moment < end.moment)
@@ -89,7 +86,7 @@ test "an unshared ride between two readings gets just its miles, if nothing is s
   drawn: StatedGrid,
 ) {
   (grid, trips) = (drawn.grid, drawn.trips())
-  measured = thinned(grid, each(2, 4, 8))
+  measured = grid.thinned(each(2, 4, 8))
   ledger = resolve(measured, trips, grid.longest_wait())
   for (start, end) in gaps_of(measured) {
     gap = Span { from: start.moment, to: end.moment }
@@ -111,7 +108,7 @@ test "between close readings, or with no stated ride aboard, stated miles change
   drawn: StatedGrid,
 ) {
   (grid, trips) = (drawn.grid, drawn.trips())
-  measured = thinned(grid, each(1, 2, 4))
+  measured = grid.thinned(each(1, 2, 4))
   with_miles = resolve(measured, trips, grid.longest_wait())
   unstated = resolve(measured, trips.map(it => Trip { ..it, stated: none }), grid.longest_wait())
   for (start, end) in gaps_of(measured) {
