@@ -31,6 +31,25 @@ pub fn figures(tab: BrowserTab) -> Text { tab.texts(css(".summary strong")).join
 
 pub fn selected(tab: BrowserTab) -> Text { tab.texts(css("#period")).join("") }
 
+pub fn cautions(tab: BrowserTab) -> Text { tab.texts(css(".cautions")).join("") }
+
+// Returns a column of the trips' table, from top to bottom. The first column is number 1.
+pub fn cells(tab: BrowserTab, number: Int) -> List<Text> {
+  tab.texts(css(".trips tbody tr > :nth-child({number})"))
+}
+
+// Opens the dialog, and fills both boxes.
+pub fn paste(tab: BrowserTab, readings: Str, trips: Str) {
+  tab.click("Paste records")
+  tab.type("Odometer readings", readings)
+  tab.type("Trip records", trips)
+}
+
+// Returns the alerts of the readings' box, and then those of the trips' box.
+pub fn alerts(tab: BrowserTab) -> List<List<Text>> {
+  ["first", "last"].map(box => tab.texts(css(".sheet-field:{box}-child [role=alert]")))
+}
+
 // A position runs from 0 at the left of a strip to 1 at its right.
 pub fn point(tab: BrowserTab, position: F64, strip: Str = "#whole") {
   tab.point_at(css(strip), position * tab.bounding_box(css(strip)).width, 30.0)

@@ -1,13 +1,11 @@
 // Cases of the line that totals the listed trips, which were worked out by hand.
 import test_tabs { BrowserTab, css, role, wait }
-import ./driving { figures, flip_to, open_morning, open_records, select_times, selected }
+import ./driving { cells, figures, flip_to, open_morning, open_records, select_times, selected }
 import ./records/pasting { airport_readings, records_of }
 
 with test_tabs
 
 fn line(tab: BrowserTab) -> List<Text> { tab.texts(css(".trip-totals")) }
-
-fn listed(tab: BrowserTab) -> Text { tab.texts(css(".trips tbody .link")).join(", ") }
 
 fn search(tab: BrowserTab, words: Str) {
   tab.type("Search", words)
@@ -129,7 +127,7 @@ test "a mile that listed rides share counts once, and a ride listed alone keeps 
   toggle(tab, "Filter by Kind", "Shared")
   expect line(tab) == ["2 trips: 15.0 mi carrying, 4.0 mi empty after, 78.9% paid"]
   search(tab, "Stadium")
-  expect listed(tab) == "B"
+  expect cells(tab, 1) == ["B"]
   expect line(tab) == ["1 trip: 10.0 mi carrying, 4.0 mi empty after, 71.4% paid"]
 }
 
@@ -160,10 +158,10 @@ test "searching and filtering narrow the selection's trips, and change nothing e
   before = tab.texts(outside)
   expect line(tab) == ["2 trips: 24.0 mi carrying, 8.0 mi empty after, 75.0% paid"]
   toggle(tab, "Filter by Kind", "Solo")
-  expect listed(tab) == "C, B" and tab.texts(outside) == before
+  expect cells(tab, 1) == ["C", "B"] and tab.texts(outside) == before
   tab.click("Only overstated")
   expect line(tab) == ["1 trip: 12.0 mi carrying, 0.0 mi empty after, 100.0% paid"]
-  expect listed(tab) == "B" and tab.texts(outside) == before
+  expect cells(tab, 1) == ["B"] and tab.texts(outside) == before
   search(tab, "C")
   expect line(tab) == [] and tab.texts(outside) == before
   expect selected(tab) == "Mon Jun 1, 08:40 to 09:40"
@@ -216,5 +214,5 @@ test "all of a trip's drives after long stops count whole, whatever is selected"
   expect line(tab) == ["1 trip: 20.0 mi carrying, 4.0 mi empty after, 83.3% paid"]
   expect under_line(tab) == ["Not counted: 9.0 mi driven empty after a long stop."]
   select_times(tab, "10:00", "13:30")
-  expect listed(tab) == "B" and under_line(tab) == []
+  expect cells(tab, 1) == ["B"] and under_line(tab) == []
 }

@@ -1,15 +1,10 @@
 // Records are drawn only if they're for one car.
-import test_tabs { BrowserTab, css }
-import ./driving { figures, open_records }
+import test_tabs { css }
+import ./driving { alerts, figures, open_records, paste }
 import ./records/pasting { airport_readings, dated, records_of, trip_a, trip_b, trip_c }
 import ./records/records { Records }
 
 with test_tabs
-
-// Returns the alerts of the readings' box, and then those of the trips' box.
-fn alerts(tab: BrowserTab) -> List<List<Text>> {
-  ["first", "last"].map(box => tab.texts(css(".sheet-field:{box}-child [role=alert]")))
-}
 
 fn refusal(heading: Str) -> Text {
   "The “{heading}” column has more than one car, such as 7 and 9. Paste one car's records."
@@ -26,9 +21,7 @@ fn trips_of_two_cars() -> Records {
 test "trips of two cars can't be drawn until one car's are removed" {
   set_time_limit(2m)
   (tab, records) = (driving.open_morning(), trips_of_two_cars())
-  tab.click("Paste records")
-  tab.type("Odometer readings", records.readings)
-  tab.type("Trip records", records.trips)
+  paste(tab, records.readings, records.trips)
   expect tab.is_disabled("Draw the strip") and alerts(tab) == [[], [refusal("car")]]
   expect tab.texts(css(".found"))[0] == "9 readings over 55.0 mi, Jun 1, 2026"
   tab.type("Trip records", records.trips.cut_last('\n').0)

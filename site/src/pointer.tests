@@ -114,7 +114,7 @@ test "a time can be typed to the second" {
 }
 
 // The car fetches for two minutes, and later for the 50 seconds between two rides.
-fn open_two_rides() -> BrowserTab {
+fn open_short_fetch() -> BrowserTab {
   open_records(
     records_of(
       ["@08:00,100", "@08:05,102", "@08:10,104", "@08:15,106", "@08:20,108"],
@@ -125,7 +125,7 @@ fn open_two_rides() -> BrowserTab {
 
 test "a click in the close-up selects a short stretch, or the very end of a longer one" {
   set_time_limit(2m)
-  tab = open_two_rides()
+  tab = open_short_fetch()
   for (axis, position, miles) in [
     ("Hours", 0.507, "0.3 mi"), ("Hours", 0.09, "0.8 mi"), ("Hours", 0.525, "0.3 mi"),
     ("Hours", 0.543, "0.3 mi"), ("Miles", 0.097, "0.8 mi"), ("Miles", 0.535, "0.3 mi"),

@@ -1,6 +1,6 @@
 // Cases of trips that state their miles, which were worked out by hand.
 import test_tabs { BrowserTab, css }
-import ./driving { figures, flip_to, open_records, select_times }
+import ./driving { cautions, cells, figures, flip_to, open_records, select_times }
 import ./records/pasting { records_of }
 
 with test_tabs
@@ -9,8 +9,8 @@ fn open(readings: List<Text>, trips: List<Text>, heading: Str = "miles") -> Brow
   open_records(records_of(readings, ["trip,accepted,pickup,dropoff,{heading}"] + trips))
 }
 
-// The only readings are six hours apart.
-fn open_two_rides(last: Int = 1056, cell: Str = "23", heading: Str = "miles") -> BrowserTab {
+// Two rides are between the only two readings.
+fn open_six_hour_gap(last: Int = 1056, cell: Str = "23", heading: Str = "miles") -> BrowserTab {
   trips: List<Text> = ["A,@08:00,@08:10,@08:30,15", "B,@08:40,@08:50,@09:10,{cell}"]
   open(["@06:00,1000", "@12:00,{last}"], trips, heading: heading)
 }
@@ -22,19 +22,16 @@ fn split(tab: BrowserTab) -> Text {
 
 fn placed(tab: BrowserTab) -> Text { tab.texts(css(".paid small")).join("") }
 
-fn cautions(tab: BrowserTab) -> Text { tab.texts(css(".cautions")).join("") }
-
 // Returns a column of the trips' table, in order of the trips' names.
-fn cells(tab: BrowserTab, number: Int) -> List<Text> {
-  names = tab.texts(css(".trips tbody tr > :first-child"))
-  texts = tab.texts(css(".trips tbody tr > :nth-child({number})"))
-  names.sorted().map(name => texts[names.find(name) else panic("it's one of the names")])
+fn by_name(tab: BrowserTab, number: Int) -> List<Text> {
+  names = cells(tab, 1)
+  names.sorted().map(name => cells(tab, number)[names.find(name) else panic("it's one of them")])
 }
 
-fn rides(tab: BrowserTab) -> List<Text> { cells(tab, 6) }
+fn rides(tab: BrowserTab) -> List<Text> { by_name(tab, 6) }
 
 test "rides get their stated miles, and only the rest are called rough" {
-  tab = open_two_rides()
+  tab = open_six_hour_gap()
   expect figures(tab) == "67.9% | 38.0 mi | 12.0 mi | 6.0 mi | 0.0 mi | 56.0 mi"
   expect placed(tab) == "38.0 mi placed from the trips' own miles"
   expect cautions(tab)
@@ -46,7 +43,7 @@ test "rides get their stated miles, and only the rest are called rough" {
 
 test "half of a stated ride has half of its miles, on either axis" {
   set_time_limit(2m)
-  tab = open_two_rides()
+  tab = open_six_hour_gap()
   tab.set_frame_rate(4)
   select_times(tab, "08:10", "08:20")
   for axis in ["Hours", "Miles"] {
@@ -60,19 +57,19 @@ test "half of a stated ride has half of its miles, on either axis" {
 }
 
 test "what duty can't account for is unexplained" {
-  expect split(open_two_rides(last: 1078)) == "38.0, 20.0, 10.0, 10.0"
+  expect split(open_six_hour_gap(last: 1078)) == "38.0, 20.0, 10.0, 10.0"
 }
 
 test "a ride that states nothing shares the rest, and a bad cell gets a caution" {
   cell = each("abc", "-3", "8 km", "50.1", "", "0")
-  tab = open_two_rides(cell: cell)
+  tab = open_six_hour_gap(cell: cell)
   expect split(tab) == "31.4, 16.4, 8.2, 0.0" and placed(tab).starts_with("15.0 mi placed")
   warning = if ["", "0"].has(cell) { "" } else { "1 line has trip miles that can't be used. " }
   expect cautions(tab).starts_with("{warning}41.0 mi fall between")
 }
 
 test "a column of kilometers is ignored" {
-  tab = open_two_rides(heading: "distance (km)")
+  tab = open_six_hour_gap(heading: "distance (km)")
   expect split(tab) == "32.0, 16.0, 8.0, 0.0" and placed(tab) == ""
   expect not tab.has_text(css(".trips"), "Stated")
   expect cautions(tab).starts_with("56.0 mi fall between")
@@ -82,7 +79,7 @@ test "the faster of two shared rides sets the speed" {
   readings: List<Text> = ["@08:00,100", "@09:00,130"]
   both = open(readings, ["A,@08:00,@08:00,@08:20,4", "B,@08:00,@08:10,@08:30,10"])
   expect split(both) == "12.0, 0.0, 0.0, 18.0" and rides(both) == ["7.0 mi", "10.0 mi"]
-  expect cells(both, 7) == ["4.0 mi", "10.0 mi"]
+  expect by_name(both, 7) == ["4.0 mi", "10.0 mi"]
   expect not cautions(both).contains("overstated")
   one = open(readings, ["A,@08:00,@08:00,@08:20,4", "B,@08:00,@08:10,@08:30,"])
   expect split(one) == "14.0, 0.0, 0.0, 16.0" and placed(one).starts_with("4.0 mi placed")
@@ -119,5 +116,5 @@ test "nothing is placed between readings that are six minutes apart" {
   tab = open(readings, ["A,@08:00,@08:06,@08:18,{miles}"])
   expect split(tab) == "6.0, 2.0, 0.0, 0.0" and placed(tab) == ""
   expect cautions(tab) == caution
-  expect cells(tab, 7) == [if caution == "" { "8.0 mi" } else { "Overstated 8.1 mi" }]
+  expect by_name(tab, 7) == [if caution == "" { "8.0 mi" } else { "Overstated 8.1 mi" }]
 }

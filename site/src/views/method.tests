@@ -1,5 +1,5 @@
 import test_tabs { BrowserTab, css }
-import ../driving { figures, open_morning, open_records, select_times, selected }
+import ../driving { cautions, figures, open_morning, open_records, select_times, selected }
 import ../records/pasting { described, records_of }
 import ../records/records { Records }
 import ../sample/sample
@@ -61,8 +61,6 @@ fn with_one_trip(readings: List<Text>) -> (BrowserTab, List<Text>) {
   records = records_of(readings, ["A,@08:00,@08:10,@08:20"])
   (open_records(records), described(records.parse().reading_problems))
 }
-
-fn cautions(tab: BrowserTab) -> Text { tab.texts(css(".cautions")).join("") }
 
 test "a last reading with a digit too many is left out" {
   (tab, named) = with_one_trip(["@08:00,48100", "@08:10,48102", "@08:20,48107", "@08:30,481100"])

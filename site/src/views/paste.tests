@@ -1,5 +1,5 @@
 import test_tabs { BrowserTab, css, open_tab }
-import ../driving { figures, open_morning, select_times, selected }
+import ../driving { alerts, figures, open_morning, paste, select_times, selected }
 import ../records/pasting { airport_readings, dated, records_of, trip_a, trip_b, trip_c }
 
 with test_tabs
@@ -7,12 +7,6 @@ with test_tabs
 const readings = "Odometer\tTime\n100\t6/2/2026 9:00 AM\n110\t6/2/2026 9:20 AM"
 const trips = "accepted,pickup,dropoff\n2026-06-02 09:00,2026-06-02 09:04,2026-06-02 09:18"
 const answer = "70.0% | 7.0 mi | 2.0 mi | 0.0 mi | 1.0 mi | 10.0 mi"
-
-fn paste(tab: BrowserTab, reading_text: Str, trip_text: Str) {
-  tab.click("Paste records")
-  tab.type("Odometer readings", reading_text)
-  tab.type("Trip records", trip_text)
-}
 
 test "pasted records replace what was open and selected, and outlast a reload" {
   tab = open_morning()
@@ -253,7 +247,7 @@ test "after any drop, a box has all that was dropped, or else is unchanged and s
   drops = ["a b", "c b a", "a", "b", "zip", "zip", "zip c", "zip", "c", "a zip"]
   labels = ["Odometer readings", "Trip records"]
   var texts: List<Text> = [readings, trips], has_refused = [false, false]
-  var alerts = List.filled(2, List<Text>())
+  var expected = List.filled(2, List<Text>())
   for dropped in drops {
     names = dropped.split(' ').list().map(name => Text(name))
     for box in 0..2 {
@@ -265,15 +259,14 @@ test "after any drop, a box has all that was dropped, or else is unchanged and s
         has_refused[box] = false
       }
 
-      alerts[box] = []
-      if has_refused[box] { alerts[box].push(one_file_only) }
+      expected[box] = []
+      if has_refused[box] { expected[box].push(one_file_only) }
       if dropped == "zip" {
-        alerts[box].push("That file isn't text. Save it as CSV in UTF-8.")
+        expected[box].push("That file isn't text. Save it as CSV in UTF-8.")
       }
 
       expect labels.map(label => tab.value(label)) == texts
-      expect [1, 2].map(nth => tab.texts(css(".sheet-field:nth-child({nth}) [role=alert]")))
-        == alerts
+      expect alerts(tab) == expected
     }
   }
 }
