@@ -1,5 +1,93 @@
 import ../format
 import ../rules/span { day, minute }
+import ./pasting { described, hourly, tenths }
+import ./records { Records }
+
+test "mileages are read to the nearest tenth, however they're written" {
+  expect tenths(hourly(["999,5", "1,002", "1,010.26", "1020 mi"])) == [9995, 10020, 10103, 10200]
+  expect hourly(["-1", "", "1.234,5", "NaN", "1000000", "9 km"]).reading_problems.size == 6
+}
+
+test "one mistyped reading costs only itself" {
+  parsed = hourly(["100", "1100", "120", "13", "140"])
+  expect tenths(parsed) == [1000, 1200, 1400]
+  expect parsed.reading_problems.map(it => it.line) == [2, 4]
+}
+
+test "readings may be unsorted or repeated, but a moment keeps just one" {
+  text = "2026-06-03,30\n2026-06-01,10\n2026-06-02,20\n2026-06-01,10\n2026-06-02,21"
+  parsed = Records { readings: text }.parse()
+  expect tenths(parsed) == [100, 200, 300]
+  expect described(parsed.reading_problems) == ["5: It's out of step with the readings around it."]
+}
+
+test "an impossible jump that's not at an end is kept, and pointed out" {
+  parsed = hourly(["100", "120", "1400", "1420"])
+  expect tenths(parsed) == [1000, 1200, 14000, 14200]
+  expect described(parsed.reading_problems)
+    == ["3: It jumps 1,280 miles, which is faster than a car can go."]
+}
+
+test "each end loses one reading at most, and the first is judged first" {
+  twice = hourly(["0", "1000", "2000", "3000", "4000"])
+  expect tenths(twice) == [10000, 20000, 30000]
+  expect twice.cautions()[..2]
+    == ["2 lines were left out.", "The odometer makes 2 impossible jumps."]
+  expect tenths(hourly(["0", "1000", "2000"])) == [10000, 20000]
+}
+
+// The records can't show which of the two is wrong.
+test "a second reading that's too high, but still in step, costs the first" {
+  parsed =
+    Records { readings: "2026-06-01 08:00,100\n2026-06-01 08:01,109\n2026-06-01 08:30,110" }.parse()
+  expect tenths(parsed) == [1090, 1100] and parsed.reading_problems.map(it => it.line) == [1]
+}
+
+test "a reading is a stray from a second over 180 days, even if it's pasted twice" {
+  for (time, kept) in [("2026-11-29 00:00:00", 3), ("2026-11-29 00:00:01", 2)] {
+    log = "2026-06-01,10\n2026-06-02,20\n{time},30\n{time},30"
+    parsed = Records { readings: log }.parse()
+    expect tenths(parsed).size == kept and parsed.lines_left_out() == 3 - kept
+  }
+}
+
+test "two readings that are far apart both stay, and are both doubted" {
+  parsed = Records { readings: "2026-06-01,100\n2027-06-01,600.1" }.parse()
+  expect tenths(parsed) == [1000, 6001] and parsed.lines_left_out() == 0
+  expect parsed.cautions()[..2]
+    == ["The reading on line 1 may be mistyped.", "The reading on line 2 may be mistyped."]
+}
+
+test "a mileage that's cut at its comma isn't read as its thousands" {
+  log = "time,odometer,note\n2026-06-01,48,213.4\n2026-06-02,49,001.0,"
+  parsed = Records { readings: log }.parse()
+  expect tenths(parsed) == [] and parsed.reading_problems.map(it => it.line) == [2, 3]
+}
+
+type Tenths = Int where 0 <= it <= 9_999_998
+
+// The harm would be a reading that nobody wrote.
+test "a mileage with thousands marked is read whole, or else its line is named" (drawn: Tenths) {
+  (separator, quote) = (each(",", ";", "\t"), each("", "\""))
+  (spare, filler) = each(("", ""), (",", ","), (",note", ""), (",note", ","), (",note", ",ok"))
+  decimals = each(".{drawn % 10}", "")
+  written = "{quote}{(drawn / 10).with_commas()}{decimals}{quote}"
+  lines = ["time,odometer{spare}", "2026-06-01,#{filler}", "2036-06-01,999999.9{filler}"]
+  log = lines.join("\n").replace(",", separator).replace("#", written)
+  parsed = Records { readings: log }.parse()
+  if separator == "," and quote == "" and drawn >= 10_000 {
+    expect tenths(parsed) == [] and parsed.reading_problems.map(it => it.line) == [2]
+  } else {
+    expect tenths(parsed) == [if decimals == "" { drawn / 10 * 10 } else { drawn }, 9_999_999]
+  }
+}
+
+test "a low mileage before a column of hundreds is read if it has its tenths" {
+  log = "time,odometer,range\n2026-06-01,48.0,213\n2026-06-02,90,171\n2026-06-03,170,91"
+  parsed = Records { readings: log }.parse()
+  expect tenths(parsed) == [480, 1700]
+  expect described(parsed.reading_problems) == ["3: “90,171” could be one number or two."]
+}
 
 // With so few values, drawn readings often share a moment or a mileage, or repeat outright.
 type Digit = Int where 0 <= it <= 9
@@ -37,6 +125,21 @@ fn rising_runs(readings: [Reading]) -> List<List<Reading>> {
 fn rank(run: [Reading]) -> (Int, List<Int>, Int) {
   first = run.first() else return (0, [], 0)
   (-run.size, run[1..].reversed().map(it => Int(it.tenths)), -first.tenths)
+}
+
+test "as many readings are kept as a slow search can keep" (digits: [Digit; 8]) {
+  var best = List<Int>()
+  for index, digit in digits {
+    var length = 1
+    for earlier in 0..index {
+      if digits[earlier] <= digit { length = max(length, best[earlier] + 1) }
+    }
+
+    best.push(length)
+  }
+
+  most = best.max() else 0
+  expect tenths(hourly(digits.map(digit => "{digit}"))).size == if most < 2 { 0 } else { most }
 }
 
 test "the readings that are kept, and the lines that are named, are a slow search's" (

@@ -1,3 +1,8 @@
+import time
+import ../format
+import ../rules/span { day, hour }
+import ./records { Records }
+
 // This is 2026-06-01 at 18:05.
 const evening = 1_780_337_100
 
@@ -44,4 +49,48 @@ test "times with offsets are moved to the first one's clock" {
   style = TimeStyle.guess(["2026-06-01T09:00-05:00", "2026-06-01T23:05Z"])
   expect style.read("2026-06-01T23:05Z") == evening
   expect style.read("2026-06-01 18:05") == evening
+}
+
+// The harm would be a few days that are drawn as months.
+test "any run of days is read back, whichever way round its dates are written" {
+  (pattern, length) = (each("%-d/%-m/%Y %R", "%-m/%-d/%Y %R"), each(2, 12))
+  start = (20_454 + each(0..365)) * day  // It's any day of 2026.
+  moments = List.filled_by(length, index => start + index * day + 8 * hour)
+  lines = moments.map(moment => "{format.stamp(pattern, moment)},100")
+  parsed = Records { readings: lines.join("\n") }.parse()
+  expect (parsed.odometer?.readings else []).map(it => Int(it.moment)) == moments
+}
+
+// A date that could be read either way round.
+type Part = Int where 1 <= it <= 12
+data Slashed { first: Part, second: Part, is_next_year: Bool }
+
+fn Slashed.year(self) -> Int {
+  if @is_next_year { 2027 } else { 2026 }
+}
+
+fn Slashed.noon(self) -> Text { "{@first}/{@second}/{@year()} 12:00" }
+
+fn Slashed.moment(self, is_day_first: Bool) -> Int {
+  (month, date) = if is_day_first { (@second, @first) } else { (@first, @second) }
+  noon = time.parse("{@year()}-{month.zero_pad(2)}-{date.zero_pad(2)}T12:00:00Z")
+  (noon else panic("every month has twelve days")).ms() / 1000
+}
+
+test "the order is the one that brings all the readings and trips closer together" (
+  logged: [Slashed?; 3],
+  trip: Slashed,
+) {
+  dates = logged.filter_map(it => it)
+  [month_first, day_first] = [false, true].map(order => {
+    moments = (dates + [trip]).map(it => it.moment(order)).sorted()
+    moments[moments.size - 1] - moments[0]
+  }) else panic("there are two orders")
+
+  parsed = Records {
+    readings: dates.map(it => "{it.noon()},100").join("\n"),
+    trips: "A,{trip.noon()},,{trip.noon()}",
+  }.parse()
+
+  expect parsed.trips.map(it => it.accepted) == [trip.moment(day_first < month_first)]
 }

@@ -1,6 +1,63 @@
 import ./pasting { described, with_trips }
 import ./records { Parsed }
 
+test "a trip may be canceled, hailed in the street, or nameless" {
+  parsed = with_trips(["A,@9:00,,@9:04", ",,@8:00,@8:30", "C,@10:00,,,,,@10:02"])
+  summary = parsed.trips.map(it => "{it.name} {it.approach().seconds()} {it.ride().seconds()}")
+  expect summary == ["Line 2 0 1800", "A 240 0", "C 120 0"]
+  expect parsed.trip_problems.is_empty() and parsed.cautions().is_empty()
+}
+
+test "a trip that can't have happened is left out, with the reason" {
+  parsed = with_trips([
+    "A,@9:00,@9:05,@9:30",
+    "A,@9:00,@9:05,@9:30",
+    "B,@9:10,@9:05,@9:30",
+    "C,@9:00,@9:35,@9:30",
+    "D,@9:00,@9:05,2026-06-02 9:30",
+    "E,@9:00,@9:05",
+    "F,@9:00,soon,@9:30",
+    "G,2026-06-01,@9:05,@9:30",
+    "H,@9:00,,@8:00",
+  ])
+  expect parsed.trips.size == 1
+  expect described(parsed.trip_problems) == [
+    "2: It repeats line 1.",
+    "3: It's picked up before it's accepted.",
+    "4: It's dropped off before it's picked up.",
+    "5: It lasts a day or more.",
+    "6: It has no drop-off time.",
+    "7: “soon” isn't a date and time.",
+    "8: “2026-06-01” has no time of day.",
+    "9: It ends before it's accepted.",
+  ]
+}
+
+test "a repeat is left out even if it has no name, and its times are written another way" {
+  parsed = with_trips([",@9:00,@9:05,@9:30", ",@09:00:00,@9:05 AM,@9:30", "B,@9:00,@9:05,@9:30"])
+  expect parsed.trips.map(it => it.name) == ["Line 1", "B"]
+  expect described(parsed.trip_problems) == ["2: It repeats line 1."]
+}
+
+type Damage = no_damage | bad_time | stray_quote | extra_cell | blank
+
+// The harm would be trips that go missing, and aren't owned up to.
+test "each line is a trip, or the headings, or is counted as left out" (damage: [Damage; 4]) {
+  headings = each("", "trip,accepted,pickup,dropoff", "trip,requested,pickup,dropoff")
+  lines = List.filled_by(damage.size, number => match damage[number] {
+    :no_damage => "T{number},@9:00,@9:05,@9:30"
+    :bad_time => "T{number},soon,later,never"
+    :stray_quote => "\"T{number},@9:00,@9:05,@9:30"
+    :extra_cell => "T{number},@9:00,@9:05,@9:30,,,,more"
+    :blank => ""
+  })
+
+  parsed = with_trips([headings] + lines)
+  unusable_headings = if headings.contains("requested") { 1 } else { 0 }
+  expect parsed.trips.size + parsed.lines_left_out()
+    == lines.count(line => not line.is_empty()) + unusable_headings
+}
+
 // The ride lasts twenty minutes.
 fn with_cell(cell: Str, heading: Str = "miles") -> Parsed {
   with_trips(["trip;accepted;pickup;dropoff;{heading}", "A;@9:00;@9:10;@9:30;{cell}"])
