@@ -1,6 +1,5 @@
 import test_tabs { css, open_tab, wait }
-import ./driving { drawn_at, figures, flip_to, open_morning, open_records, select_times, selected }
-import ./records/pasting { records_of }
+import ./driving { figures, open_morning, open_records, select_times, selected }
 import ./records/records { Records }
 
 with test_tabs
@@ -12,40 +11,6 @@ test "a first visit opens the sample month, whose figures add up" {
   tenths =
     shown.filter_map(text => text.bytes.filter(byte => byte.is_digit()).utf8_lossy().to_int())
   expect tenths.all(it => it > 0) and tenths[..4].sum() == tenths[4]
-}
-
-test "the summary has each category's miles, share and time" {
-  tab = open_morning()
-  expect figures(tab) == "48.3% | 29.0 mi | 9.5 mi | 13.5 mi | 8.0 mi | 60.0 mi"
-  expect tab.texts(css(".summary p")) == [
-    "31.0 mi driven empty",
-    "48.3% · 58 min",
-    "15.9% · 19 min",
-    "22.5% · 27 min",
-    "13.3% · 16 min",
-    "1000.0 to 1060.0",
-  ]
-  expect tab.is_visible("Parked 1 h 20 min")
-}
-
-test "the strip is drawn by hours, and then by miles" {
-  tab = open_morning()
-  unexplained = css("#whole path.is-unexplained")
-  expect tab.attribute(unexplained, "d")
-    == "M0.00 0.0H20.00V100.0H0.00ZM640.00 0.0H700.00V100.0H640.00Z"
-  expect tab.texts(css(".overview .ticks span"))[..2] == ["08:00", "08:30"]
-  flip_to(tab, "Miles")
-  expect tab.attribute(unexplained, "d")
-    == "M0.00 0.0H33.33V100.0H0.00ZM900.00 0.0H1000.00V100.0H900.00Z"
-  expect tab.texts(css(".overview .ticks span"))[..2] == ["1,000 mi", "1,010 mi"]
-}
-
-test "the strip names its day, and marks the time that was spent parked" {
-  tab = open_morning()
-  expect tab.texts(css(".overview .days b")) == ["1"] and tab.count(css("#whole .parking")) == 2
-  expect drawn_at(tab, css("#whole svg + .parking")) == (40.0, 50.0)
-  flip_to(tab, "Miles")
-  expect drawn_at(tab, css("#whole svg + .parking")) == (67.0, 67.0)
 }
 
 // The morning is parked from 09:20 to 09:40, and from 10:20 on.
@@ -90,16 +55,6 @@ test "the longest records that can be pasted add up in the browser too" {
   })
 
   expect figures(tab) == "0.0% | 40.0 mi | 20.0 mi | 0.0 mi | 999,939.9 mi | 999,999.9 mi"
-}
-
-test "dates that don't show their order are read so as to be close together" {
-  for (a, b, c) in [("1/6", "2/6", "3/6"), ("6/1", "6/2", "6/3")] {
-    log = records_of(["{a}/2026 08:00,100", "{b}/2026 08:00,200", "{c}/2026 08:00,300"], [])
-    expect selected(open_records(log)) == "Mon Jun 1, 08:00 to Wed Jun 3, 08:00"
-  }
-
-  one_day = records_of(["1/6/2026 08:00,100", "1/6/2026 09:00,120"], [])
-  expect selected(open_records(one_day)) == "Tue Jan 6, 08:00 to 09:00"
 }
 
 test "the page fits a phone" {

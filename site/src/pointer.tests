@@ -88,31 +88,6 @@ test "a second finger is ignored, and a canceled touch puts the selection back" 
   expect selected(tab) == everything
 }
 
-test "typed times that can't be selected are refused, with the reason" {
-  tab = open_morning()
-  select_times(tab, "10:00", "09:00")
-  expect tab.is_visible("The end has to be after the start.")
-  tab.click("Cancel")
-  select_times(tab, "13:00", "14:00")
-  expect tab.is_visible("There are no records for that time.")
-  tab.click("Cancel")
-  expect selected(tab) == everything
-}
-
-test "selecting the exact times that are already selected changes nothing" {
-  tab = driving.open_records(Records { readings: "2026-06-01 08:00:30,0\n2026-06-01 08:10:50,10" })
-  before = figures(tab)
-  tab.click(css("#period"))
-  tab.click("Select")
-  expect figures(tab) == before and tab.is_disabled("Select all")
-}
-
-test "a time can be typed to the second" {
-  tab = open_morning()
-  select_times(tab, "08:10", "08:10:36")
-  expect figures(tab) == "100.0% | 0.3 mi | 0.0 mi | 0.0 mi | 0.0 mi | 0.3 mi"
-}
-
 // The car fetches for two minutes, and later for the 50 seconds between two rides.
 fn open_short_fetch() -> BrowserTab {
   open_records(

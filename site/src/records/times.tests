@@ -1,6 +1,9 @@
+import test_tabs
 import time
+import ../driving { open_records, selected }
 import ../format
 import ../rules/span { day, hour }
+import ./pasting { records_of }
 import ./records { Records }
 
 // This is 2026-06-01 at 18:05.
@@ -93,4 +96,14 @@ test "the order is the one that brings all the readings and trips closer togethe
   }.parse()
 
   expect parsed.trips.map(it => it.accepted) == [trip.moment(day_first < month_first)]
+}
+
+test "dates that don't show their order are read so as to be close together" with test_tabs {
+  for (a, b, c) in [("1/6", "2/6", "3/6"), ("6/1", "6/2", "6/3")] {
+    log = records_of(["{a}/2026 08:00,100", "{b}/2026 08:00,200", "{c}/2026 08:00,300"], [])
+    expect selected(open_records(log)) == "Mon Jun 1, 08:00 to Wed Jun 3, 08:00"
+  }
+
+  one_day = records_of(["1/6/2026 08:00,100", "1/6/2026 09:00,120"], [])
+  expect selected(open_records(one_day)) == "Tue Jan 6, 08:00 to 09:00"
 }
