@@ -1,5 +1,6 @@
 import test_tabs { css, open_tab, wait }
-import ./driving { figures, open_morning, open_records, select_times, selected }
+import ./driving { cautions, figures, open_morning, open_records, select_times, selected }
+import ./records/pasting { close_readings, records_of, zoo_trips }
 import ./records/records { Records }
 
 with test_tabs
@@ -11,6 +12,24 @@ test "a first visit opens the sample month, whose figures add up" {
   tenths =
     shown.filter_map(text => text.bytes.filter(byte => byte.is_digit()).utf8_lossy().to_int())
   expect tenths.all(it => it > 0) and tenths[..4].sum() == tenths[4]
+}
+
+test "the masthead has the car as it was typed, without the spaces around it" {
+  set_time_limit(2m)
+  tab = open_records(records_of(close_readings, zoo_trips))
+  expect tab.texts(css(".masthead p")) == ["Your car · Jun 1, 2026 · 2 trips"]
+  tab.click("Paste records")
+  tab.type("Car (optional)", "  Van 9 ")
+  tab.click("Draw the strip")
+  expect tab.texts(css(".masthead p")) == ["Van 9 · Jun 1, 2026 · 2 trips"]
+}
+
+test "with no trips, every mile is unexplained, and each part of the page says why it's empty" {
+  tab = open_records(records_of(close_readings, []))
+  expect figures(tab) == "0.0% | 0.0 mi | 0.0 mi | 0.0 mi | 4.2 mi | 4.2 mi"
+  expect cautions(tab) == "There are no trips, so every mile is unexplained."
+  expect tab.is_visible("No selected drive begins at a named drop-off.")
+  expect tab.has_text(css("#shared-miles"), "No miles are shared in this selection.")
 }
 
 // The morning is parked from 09:20 to 09:40, and from 10:20 on.

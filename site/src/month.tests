@@ -46,3 +46,8 @@ test "each mile between readings over six minutes apart is either placed or call
   // The harm would be more miles called placed than were carried.
   expect placed <= Tally(month.ledger, selection.within(month.ledger.span())).carrying
 }
+
+test "a car's name loses the spaces around it" {
+  records = Records { car: "  Van 9 ", readings: "2026-06-01,10\n2026-06-02,20" }
+  expect Month.read(records, hour)?.car == "Van 9"
+}

@@ -65,3 +65,26 @@ test "capitals, a blank, a repeated heading and the other box's car don't make a
   expect tab.texts(css(".problems li")) == ["Line 4: “accepted” isn't a date and time."]
   expect tab.is_enabled("Draw it without 1 line") and alerts(tab) == [[], []]
 }
+
+// D is a no-show, and is for `second_car`.
+fn with_columns_reversed(second_car: Str) -> Records {
+  records_of(
+    ["time,odometer", "@08:00,100", "@08:10,103", "@08:30,118", "@08:50,130"],
+    [
+      "Vehicle,Miles,Canceled,To,From,Dropoff,Pickup,Accepted,Trip",
+      "7,15,,Airport,Downtown,@08:30,@08:10,@08:00,A",
+      "{second_car},6,@08:45,Zoo,Airport,,@08:40,@08:35,D",
+    ],
+  )
+}
+
+test "the car and every other column are found by their headings, even in reverse order" {
+  set_time_limit(2m)
+  tab = open_records(with_columns_reversed("7"))
+  expect figures(tab) == "50.0% | 15.0 mi | 9.0 mi | 3.0 mi | 3.0 mi | 30.0 mi"
+  expect tab.texts(css(".cause, .drive strong"))[..2] == ["After A to Airport", "12.0 mi"]
+  tab.click("Paste records")
+  expect tab.texts(css(".found"))[1] == "2 trips, 1 canceled, 1 with stated miles"
+  tab.type("Trip records", with_columns_reversed("9").trips)
+  expect alerts(tab) == [[], [refusal("Vehicle")]]
+}

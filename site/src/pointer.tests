@@ -67,6 +67,12 @@ test "pointing tells of a whole run of shared rides, and a click selects it" {
   expect selected(tab) == "Mon Jun 1, 08:10 to 08:40"
 }
 
+test "pointing at parked time tells how long it lasted" {
+  tab = open_morning()
+  point(tab, 0.45)
+  expect tab.texts(css("#whole .readout")) == ["Parked 20 min · Mon Jun 1, 09:30 · 1,040.0 mi"]
+}
+
 test "a click on a month selects a day, and the buttons step from it" {
   tab = open_tab("/")
   driving.drag(tab, 0.45, 0.45)

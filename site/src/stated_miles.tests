@@ -118,3 +118,15 @@ test "nothing is placed between readings that are six minutes apart" {
   expect cautions(tab) == caution
   expect by_name(tab, 7) == [if caution == "" { "8.0 mi" } else { "Overstated 8.1 mi" }]
 }
+
+// In order, the gaps are close, steady, placed, sparse and quiet.
+test "each kind of gap in one day is filled in its own way" {
+  tab = open(
+    ["@08:00,100", "@08:05,102", "@08:25,112", "@08:45,124", "@10:45,144", "@14:45,147"],
+    ["A,@08:00,@08:03,@08:15,", "B,@08:25,@08:30,@08:40,9", "C,@08:45,@08:55,@09:25,"],
+  )
+  expect figures(tab) == "63.4% | 29.8 mi | 7.7 mi | 6.5 mi | 3.0 mi | 47.0 mi"
+  expect rides(tab) == ["5.8 mi", "9.0 mi", "15.0 mi"]
+  expect placed(tab) == "9.0 mi placed from the trips' own miles"
+  expect cautions(tab).starts_with("36.0 mi fall between") and tab.is_visible("Parked 5 h 10 min")
+}

@@ -39,3 +39,10 @@ pub const airport_readings: List<Text> = [
 pub const trip_a = "A,@08:00,@08:10,@08:30"
 pub const trip_b = "B,@08:50,@09:00,@09:20"
 pub const trip_c = "C,@09:20,@09:30,@09:50"
+
+// Twenty minutes and 4.2 miles. The car gains 0.1 mile from 08:05, and 0.2 from 08:15.
+pub const close_readings: List<Text> = [
+  "@08:00,100", "@08:05,102", "@08:10,102.1", "@08:15,104", "@08:20,104.2",
+]
+
+pub const zoo_trips: List<Text> = ["A,@08:00,@08:00,@08:05,,Zoo", "B,@08:10,@08:10,@08:15,,Zoo"]

@@ -34,3 +34,30 @@ test "the miles between readings over six minutes apart are called rough" {
   expect cautions(tab)
     == "5.0 mi fall between readings over 6 min apart, so their split is only a rough estimate."
 }
+
+test "the cautions about the records come first, and those about the figures after them" {
+  tab = open_records(
+    records_of(
+      [
+        "time,odometer", "@08:00,100", "@08:10,102", "@08:11,130", "@08:30,131", "@09:00,lots",
+        "@23:30,700",
+      ],
+      [
+        "trip,accepted,pickup,dropoff,miles",
+        "A,@08:15,@08:15,@08:25,5",
+        "B,@07:00Z,@07:10Z,@07:20Z,far",
+      ],
+    )
+  )
+  expect cautions(tab)
+    == [
+      "1 line was left out.",
+      "The odometer makes 1 impossible jump.",
+      "The reading on line 7 may be mistyped.",
+      "1 line has trip miles that can't be used.",
+      "1 trip runs outside the readings, where no miles can be counted.",
+      "Only some times have a zone. The rest are taken to be in the first zone given.",
+      "1 ride is overstated: the odometer gained less than the trips state.",
+      "571.0 mi fall between readings over 6 min apart, so their split is only a rough estimate.",
+    ].join(" ")
+}

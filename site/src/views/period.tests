@@ -24,6 +24,14 @@ test "typed times that can't be selected are refused, with the reason" with test
   expect selected(tab) == "Mon Jun 1, 08:00 to 11:20"
 }
 
+test "a time that's left blank is asked for, and the selection stays" with test_tabs {
+  tab = open_morning()
+  tab.click(css("#period"))
+  tab.type("Start", "")
+  tab.click("Select")
+  expect tab.is_visible("Fill in both times.") and selected(tab) == "Mon Jun 1, 08:00 to 11:20"
+}
+
 test "selecting the exact times that are already selected changes nothing" with test_tabs {
   tab = open_records(Records { readings: "2026-06-01 08:00:30,0\n2026-06-01 08:10:50,10" })
   before = figures(tab)

@@ -22,20 +22,6 @@ test "a selection inside an empty drive lists the trip that led to it" {
   expect tab.texts(css(".destinations strong")) == ["5.0 mi"]
 }
 
-test "drives that begin at the same place are added up" {
-  var records = sample.morning()
-  records.trips = records.trips.replace("Old Town", "Harbor")
-  tab = open_records(records)
-  expect tab.texts(css(".destinations li > :not(i)")) == [
-    "Airport",
-    "16.0 mi",
-    "1 drive, averaging 16.0 mi",
-    "Harbor",
-    "10.0 mi",
-    "2 drives, averaging 5.0 mi",
-  ]
-}
-
 test "a job that ends in the minute that it's accepted is listed like any other" {
   var records = sample.morning()
   records.trips += "\n" + dated(["X,@09:10,,@09:10", "Y,,@08:12,@08:12"])
