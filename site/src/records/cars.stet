@@ -1,13 +1,6 @@
 // Finds out whether a box has the records of more than one car.
 import unicode
-import ./sheet { Column, Row, Sheet }
-
-// It has to be the last column that a sheet is asked for.
-pub const column = Column {
-  names: ["car", "carid", "vehicle", "vehicleid", "plate", "licenseplate"],
-  is_required: false,
-  needs_heading: true,
-}
+import ./sheet { Row, Sheet }
 
 // The heading and the cars are as they were first written.
 pub data TwoCars { heading: Text, first: Text, second: Text }
@@ -29,7 +22,7 @@ pub fn first_two(sheet: Sheet, has_times: fn(Row) -> Bool) -> TwoCars? {
     not car.is_empty() and car != first and unicode.fold_simple(car) != first_key and has_times(row)
   })
 
-  TwoCars { heading: sheet.headings[sheet.headings.size - 1], first, second: car_of(other) }
+  TwoCars { heading: sheet.headings[:car], first, second: car_of(other) }
 }
 
-fn car_of(row: Row) -> Str { unicode.trim(row.cells[row.cells.size - 1]) }
+fn car_of(row: Row) -> Str { unicode.trim(row.cell(:car)) }

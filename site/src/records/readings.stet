@@ -2,17 +2,12 @@
 // can to keep the odometer from running backward.
 import ../rules/odometer { Mileage, Reading }
 import ../rules/span { day, hour }
-import ./sheet { Column, Problem, Row }
+import ./column { Column }
+import ./sheet { Problem, Row }
 import ./times { TimeStyle }
 
-pub const columns: List<Column> = [
-  Column { names: ["time", "date", "when", "recorded", "read"], content: :time },
-  Column {
-    names: ["odometer", "odometermiles", "odometermi", "odometerreading", "odo"],
-    vague_names: ["mileage", "reading", "miles"],
-    content: :mileage,
-  },
-]
+// Readings with no headings have their columns in this order.
+pub const columns: List<Column> = [:time, :odometer, :car]
 
 pub const fastest_mph = 150
 
@@ -24,7 +19,7 @@ const far_end_miles = 500
 
 data Entry { line: Size, reading: Reading }
 
-pub fn has_time(row: Row, style: TimeStyle) -> Bool { style.read(row.cells[0]) is not none }
+pub fn has_time(row: Row, style: TimeStyle) -> Bool { style.read(row.cell(:time)) is not none }
 
 // Returns the readings in order of time.
 pub fn read(rows: [Row], style: TimeStyle, edit problems: List<Problem>) -> List<Reading> {
@@ -82,8 +77,9 @@ fn left_out(entries: [Entry], kept: [Entry], message: Str) -> List<Problem> {
 }
 
 fn read_row(row: Row, style: TimeStyle) -> Reading {
-  moment = style.read(row.cells[0]) else fail row.problem("“{row.cells[0]}” isn't a date and time.")
-  tenths = read_mileage(row.cells[1]) else fail row.problem("“{row.cells[1]}” isn't a mileage.")
+  (time, mileage) = (row.cell(:time), row.cell(:odometer))
+  moment = style.read(time) else fail row.problem("“{time}” isn't a date and time.")
+  tenths = read_mileage(mileage) else fail row.problem("“{mileage}” isn't a mileage.")
   Reading { moment, tenths }
 }
 

@@ -95,11 +95,15 @@ data Line { date: Digit, miles: Digit }
 
 fn Line.reading(self) -> Reading { Reading { moment: @date * day, tenths: @miles * 10 } }
 
+fn row_of(line: Size, time: Text, mileage: Text) -> Row {
+  Row(line, [time, mileage], [(:time, 0), (:odometer, 1)])
+}
+
 // Returns the readings that are kept, and the numbers of the lines that are named as left out.
 fn sift(lines: [(Int, Int)]) -> (List<Reading>, List<Int>) {
   rows = List.filled_by(lines.size, index => {
     (date, miles) = lines[index]
-    Row { line: index + 1, cells: ["1970-01-{(date + 1).zero_pad(2)}", "{miles}"] }
+    row_of(index + 1, "1970-01-{(date + 1).zero_pad(2)}", "{miles}")
   })
 
   var problems = List<Problem>()
@@ -202,7 +206,7 @@ fn odd_reading(line: Line) -> Reading {
 fn read_back(readings: [Reading]) -> (List<Reading>, List<Problem>) {
   rows = List.filled_by(readings.size, index => {
     Reading { moment, tenths } = readings[index]
-    Row { line: index + 1, cells: [format.stamp("%F %R", moment), format.decimal(tenths)] }
+    row_of(index + 1, format.stamp("%F %R", moment), format.decimal(tenths))
   })
 
   var problems = List<Problem>()

@@ -27,10 +27,9 @@ pub data Parsed {
 }
 
 pub fn Records.parse(self) -> Parsed {
-  var reading_sheet = Sheet.read(@readings, readings.columns + [cars.column])
-  var trip_sheet = Sheet.read(@trips, trips.columns + [cars.column])
-  time_cells =
-    trip_sheet.rows.flat_map(trips.time_cells) + reading_sheet.rows.map(row => row.cells[0])
+  var reading_sheet = Sheet.read(@readings, readings.columns)
+  var trip_sheet = Sheet.read(@trips, trips.columns)
+  time_cells = trip_sheet.time_cells() + reading_sheet.time_cells()
   style = TimeStyle.guess(time_cells)
   found_readings = readings.read(reading_sheet.rows, style, edit reading_sheet.problems)
   found_trips = trips.read(trip_sheet.rows, style, edit trip_sheet.problems)

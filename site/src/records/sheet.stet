@@ -1,5 +1,6 @@
 // Splits pasted text into rows, and finds its columns by their headings.
 import csv
+import ./column { Column }
 import ./times { is_time }
 
 const digits = ascii_set("0123456789")
@@ -19,109 +20,103 @@ pub data Problem {
 
 pub fn Problem.is_left_out(self) -> Bool { @verdict == :left_out }
 
-pub type Content = words | time | mileage
+// It has a cell for each of `Column.all`. A Map in every row would be slower.
+pub type Row { pub readonly line: Size, cells: List<Text> }
 
-// A heading matches one of `names` whatever its case, spaces and punctuation. `vague_names` could
-// mean something else, so they count only if no heading has the first of `names` in it.
-pub data Column {
-  names: List<Text>,
-  vague_names: List<Text> = [],
-  content: Content = :words,
-  is_required: Bool = true,
-  needs_heading: Bool = false,
+// `positions` says where each column is among the cells as they were written.
+pub fn Row.new(line: Size, written: [Text], positions: [(Column, Int)]) -> Row {
+  var cells = List<Text>.filled(Column.all.size, "")
+  for (column, position) in positions { cells[Int(column)] = written.get(position) else "" }
+
+  Row { line, cells }
 }
 
-// A row has a cell for each column that was asked for, in that order.
-pub data Row { line: Size, cells: List<Text> }
+// It's blank if the line has no such column.
+pub fn Row.cell(self, column: Column) -> Str { @cells[Int(column)] }
 
 pub fn Row.problem(self, message: Str) -> Problem { Problem { line: @line, message } }
 
-// `headings` are as they were written, and in the order of a row's cells.
-pub data Sheet { headings: List<Text> = [], rows: List<Row> = [], problems: List<Problem> = [] }
+// `headings` has the columns that were found, and what each was headed.
+pub data Sheet {
+  headings: Map<Column, Text> = Map(),
+  rows: List<Row> = [],
+  problems: List<Problem> = [],
+}
+
+// A line that isn't blank, with its cells in the order that they were written.
+data Line { number: Size, cells: List<Text> }
 
 // Text that has no headings is taken to have `columns` in order, but for those that need one.
 pub fn Sheet.read(text: Str, columns: [Column]) -> Sheet {
   separator = csv.guess_separator(text)
-  Sheet { rows, problems, .. } = split(text, separator)
-  var sheet = Sheet { problems }
-  first = rows.first() else return sheet
+  var sheet = Sheet {}
+  lines = split(text, separator, edit sheet.problems)
+  first = lines.first() else return sheet
   has_headings = not first.cells.any(cell => is_time(cell))
-  assumed = columns.filter(column => not column.needs_heading).map(column => column.names[0])
+  assumed = columns.filter(column => not column.needs_heading).map(column => column.usual_heading())
   headings = if has_headings { first.cells } else { assumed }
-  places = columns.map(column => find_column(headings, column))
-  for index, column in columns {
-    if column.is_required and places[index] is none {
-      message = "No column is headed “{column.names[0]}”."
-      sheet.problems.push(Problem { line: first.line, message, lines_affected: rows.size })
+  var positions = List<(Column, Int)>()
+  for column in columns {
+    if column.position_in(headings) is some(position) {
+      positions.push((column, position))
+      sheet.headings[column] = headings[position]
+    } else if column.is_required {
+      message = "No column is headed “{column.usual_heading()}”."
+      sheet.problems.push(Problem { line: first.number, message, lines_affected: lines.size })
       return sheet
     }
   }
 
-  sheet.headings = places.map(place => cell_at(headings, place) else "")
-  for row in rows[if has_headings { 1 } else { 0 }..] {
-    if (row.cells.find_last_where(cell => not cell.is_empty()) else 0) >= headings.size {
-      sheet.problems.push(row.problem("It has more than {headings.size} cells."))
-
-      continue
+  for line in lines[if has_headings { 1 } else { 0 }..] {
+    if (line.cells.find_last_where(cell => not cell.is_empty()) else 0) >= headings.size {
+      message = "It has more than {headings.size} cells."
+      sheet.problems.push(Problem { line: line.number, message })
+    } else if separator == ',' and cut_mileage(line, positions) is some(number) {
+      message = "“{number}” could be one number or two."
+      sheet.problems.push(Problem { line: line.number, message })
+    } else {
+      sheet.rows.push(Row(line.number, line.cells, positions))
     }
-
-    if separator == ',' and cut_mileage(row, columns, places) is some(number) {
-      sheet.problems.push(row.problem("“{number}” could be one number or two."))
-      continue
-    }
-
-    cells = places.map(place => cell_at(row.cells, place) else "")
-    sheet.rows.push(Row { line: row.line, cells })
   }
 
   sheet
 }
 
-// An unquoted 48,213.4 is two cells, and mustn't be read as 48.
-fn cut_mileage(row: Row, columns: [Column], places: [Int?]) -> Text? {
-  place = try places[try columns.find_where(column => column.content == :mileage)]
-  (thousands, rest) = (try row.cells.get(place), try row.cells.get(place + 1))
+// Returns the cells of every column of times, a row at a time.
+pub fn Sheet.time_cells(self) -> List<Text> {
+  time_columns = @headings.keys().filter(column => column.is_time)
+  var cells = List<Text>()
+  for row in @rows {
+    for column in time_columns { cells.push(row.cell(column)) }
+  }
+
+  cells
+}
+
+// An unquoted 48,213.4 is two cells, and mustn't be read as 48. A trip's miles aren't tried, or 15
+// miles before a cell of 900 would be taken for 15,900.
+fn cut_mileage(line: Line, positions: [(Column, Int)]) -> Text? {
+  (_, position) = try positions.first_where(((column, _)) => column == :odometer)
+  (thousands, rest) = (try line.cells.get(position), try line.cells.get(position + 1))
   is_cut = 1 <= thousands.size <= 3
     and thousands.bytes.all(byte => digits.has(byte))
     and rest.bytes.skip(0, digits) == 3
   if is_cut { "{thousands},{rest}" } else { none }
 }
 
-fn cell_at(cells: [Text], place: Int?) -> Text? { try cells.get(try place) }
-
 // Each line is read by itself, so that a stray quote can't swallow the lines after it.
-fn split(text: Str, separator: csv.Separator) -> Sheet {
+fn split(text: Str, separator: csv.Separator, edit problems: List<Problem>) -> List<Line> {
   leniency = csv.Leniency { quotes: :allow_stray, trim_around_quotes: true }
-  var sheet = Sheet {}
+  var lines = List<Line>()
   for index, line in text.lines() {
     found = csv.rows(csv.repair(line, separator, leniency), separator) catch _ {
-      sheet.problems.push(Problem { line: index + 1, message: "Its quotes don't pair up." })
+      problems.push(Problem { line: index + 1, message: "Its quotes don't pair up." })
       continue
     }
 
     cells: List<Text> = found.flat_map(row => row.map(cell => Text(cell.trim())))
-    if cells.any(cell => not cell.is_empty()) { sheet.rows.push(Row { line: index + 1, cells }) }
+    if cells.any(cell => not cell.is_empty()) { lines.push(Line { number: index + 1, cells }) }
   }
 
-  sheet
-}
-
-fn find_column(headings: [Text], column: Column) -> Int? {
-  plain = headings.map(heading => simplified(heading, column.content))
-  is_mentioned = plain.any(heading => heading.contains(column.names[0]))
-  names = if is_mentioned { column.names } else { column.names + column.vague_names }
-  names.filter_map(name => plain.find(name)).first()
-}
-
-// Makes "Drop-off time", "dropoff_at" and "DROPOFF" the same, but "Trip time" isn't "Trip".
-fn simplified(heading: Str, content: Content) -> Text {
-  letters = heading.lower_ascii().bytes.filter(byte => byte is 'a'..='z').utf8_lossy()
-  if content != :time { return letters }
-  for ending in ["datetime", "timestamp", "time", "at"] {
-    if letters.strip_suffix(ending) is some(stem) {
-      return if stem.is_empty() { "time" } else { stem }
-    }
-  }
-
-  letters
+  lines
 }

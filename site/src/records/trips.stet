@@ -2,31 +2,21 @@
 import ../rules/odometer { Mileage }
 import ../rules/span { day, hour }
 import ../rules/trip { Trip }
+import ./column { Column }
 import ./readings { fastest_mph, read_mileage }
-import ./sheet { Column, Problem, Row }
+import ./sheet { Problem, Row }
 import ./times { TimeStyle }
 
+// Trips with no headings have their columns in this order.
 pub const columns: List<Column> = [
-  Column { names: ["trip", "tripid", "id", "job", "jobid", "ride", "rideid"], is_required: false },
-  Column { names: ["accepted", "accept", "dispatched", "assigned"], content: :time },
-  Column { names: ["pickup", "pickedup", "start", "started"], content: :time },
-  Column { names: ["dropoff", "droppedoff", "end", "ended", "completed"], content: :time },
-  Column { names: ["from", "origin", "pickupaddress", "pickuplocation"], is_required: false },
-  Column { names: ["to", "destination", "dropoffaddress", "dropofflocation"], is_required: false },
-  Column { names: ["canceled", "cancelled"], content: :time, is_required: false },
-  // This isn't marked as a mileage, or 15 miles before a cell of 900 would be taken for 15,900.
-  Column {
-    names: ["miles", "tripmiles", "distancemi", "distancemiles", "tripdistance", "distance"],
-    is_required: false,
-    needs_heading: true,
-  },
+  :trip, :accepted, :pickup, :dropoff, :origin, :destination, :canceled, :miles, :car,
 ]
 
-pub fn time_cells(row: Row) -> List<Text> { [1, 2, 3, 6].map(column => row.cells[column]) }
+const time_columns = columns.filter(column => column.is_time)
 
 // The line has a time, and none that can't be read.
 pub fn has_times(row: Row, style: TimeStyle) -> Bool {
-  times = time_cells(row).map(cell => read_time(row, cell, style)) catch _ { return false }
+  times = time_columns.map(column => read_time(row, column, style)) catch _ { return false }
   times.any(time => time is not none)
 }
 
@@ -40,7 +30,7 @@ pub fn read(rows: [Row], style: TimeStyle, edit problems: List<Problem>) -> List
     }
 
     // A repeat may write its times another way, and has a made-up name of its own if it had none.
-    first_line = first_lines.get_or_insert(Trip { ..trip, name: row.cells[0] }, row.line)
+    first_line = first_lines.get_or_insert(Trip { ..trip, name: row.cell(:trip) }, row.line)
     if first_line != row.line {
       problems.push(row.problem("It repeats line {first_line}."))
       continue
@@ -70,12 +60,15 @@ fn read_row(row: Row, style: TimeStyle) -> Trip {
   // pickup to the drop-off that the line gives, so nobody is if it lacks either.
   claim if succeeds {
     every moment: Int {
-      result.ride().has(moment) == is_between_cells(style, row.cells[2], row.cells[3], moment)
+      result.ride().has(moment)
+        == is_between_cells(style, row.cell(:pickup), row.cell(:dropoff), moment)
     }
   }
 
-  [accepted_at, pickup_at, drop_off, canceled] =
-    time_cells(row).map(cell => read_time(row, cell, style)) else panic("a row has four times")
+  accepted_at = read_time(row, :accepted, style)
+  pickup_at = read_time(row, :pickup, style)
+  drop_off = read_time(row, :dropoff, style)
+  canceled = read_time(row, :canceled, style)
   ended = (if drop_off is none { canceled } else { drop_off })
     else fail row.problem("It has no drop-off time.")
 
@@ -91,12 +84,19 @@ fn read_row(row: Row, style: TimeStyle) -> Trip {
 
   // One mistyped date would otherwise turn days of empty driving into carrying.
   if ended - accepted >= day { fail row.problem("It lasts a day or more.") }
-  name = if row.cells[0].is_empty() { "Line {row.line}" } else { row.cells[0] }
-  Trip { name, accepted, pickup, ended, origin: row.cells[4], destination: row.cells[5] }
+  name = if row.cell(:trip).is_empty() { "Line {row.line}" } else { row.cell(:trip) }
+  Trip {
+    name,
+    accepted,
+    pickup,
+    ended,
+    origin: row.cell(:origin),
+    destination: row.cell(:destination),
+  }
 }
 
 fn read_stated(row: Row, trip: Trip) -> Mileage? {
-  cell = row.cells[7]
+  cell = row.cell(:miles)
   if cell.is_empty() or trip.pickup is none { return none }
   tenths = read_mileage(cell)
     else fail row.problem("“{cell}” isn't a mileage, so the trip is kept without it.")
@@ -107,7 +107,8 @@ fn read_stated(row: Row, trip: Trip) -> Mileage? {
   if tenths == 0 { none } else { tenths }
 }
 
-fn read_time(row: Row, cell: Str, style: TimeStyle) -> Int? {
+fn read_time(row: Row, column: Column, style: TimeStyle) -> Int? {
+  cell = row.cell(column)
   if cell.is_empty() { return none }
   moment = style.read(cell) else fail row.problem("“{cell}” isn't a date and time.")
   if not cell.has(':') { fail row.problem("“{cell}” has no time of day.") }
