@@ -9,7 +9,7 @@ with test_tabs
 // Returns the page, and what the dialog would say of the readings' lines.
 fn with_one_trip(readings: List<Text>) -> (BrowserTab, List<Text>) {
   records = records_of(readings, ["A,@08:00,@08:10,@08:20"])
-  (open_records(records), described(records.parse().reading_problems))
+  (open_records(records), described(records.parse().reading_faults.problems))
 }
 
 test "a first reading with a digit too few is left out" {

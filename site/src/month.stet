@@ -31,7 +31,8 @@ pub type Month {
   claim @placed == placed_time(@measured, @ledger.trips)
 
 pub fn Month.read(records: Records, longest_wait: Int) -> Month? {
-  spec is_one_car = records.parse().reading_cars is none and records.parse().trip_cars is none
+  spec is_one_car =
+    records.parse().reading_faults.two_cars is none and records.parse().trip_faults.two_cars is none
   claim result?.measured == if is_one_car { records.parse().odometer } else { none }
   claim if result is some(month) {
     month.ledger.trips == records.parse().trips and month.ledger.longest_wait == longest_wait

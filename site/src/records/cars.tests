@@ -59,7 +59,7 @@ test "records are drawn just when neither box names two cars, and then as if the
 // Each of these is the end of a line of trips, after its times.
 fn cars_in(headings: Str, ends: List<Text>) -> TwoCars? {
   lines = ends.map(end => "@9:00,@9:10,@9:20,{end}")
-  records_of([], ["accepted,pickup,dropoff,{headings}"] + lines).parse().trip_cars
+  records_of([], ["accepted,pickup,dropoff,{headings}"] + lines).parse().trip_faults.two_cars
 }
 
 test "the first two cars are named as they were first written" {

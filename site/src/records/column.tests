@@ -19,7 +19,7 @@ test "a heading that names the odometer is never passed over for a vaguer one" {
   cells = if headings.ends_with(exact) { ["7,100", "9,120"] } else { ["100,7", "120,9"] }
   parsed = Records { readings: "{headings}\n2026-06-01,{cells[0]}\n2026-06-02,{cells[1]}" }.parse()
   if exact == "Start odometer" {
-    expect described(parsed.reading_problems) == ["1: No column is headed “odometer”."]
+    expect described(parsed.reading_faults.problems) == ["1: No column is headed “odometer”."]
   } else {
     expect tenths(parsed) == [1000, 1200]
   }

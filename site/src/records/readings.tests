@@ -5,26 +5,27 @@ import ./records { Records }
 
 test "mileages are read to the nearest tenth, however they're written" {
   expect tenths(hourly(["999,5", "1,002", "1,010.26", "1020 mi"])) == [9995, 10020, 10103, 10200]
-  expect hourly(["-1", "", "1.234,5", "NaN", "1000000", "9 km"]).reading_problems.size == 6
+  expect hourly(["-1", "", "1.234,5", "NaN", "1000000", "9 km"]).reading_faults.problems.size == 6
 }
 
 test "one mistyped reading costs only itself" {
   parsed = hourly(["100", "1100", "120", "13", "140"])
   expect tenths(parsed) == [1000, 1200, 1400]
-  expect parsed.reading_problems.map(it => it.line) == [2, 4]
+  expect parsed.reading_faults.problems.map(it => it.line) == [2, 4]
 }
 
 test "readings may be unsorted or repeated, but a moment keeps just one" {
   text = "2026-06-03,30\n2026-06-01,10\n2026-06-02,20\n2026-06-01,10\n2026-06-02,21"
   parsed = Records { readings: text }.parse()
   expect tenths(parsed) == [100, 200, 300]
-  expect described(parsed.reading_problems) == ["5: It's out of step with the readings around it."]
+  expect described(parsed.reading_faults.problems)
+    == ["5: It's out of step with the readings around it."]
 }
 
 test "an impossible jump that's not at an end is kept, and pointed out" {
   parsed = hourly(["100", "120", "1400", "1420"])
   expect tenths(parsed) == [1000, 1200, 14000, 14200]
-  expect described(parsed.reading_problems)
+  expect described(parsed.reading_faults.problems)
     == ["3: It jumps 1,280 miles, which is faster than a car can go."]
 }
 
@@ -40,7 +41,7 @@ test "each end loses one reading at most, and the first is judged first" {
 test "a second reading that's too high, but still in step, costs the first" {
   parsed =
     Records { readings: "2026-06-01 08:00,100\n2026-06-01 08:01,109\n2026-06-01 08:30,110" }.parse()
-  expect tenths(parsed) == [1090, 1100] and parsed.reading_problems.map(it => it.line) == [1]
+  expect tenths(parsed) == [1090, 1100] and parsed.reading_faults.problems.map(it => it.line) == [1]
 }
 
 test "a reading is a stray from a second over 180 days, even if it's pasted twice" {
@@ -61,7 +62,7 @@ test "two readings that are far apart both stay, and are both doubted" {
 test "a mileage that's cut at its comma isn't read as its thousands" {
   log = "time,odometer,note\n2026-06-01,48,213.4\n2026-06-02,49,001.0,"
   parsed = Records { readings: log }.parse()
-  expect tenths(parsed) == [] and parsed.reading_problems.map(it => it.line) == [2, 3]
+  expect tenths(parsed) == [] and parsed.reading_faults.problems.map(it => it.line) == [2, 3]
 }
 
 type Tenths = Int where 0 <= it <= 9_999_998
@@ -76,7 +77,7 @@ test "a mileage with thousands marked is read whole, or else its line is named" 
   log = lines.join("\n").replace(",", separator).replace("#", written)
   parsed = Records { readings: log }.parse()
   if separator == "," and quote == "" and drawn >= 10_000 {
-    expect tenths(parsed) == [] and parsed.reading_problems.map(it => it.line) == [2]
+    expect tenths(parsed) == [] and parsed.reading_faults.problems.map(it => it.line) == [2]
   } else {
     expect tenths(parsed) == [if decimals == "" { drawn / 10 * 10 } else { drawn }, 9_999_999]
   }
@@ -86,7 +87,7 @@ test "a low mileage before a column of hundreds is read if it has its tenths" {
   log = "time,odometer,range\n2026-06-01,48.0,213\n2026-06-02,90,171\n2026-06-03,170,91"
   parsed = Records { readings: log }.parse()
   expect tenths(parsed) == [480, 1700]
-  expect described(parsed.reading_problems) == ["3: “90,171” could be one number or two."]
+  expect described(parsed.reading_faults.problems) == ["3: “90,171” could be one number or two."]
 }
 
 // With so few values, drawn readings often share a moment or a mileage, or repeat outright.

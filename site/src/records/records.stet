@@ -4,7 +4,7 @@ import ../rules/odometer { Odometer }
 import ../rules/trip { Trip }
 import ./cars { TwoCars }
 import ./readings
-import ./sheet { Problem, Sheet }
+import ./sheet { Problem, Row, Sheet }
 import ./times { TimeStyle, offset_in }
 import ./trips
 
@@ -15,14 +15,15 @@ pub fn Records.is_blank(self) -> Bool {
   @car.is_blank() and @readings.is_blank() and @trips.is_blank()
 }
 
+// What's wrong with the text in one box. The problems are in order of their lines.
+pub data Faults { problems: List<Problem>, two_cars: TwoCars? }
+
 // There's no odometer unless at least two readings could be used.
 pub data Parsed {
   odometer: Odometer?,
   trips: List<Trip>,
-  reading_problems: List<Problem>,
-  trip_problems: List<Problem>,
-  reading_cars: TwoCars?,
-  trip_cars: TwoCars?,
+  reading_faults: Faults,
+  trip_faults: Faults,
   mixes_clocks: Bool,
 }
 
@@ -42,21 +43,27 @@ pub fn Records.parse(self) -> Parsed {
   Parsed {
     odometer,
     trips: found_trips,
-    reading_problems: reading_sheet.problems.sorted_by(problem => problem.line),
-    trip_problems: trip_sheet.problems.sorted_by(problem => problem.line),
-    reading_cars: cars.first_two(reading_sheet, row => readings.has_time(row, style)),
-    trip_cars: cars.first_two(trip_sheet, row => trips.has_times(row, style)),
+    reading_faults: faults_of(reading_sheet, row => readings.has_time(row, style)),
+    trip_faults: faults_of(trip_sheet, row => trips.has_times(row, style)),
     mixes_clocks: time_cells.any(cell => offset_in(cell) is not none)
       and time_cells.any(cell => offset_in(cell) is none and style.read(cell) is not none),
   }
 }
 
+fn faults_of(sheet: Sheet, has_times: fn(Row) -> Bool) -> Faults {
+  Faults {
+    problems: sheet.problems.sorted_by(problem => problem.line),
+    two_cars: cars.first_two(sheet, has_times),
+  }
+}
+
 pub fn Parsed.can_be_drawn(self) -> Bool {
-  @odometer is not none and @reading_cars is none and @trip_cars is none
+  @odometer is not none and @reading_faults.two_cars is none and @trip_faults.two_cars is none
 }
 
 pub fn Parsed.lines_left_out(self) -> Int {
-  (@reading_problems + @trip_problems).filter(it => it.is_left_out()).sum(it => it.lines_affected)
+  problems = @reading_faults.problems + @trip_faults.problems
+  problems.filter(it => it.is_left_out()).sum(it => it.lines_affected)
 }
 
 // Returns what someone should know before trusting figures from these records.
@@ -65,8 +72,8 @@ pub fn Parsed.cautions(self) -> List<Text> {
   odometer = @odometer else return cautions
   outside = @trips.count(trip => not odometer.span().covers(trip.job()))
   left_out = @lines_left_out()
-  jumps = @reading_problems.count(problem => problem.verdict == :jump)
-  unusable = @trip_problems.count(problem => problem.verdict == :unusable_miles)
+  jumps = @reading_faults.problems.count(problem => problem.verdict == :jump)
+  unusable = @trip_faults.problems.count(problem => problem.verdict == :unusable_miles)
   if left_out > 0 {
     cautions.push("{left_out.with_noun("line was", "lines were")} left out.")
   }
@@ -75,7 +82,7 @@ pub fn Parsed.cautions(self) -> List<Text> {
     cautions.push("The odometer makes {jumps.with_noun("impossible jump", "impossible jumps")}.")
   }
 
-  for problem in @reading_problems {
+  for problem in @reading_faults.problems {
     if problem.verdict == :far_end {
       cautions.push("The reading on line {problem.line} may be mistyped.")
     }

@@ -5,7 +5,7 @@ test "a trip may be canceled, hailed in the street, or nameless" {
   parsed = with_trips(["A,@9:00,,@9:04", ",,@8:00,@8:30", "C,@10:00,,,,,@10:02"])
   summary = parsed.trips.map(it => "{it.name} {it.approach().seconds()} {it.ride().seconds()}")
   expect summary == ["Line 2 0 1800", "A 240 0", "C 120 0"]
-  expect parsed.trip_problems.is_empty() and parsed.cautions().is_empty()
+  expect parsed.trip_faults.problems.is_empty() and parsed.cautions().is_empty()
 }
 
 test "a trip that can't have happened is left out, with the reason" {
@@ -21,7 +21,7 @@ test "a trip that can't have happened is left out, with the reason" {
     "H,@9:00,,@8:00",
   ])
   expect parsed.trips.size == 1
-  expect described(parsed.trip_problems) == [
+  expect described(parsed.trip_faults.problems) == [
     "2: It repeats line 1.",
     "3: It's picked up before it's accepted.",
     "4: It's dropped off before it's picked up.",
@@ -36,7 +36,7 @@ test "a trip that can't have happened is left out, with the reason" {
 test "a repeat is left out even if it has no name, and its times are written another way" {
   parsed = with_trips([",@9:00,@9:05,@9:30", ",@09:00:00,@9:05 AM,@9:30", "B,@9:00,@9:05,@9:30"])
   expect parsed.trips.map(it => it.name) == ["Line 1", "B"]
-  expect described(parsed.trip_problems) == ["2: It repeats line 1."]
+  expect described(parsed.trip_faults.problems) == ["2: It repeats line 1."]
 }
 
 type Damage = no_damage | bad_time | stray_quote | extra_cell | blank
@@ -82,12 +82,12 @@ test "a ride's miles may be under any of six headings, and no other" {
 
 test "a ride's miles are written and rounded as mileages are, up to 150 mph" {
   (cell, tenths) = each(("7,5", 75), ("7.26 mi", 73), ("0.05", 1), ("50", 500), ("50.04", 500))
-  expect stated(with_cell(cell)) == [tenths] and with_cell(cell).trip_problems == []
+  expect stated(with_cell(cell)) == [tenths] and with_cell(cell).trip_faults.problems == []
 }
 
 test "a blank or a zero states nothing, and isn't named" {
   parsed = with_cell(each("", "0", "0.0 mi", "0.04"))
-  expect stated(parsed) == [-1] and parsed.trip_problems == [] and parsed.cautions() == []
+  expect stated(parsed) == [-1] and parsed.trip_faults.problems == [] and parsed.cautions() == []
 }
 
 test "a trip whose miles can't be used is kept, named and counted" {
@@ -95,7 +95,7 @@ test "a trip whose miles can't be used is kept, named and counted" {
   reason = if ["50.1", "1,000"].has(cell) { "needs over 150 mph" } else { "isn't a mileage" }
   parsed = with_cell(cell)
   expect parsed.trips == with_cell("").trips and parsed.lines_left_out() == 0
-  expect described(parsed.trip_problems)
+  expect described(parsed.trip_faults.problems)
     == ["2: “{cell}” {reason}, so the trip is kept without it."]
   expect parsed.cautions() == ["1 line has trip miles that can't be used."]
 }
@@ -109,7 +109,7 @@ test "a canceled job's cell is ignored, and a ride that takes no time can have n
     "D,@9:00,@9:30,@9:30,0.1",
   ])
   expect stated(parsed) == [-1, -1, -1, -1]
-  expect described(parsed.trip_problems)
+  expect described(parsed.trip_faults.problems)
     == ["5: “0.1” needs over 150 mph, so the trip is kept without it."]
 }
 
@@ -121,18 +121,18 @@ test "a repeat is left out whatever its miles, and is named just once" {
     "@9:00,@9:10,@9:30,{second}",
   ])
   expect stated(parsed) == stated(with_cell(first))
-  expect described(parsed.trip_problems) == ["3: It repeats line 2."]
+  expect described(parsed.trip_faults.problems) == ["3: It repeats line 2."]
     and parsed.cautions() == ["1 line was left out."]
 }
 
 test "whole miles before a cell of three digits aren't taken for thousands" {
   parsed = with_trips(["accepted,pickup,dropoff,miles,seconds", "@9:00,@9:15,@9:30,15,900"])
-  expect stated(parsed) == [150] and parsed.trip_problems == []
+  expect stated(parsed) == [150] and parsed.trip_faults.problems == []
 }
 
 test "trips with no headings have no column of miles" {
   parsed = with_trips(["A,@9:00,@9:10,@9:30,,,,15"])
-  expect described(parsed.trip_problems) == ["1: It has more than 7 cells."]
+  expect described(parsed.trip_faults.problems) == ["1: It has more than 7 cells."]
 }
 
 // With so few minutes, a line's times come in every order, and often tie.

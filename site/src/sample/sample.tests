@@ -19,7 +19,7 @@ fn logged(minutes: Int, is_stated: Bool) -> Month {
 test "the sample reads back whole, with shared rides and jobs that are accepted early" {
   parsed = month().parse()
   trips = parsed.trips
-  expect parsed.reading_problems.is_empty() and parsed.trip_problems.is_empty()
+  expect parsed.reading_faults.problems.is_empty() and parsed.trip_faults.problems.is_empty()
   expect parsed.cautions().is_empty()
   expect trips == drive_a_month().trips.sorted_by(trip => trip.accepted)
   expect trips.any(a => trips.any(b => a != b and a.ride().overlaps(b.ride())))

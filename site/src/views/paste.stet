@@ -4,8 +4,7 @@ import uploads
 import extra/code_view { CodeField, Mark }
 import widgets/dialog
 import ../format
-import ../records/cars { TwoCars }
-import ../records/records { Parsed, Records }
+import ../records/records { Faults, Parsed, Records }
 import ../records/sheet { Problem }
 import ../sample/sample
 import ../state
@@ -61,8 +60,7 @@ view PasteForm() {
         label="Odometer readings"
         text={edit @draft.readings}
         found={readings_found(@parsed)}
-        cars={@parsed.reading_cars}
-        problems={@parsed.reading_problems}
+        faults={@parsed.reading_faults}
       >
         "Needs "
         <b>"time"</b>
@@ -74,8 +72,7 @@ view PasteForm() {
         label="Trip records"
         text={edit @draft.trips}
         found={trips_found(@parsed)}
-        cars={@parsed.trip_cars}
-        problems={@parsed.trip_problems}
+        faults={@parsed.trip_faults}
       >
         "Needs the times " <b>"accepted"</b> ", " <b>"pickup"</b> " and " <b>"dropoff"</b>
         ", and may have " <b>"trip"</b> ", " <b>"from"</b> ", " <b>"to"</b> " and " <b>"miles"</b>
@@ -106,14 +103,7 @@ view PasteForm() {
   </form>
 }
 
-view SheetField(
-  label: Str,
-  edit text: Text,
-  found: Str,
-  cars: TwoCars?,
-  problems: [Problem],
-  children: view(),
-) {
+view SheetField(label: Str, edit text: Text, found: Str, faults: Faults, children: view()) {
   var is_unreadable = false
   var has_refused_several = false
 
@@ -153,7 +143,7 @@ view SheetField(
       on.keydown.escape={event.prevent_default()}
       aria-label={label}
       value={edit @text}
-      marks={marks(@text, problems)}
+      marks={marks(@text, faults.problems)}
     />
     <small class="muted">children()</small>
     if @has_refused_several {
@@ -162,14 +152,14 @@ view SheetField(
     if @is_unreadable {
       <p class="danger" role="alert">"That file isn't text. Save it as CSV in UTF-8."</p>
     }
-    if cars is some(two) {
+    if faults.two_cars is some(two) {
       <p class="danger" role="alert">
         "The “{two.heading}” column has more than one car, such as {two.first} and {two.second}. "
         "Paste one car's records."
       </p>
     }
     if not @text.is_blank() { <p class="found" role="status">{found}</p> }
-    <ProblemList problems={problems}/>
+    <ProblemList problems={faults.problems}/>
   </uploads.DropZone>
 }
 
