@@ -2,11 +2,11 @@ import ./format
 import ./records/records { Records }
 import ./rules/axis { Axis }
 import ./rules/drives { EmptyDrive, empty_drives }
-import ./rules/estimate { resolve, rough_distance, rough_gap }
+import ./rules/estimate { resolve }
+import ./rules/gaps { placed_time, rough_distance, rough_gap }
 import ./rules/ledger { Ledger }
 import ./rules/odometer { Odometer }
 import ./rules/overstated { overstated_trips }
-import ./rules/placing { placed_time }
 import ./rules/span { Span, hour }
 import ./rules/trip { Trip }
 import ./rules/viewer { Viewer }

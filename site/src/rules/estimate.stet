@@ -1,6 +1,8 @@
 // Fills in the odometer where two readings are far apart. A steady speed would be wrong there: it
 // would have the car driving all night.
 import ./category { true_category }
+import ./duty { share_by_duty }
+import ./gaps { rough_gap }
 import ./ledger { Ledger, is_parked_at }
 import ./odometer { Odometer, Reading }
 import ./placing { is_alone_between, is_unscaled, place_miles, progress_between, shows_miles }
@@ -8,14 +10,9 @@ import ./span { Span, has_moment, hour, minute }
 import ./stated { StatedRide, stated_rides }
 import ./trip { Trip }
 
-// Time on duty can account for up to a mile a minute.
-pub const seconds_a_tenth = 6
-
-// Readings that are further apart than this say little about any one trip.
-pub const sparse_gap = 30 * minute
-
-// The split is already rough from here, since rides are faster than the driving around them.
-pub const rough_gap = 6 * minute
+// Readings that are further apart than this say little about any one trip, so time on duty gets
+// their miles first.
+const sparse_gap = 30 * minute
 
 // Many trackers are silent while the engine is off. So a long gap off duty with few miles in it is
 // taken for a short drive, and then parking.
@@ -56,7 +53,7 @@ pub fn resolve(measured: Odometer, take trips: List<Trip>, longest_wait: Int) ->
     (start, end) = (measured.readings[index - 1], measured.readings[index])
     every ride in stating {
       if is_alone_between(ride, start, end, stating) {
-        if progress_between(start, end, duty, stating) returns marks {
+        if progress_between(start, end, favored_shifts(start, end, duty), stating) returns marks {
           if is_unscaled(start, end, marks[marks.size - 1]) {
             result.odometer.at(ride.span.to) - result.odometer.at(ride.span.from) == ride.tenths
           }
@@ -125,7 +122,7 @@ fn with_estimates(measured: Odometer, shifts: [Span], rides: [StatedRide]) -> Od
     (start, end) = (measured.readings[index - 1], measured.readings[index])
     every ride in rides {
       if is_alone_between(ride, start, end, rides) and not is_quiet(start, end, shifts) {
-        if progress_between(start, end, shifts, rides) returns marks {
+        if progress_between(start, end, favored_shifts(start, end, shifts), rides) returns marks {
           if is_unscaled(start, end, marks[marks.size - 1]) { shows_miles(result.readings, ride) }
         }
       }
@@ -147,8 +144,8 @@ fn with_estimates(measured: Odometer, shifts: [Span], rides: [StatedRide]) -> Od
   odometer
 }
 
-// Returns a reading for each moment between the two at which a shift or a stated ride begins or
-// ends, or for the moment at which the car parks in a quiet gap.
+// Chooses how a gap is filled, and returns a reading for each moment in it at which the speed may
+// change. With none, the car keeps a steady speed.
 fn estimates_between(
   start: Reading,
   end: Reading,
@@ -159,7 +156,7 @@ fn estimates_between(
   claim shows_parking(result, start, end, shifts)
   claim every ride in rides {
     if is_alone_between(ride, start, end, rides) and not is_quiet(start, end, shifts) {
-      if progress_between(start, end, shifts, rides) returns marks {
+      if progress_between(start, end, favored_shifts(start, end, shifts), rides) returns marks {
         if is_unscaled(start, end, marks[marks.size - 1]) {
           shows_miles([start] + result + [end], ride)
         }
@@ -171,67 +168,25 @@ fn estimates_between(
     return [Reading { moment: start.moment + quiet_drive, tenths: end.tenths }]
   }
 
-  var estimates = List<Reading>()
   gap = Span { from: start.moment, to: end.moment }
-  if gap.seconds() <= rough_gap { return estimates }
+  if gap.seconds() <= rough_gap { return [] }
+  duty = favored_shifts(start, end, shifts)
   if rides.any(ride => ride.span.overlaps(gap)) {
-    return place_miles(start, end, progress_between(start, end, shifts, rides))
+    place_miles(start, end, progress_between(start, end, duty, rides))
+  } else {
+    share_by_duty(start, end, duty)
   }
+}
 
-  if gap.seconds() <= sparse_gap { return estimates }
-  for shift in shifts {
-    for moment in [shift.from, shift.to] {
-      if start.moment < moment < end.moment {
-        estimates.push(estimate_at(moment, start, end, shifts))
-      }
-    }
-  }
-
-  estimates
+// Returns the shifts that get the miles first. Unless the readings are sparse there are none, so
+// the time on duty and off is all alike.
+fn favored_shifts(start: Reading, end: Reading, shifts: [Span]) -> List<Span> {
+  gap = Span { from: start.moment, to: end.moment }
+  if gap.seconds() > sparse_gap { shifts.filter(shift => shift.overlaps(gap)) } else { [] }
 }
 
 fn is_quiet(start: Reading, end: Reading, shifts: [Span]) -> Bool {
   end.moment - start.moment > quiet_gap
     and end.tenths - start.tenths <= quiet_tenths
     and not shifts.any(shift => shift.overlaps(Span { from: start.moment, to: end.moment }))
-}
-
-fn estimate_at(moment: Int, start: Reading, end: Reading, shifts: [Span]) -> Reading {
-  whole = split_by_duty(Span { from: start.moment, to: end.moment }, shifts)
-  so_far = split_by_duty(Span { from: start.moment, to: moment }, shifts)
-  Reading { moment, tenths: start.tenths + duty_first(end.tenths - start.tenths, whole, so_far) }
-}
-
-// Returns how much of the distance has been driven so far, given the seconds on duty and off. The
-// time on duty gets as many of the miles as it can account for, and time off gets the rest.
-pub fn duty_first(distance: Int, whole: (Int, Int), so_far: (Int, Int)) -> Int {
-  require distance >= 0 and whole.0 >= 0 and whole.1 >= 0
-  claim if so_far == (0, 0) { result == 0 }
-  claim if so_far == whole and whole != (0, 0) { result == distance }
-
-  (on_duty, off_duty) = whole
-  even_share = portion(distance, on_duty, on_duty + off_duty)
-  worked = (on_duty / seconds_a_tenth).clamp(even_share, distance)
-  portion(worked, so_far.0, on_duty) + portion(distance - worked, so_far.1, off_duty)
-}
-
-// Stated rides can leave a gap with no other time on duty, or none off, and then `whole` is zero.
-fn portion(distance: Int, part: Int, whole: Int) -> Int {
-  if part == 0 { 0 } else { distance * part / whole }
-}
-
-fn split_by_duty(span: Span, shifts: [Span]) -> (Int, Int) {
-  on_duty = shifts.sum(shift => shift.within(span).seconds())
-  (on_duty, span.seconds() - on_duty)
-}
-
-// Returns how much of the distance in `span` was driven between readings over `rough_gap` apart.
-pub fn rough_distance(measured: Odometer, ledger: Ledger, span: Span) -> Int {
-  var tenths = 0
-  for index in 1..measured.readings.size {
-    gap = Span { from: measured.readings[index - 1].moment, to: measured.readings[index].moment }
-    if gap.seconds() > rough_gap { tenths += ledger.odometer.distance(gap.within(span)) }
-  }
-
-  tenths
 }

@@ -1,5 +1,5 @@
 import ./fixtures {
-  Grid, Job, Leg, generated_odometer, generated_trips, minutes, odometer_of, totals, trip_of,
+  Grid, Job, Leg, generated_odometer, generated_trips, odometer_of, totals, trip_of,
 }
 import ./plain
 import ./tally { Tally, seconds_parked }
@@ -23,14 +23,6 @@ test "a car that's fast throughout keeps a steady speed" {
 test "between close readings, the drive home isn't credited to the last ride" {
   ledger = resolve(odometer_of([(0, 0), (30, 150)]), [trip_of("A", 0, 0, 10)], 0)
   expect totals(ledger) == [50, 0, 0, 100]
-}
-
-test "only the miles between readings over six minutes apart are rough" {
-  var measured = odometer_of([(0, 0), (6, 100), (46, 180)])
-  measured.add(Reading { moment: 52 * minute + 1, tenths: 187 })
-  ledger = resolve(measured, [], 0)
-  expect rough_distance(measured, ledger, minutes(0, 26)) == 40
-  expect rough_distance(measured, ledger, ledger.span()) == 87
 }
 
 test "any records resolve, and lose no miles" (legs: List<Leg>, jobs: List<Job>) {
@@ -132,18 +124,4 @@ test "no ride is credited with over 60 mph, unless the car averaged that" (grid:
       expect tally.carrying * 3600 <= 600 * grid.seconds(aboard)
     }
   }
-}
-
-test "the miles that are called rough are those between readings over six minutes apart" (
-  grid: Grid,
-) {
-  measured = grid.thinned(each(1, 2, 4))
-  var expected = 0
-  for index in 1..measured.readings.size {
-    (start, end) = (measured.readings[index - 1], measured.readings[index])
-    if end.moment - start.moment > 6 * minute { expected += end.tenths - start.tenths }
-  }
-
-  ledger = resolve(measured, grid.trips(), grid.longest_wait())
-  expect rough_distance(measured, ledger, ledger.span()) == expected
 }

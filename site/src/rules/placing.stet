@@ -1,11 +1,8 @@
 // Shares the miles between two readings among the stated rides and the other time.
-import ./estimate { duty_first, rough_gap, seconds_a_tenth, sparse_gap }
-import ./odometer { Odometer, Reading }
-import ./span { Span, are_apart, has_moment, merged, without }
-import ./stated {
-  Progress, StatedRide, has_step, is_alone, parts_of_a_tenth, progress_through, stated_rides,
-}
-import ./trip { Trip }
+import ./duty { duty_first, seconds_a_tenth }
+import ./odometer { Reading }
+import ./span { Span }
+import ./stated { Progress, StatedRide, has_step, is_alone, parts_of_a_tenth, progress_through }
 
 // What the stated time asks for is no more than the odometer gained, and the other time can take
 // the rest at 60 mph or at the average between the readings.
@@ -41,6 +38,7 @@ pub spec fn shows_miles(readings: [Reading], ride: StatedRide) -> Bool {
   }
 }
 
+// Only the time in `shifts` counts as on duty.
 pub fn progress_between(
   start: Reading,
   end: Reading,
@@ -57,10 +55,7 @@ pub fn progress_between(
   }
 
   gap = Span { from: start.moment, to: end.moment }
-
-  // Unless the readings are sparse, duty doesn't come first, so the other time is all alike.
-  duty = shifts.filter(shift => gap.seconds() > sparse_gap and shift.overlaps(gap))
-  progress_through(gap, rides.filter(ride => ride.span.overlaps(gap)), duty)
+  progress_through(gap, rides.filter(ride => ride.span.overlaps(gap)), shifts)
 }
 
 // Returns a reading for each of the marks but the first and the last, which are the two given.
@@ -129,40 +124,4 @@ fn nearest(dividend: i128, divisor: Int) -> Int {
   claim (2 * result - 1) * divisor <= 2 * dividend < (2 * result + 1) * divisor
 
   Int((2 * dividend + divisor).floor_div(2 * i128(divisor)))
-}
-
-spec fn is_between_close_readings(readings: [Reading], moment: Int) -> Bool {
-  any index in 1..readings.size {
-    (start, end) = (readings[index - 1], readings[index])
-    start.moment <= moment < end.moment and end.moment - start.moment <= 6 * 60
-  }
-}
-
-// Returns the time whose miles were placed: a stated ride is aboard, between readings that are over
-// `rough_gap` apart.
-pub fn placed_time(measured: Odometer, trips: [Trip]) -> List<Span> {
-  claim are_apart(result)
-  claim every moment: Int {
-    has_moment(result, moment)
-      == (measured.span().has(moment)
-        and not is_between_close_readings(measured.readings, moment)
-        and any trip in trips { trip.stated is not none and trip.ride().has(moment) })
-  }
-
-  aboard = stated_rides(trips).map(ride => ride.span.within(measured.span()))
-  without(merged(aboard), merged(close_gaps(measured)))
-}
-
-fn close_gaps(measured: Odometer) -> List<Span> {
-  claim every moment: Int {
-    has_moment(result, moment) == is_between_close_readings(measured.readings, moment)
-  }
-
-  var gaps = List<Span>()
-  for index in 1..measured.readings.size {
-    gap = Span { from: measured.readings[index - 1].moment, to: measured.readings[index].moment }
-    if gap.seconds() <= rough_gap { gaps.push(gap) }
-  }
-
-  gaps
 }

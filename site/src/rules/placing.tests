@@ -1,8 +1,10 @@
 import ./estimate { resolve }
 import ./fixtures { StatedGrid, odometer_of, ride, stating, totals, trip_of }
 import ./ledger { Ledger }
+import ./odometer { Odometer }
 import ./plain
 import ./span { hour, minute }
+import ./trip { Trip }
 
 fn rides_of(ledger: Ledger) -> List<Int> {
   ledger.trips.map(trip => ledger.odometer.distance(trip.ride()))
