@@ -3,7 +3,7 @@ import ./records/records { Records }
 import ./rules/axis { Axis }
 import ./rules/drives { EmptyDrive, empty_drives }
 import ./rules/estimate { resolve }
-import ./rules/gaps { placed_time, rough_distance, rough_gap }
+import ./rules/gaps { WideGaps, rough_gap, wide_gaps }
 import ./rules/ledger { Ledger }
 import ./rules/odometer { Odometer }
 import ./rules/overstated { overstated_trips }
@@ -19,7 +19,7 @@ pub type Month {
   pub readonly ledger: Ledger,
   pub readonly drives: List<EmptyDrive>,
   pub readonly overstated: List<Trip>,
-  placed: List<Span>,
+  wide_gaps: WideGaps,
   record_cautions: List<Text>,
 }
   claim @ledger.span() == @measured.span()
@@ -28,7 +28,7 @@ pub type Month {
   }
   claim @drives == empty_drives(@ledger)
   claim @overstated == overstated_trips(@measured, @ledger.trips)
-  claim @placed == placed_time(@measured, @ledger.trips)
+  claim @wide_gaps == wide_gaps(@measured, @ledger.trips)
 
 pub fn Month.read(records: Records, longest_wait: Int) -> Month? {
   spec is_one_car =
@@ -49,7 +49,7 @@ pub fn Month.read(records: Records, longest_wait: Int) -> Month? {
     ledger,
     drives: empty_drives(ledger),
     overstated: overstated_trips(measured, ledger.trips),
-    placed: placed_time(measured, ledger.trips),
+    wide_gaps: wide_gaps(measured, ledger.trips),
     record_cautions: parsed.cautions(),
   }
 }
@@ -64,7 +64,7 @@ pub fn Month.set_longest_wait(edit self, seconds: Int) {
 
 // Returns how much of the distance in `span` was placed from the trips' own miles.
 pub fn Month.placed_distance(self, span: Span) -> Int {
-  @placed.sum(time => @ledger.odometer.distance(time.within(span)))
+  @wide_gaps.placed_distance(@ledger.odometer, span)
 }
 
 pub fn Month.cautions(self) -> List<Text> {
@@ -75,7 +75,7 @@ pub fn Month.cautions(self) -> List<Text> {
     )
   }
 
-  rough = rough_distance(@measured, @ledger, @ledger.span()) - @placed_distance(@ledger.span())
+  rough = @wide_gaps.rough_distance(@ledger.odometer, @ledger.span())
   if rough > 0 {
     cautions.push(
       "{format.miles(rough)} fall between readings over {format.duration(rough_gap)} apart, "

@@ -134,11 +134,17 @@ fn with_estimates(measured: Odometer, shifts: [Span], rides: [StatedRide]) -> Od
     invariant odometer.last() == measured.readings[index - 1]
 
     next = measured.readings[index]
-    for estimate in estimates_between(odometer.last(), next, shifts, rides) {
-      odometer.add(estimate)
-    }
+    estimates = estimates_between(odometer.last(), next, shifts, rides)
+    for estimate in estimates { odometer.add(estimate) }
 
     odometer.add(next)
+
+    // The odometer now has all the readings of this gap, so it shows whatever they do.
+    prove every ride in rides {
+      if shows_miles([measured.readings[index - 1]] + estimates + [next], ride) {
+        shows_miles(odometer.readings, ride)
+      }
+    }
   }
 
   odometer

@@ -5,8 +5,8 @@ test "only the miles between readings over six minutes apart are rough" {
   var measured = odometer_of([(0, 0), (6, 100), (46, 180)])
   measured.add(Reading { moment: 52 * minute + 1, tenths: 187 })
   ledger = resolve(measured, [], 0)
-  expect rough_distance(measured, ledger, minutes(0, 26)) == 40
-  expect rough_distance(measured, ledger, ledger.span()) == 87
+  expect wide_gaps(measured, ledger.trips).rough_distance(ledger.odometer, minutes(0, 26)) == 40
+  expect wide_gaps(measured, ledger.trips).rough_distance(ledger.odometer, ledger.span()) == 87
 }
 
 test "the miles that are called rough are those between readings over six minutes apart" (
@@ -20,5 +20,6 @@ test "the miles that are called rough are those between readings over six minute
   }
 
   ledger = resolve(measured, grid.trips(), grid.longest_wait())
-  expect rough_distance(measured, ledger, ledger.span()) == expected
+  expect wide_gaps(measured, ledger.trips).rough_distance(ledger.odometer, ledger.span())
+    == expected
 }
