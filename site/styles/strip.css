@@ -1,5 +1,5 @@
 .strip { margin-top: 0.6rem; user-select: none }
-.placed { position: absolute; box-sizing: border-box }
+.overlay { position: absolute; box-sizing: border-box }
 
 .road { position: relative; padding-bottom: 10px }
 .road svg { display: block; width: 100%; height: 6.5rem; background: var(--asphalt) }

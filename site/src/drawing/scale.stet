@@ -51,3 +51,6 @@ pub fn moments_under(position: F64, axis: Axis, odometer: Odometer, window: Span
 fn portion(position: F64, whole: Int) -> Int {
   (position * F64(whole)).round().to_int_clamped(0, whole)
 }
+
+// Returns a position or a width as a percentage for a style, to three decimal places.
+pub fn percentage(position: F64) -> F64 { (position * 100_000.0).round() / 1000.0 }

@@ -1,13 +1,13 @@
 // A magnified part of the strip, above the trip records that it was resolved from.
 import icons { Icon }
 import ../drawing/lanes { into_lanes }
-import ../drawing/scale { extent_of }
+import ../drawing/scale { extent_of, percentage }
 import ../format
 import ../rules/span { Span, day }
 import ../rules/trip { Trip }
 import ../state
 import ./icon_button { IconButton }
-import ./placed { Placed, percentage }
+import ./overlay { Overlay }
 import ./strip { Strip }
 
 // Any more than this would be too thin to see.
@@ -91,7 +91,7 @@ view TripBar(trip: Trip, window: Span) {
   tip = "{trip.name} {format.route(trip)}"
 
   if trip.approach().overlaps(window) {
-    <Placed
+    <Overlay
       class="approach"
       class.canceled={trip.pickup is none}
       data-tip={tip}
@@ -100,8 +100,8 @@ view TripBar(trip: Trip, window: Span) {
     />
   }
   if trip.ride().overlaps(window) {
-    <Placed class="ride" data-tip={tip} span={trip.ride()} window={window}>
+    <Overlay class="ride" data-tip={tip} span={trip.ride()} window={window}>
       <span>{trip.name}</span>
-    </Placed>
+    </Overlay>
   }
 }

@@ -1,8 +1,9 @@
+import ../drawing/scale { percentage }
 import ../format
 import ../rules/drives { EmptyDrive, RankedDrive }
 import ../rules/span { Span }
 import ../state
-import ./placed { Placed, percentage }
+import ./overlay { Overlay }
 
 pub view LongestDrives() {
   <section class="drives" aria-label="Longest empty drives">
@@ -25,7 +26,7 @@ pub view DrivePins(window: Span) {
 
   for index, ranked in state.longest_drives key index {
     if ranked.part.overlaps(window) {
-      <Placed
+      <Overlay
         class="pin"
         style.--place={index}
         aria-hidden="true"
@@ -33,7 +34,7 @@ pub view DrivePins(window: Span) {
         window={window}
       >
         <b class="rank">{index + 1}</b>
-      </Placed>
+      </Overlay>
     }
   }
 }

@@ -1,23 +1,23 @@
 // What's drawn over a strip: the selection, and what's under the pointer.
-import ../drawing/scale { extent_of }
+import ../drawing/scale { extent_of, percentage }
 import ../format
 import ../pointer
 import ../rules/span { Span }
 import ../state
-import ./placed { Placed, percentage }
+import ./overlay { Overlay }
 
 pub view Selection(window: Span) {
   if state.looking.is_all_selected() { return }
 
   (whole, selection) = (state.looking.whole, state.looking.selection)
 
-  <Placed class="veil" span={Span { from: whole.from, to: selection.from }} window={window}/>
-  <Placed class="veil" span={Span { from: selection.to, to: whole.to }} window={window}/>
+  <Overlay class="veil" span={Span { from: whole.from, to: selection.from }} window={window}/>
+  <Overlay class="veil" span={Span { from: selection.to, to: whole.to }} window={window}/>
   if selection.overlaps(window) {
-    <Placed class="selection" span={selection} window={window}>
+    <Overlay class="selection" span={selection} window={window}>
       if window.from <= selection.from { <i class="handle"></i> }
       if selection.to <= window.to { <i class="handle last"></i> }
-    </Placed>
+    </Overlay>
   }
 }
 

@@ -1,12 +1,13 @@
 import ../drawing/columns { Column, columns_in, outline }
 import ../drawing/ruler
+import ../drawing/scale { percentage }
 import ../format
 import ../pointer
 import ../rules/category { Category }
 import ../rules/span { Span }
 import ../state
 import ./empty_drives { DrivePins }
-import ./placed { Placed, percentage }
+import ./overlay { Overlay }
 import ./selection { Readout, Selection }
 
 // `narrowest` is the share of the strip's width below which stretches share a column.
@@ -58,18 +59,18 @@ view Parking(window: Span) {
     .filter(it => it.is_parked and it.span.seconds() * 200 > window.seconds())
 
   for stop in @stops key stop.span.from {
-    <Placed class="parking" span={stop.span} window={window}/>
+    <Overlay class="parking" span={stop.span} window={window}/>
   }
 }
 
 view Days(window: Span) {
   <div class="days" aria-hidden="true">
     for day in ruler.days(window) key day.from {
-      <Placed span={day} window={window}>
+      <Overlay span={day} window={window}>
         <span class="weekday">{format.stamp("%a ", day.from)}</span>
         <span class="month">{format.stamp("%b ", day.from)}</span>
         <b>{format.stamp("%-d", day.from)}</b>
-      </Placed>
+      </Overlay>
     }
   </div>
 }

@@ -1,9 +1,9 @@
 import extra/data_table { Query, column }
+import ../drawing/scale { percentage }
 import ../format
 import ../state
 import ../trip_rows { TripRow, destinations, rows_of }
 import ../trip_totals { TripTotals }
-import ./placed { percentage }
 
 const places_listed = 8
 

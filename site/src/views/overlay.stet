@@ -1,13 +1,13 @@
-import ../drawing/scale { extent_of }
+import ../drawing/scale { extent_of, percentage }
 import ../rules/span { Span }
 import ../state
 
 // A box that lies over some moments of a strip, and follows them as the axis flips.
-pub view Placed(span: Span, window: Span, children: view(), ...div) {
+pub view Overlay(span: Span, window: Span, children: view(), ...div) {
   live extent = extent_of(span, state.open.ledger.odometer, window)
 
   <div
-    class="placed"
+    class="overlay"
     style.left="{percentage(@extent.left.at(state.blend))}%"
     style.width="{percentage(@extent.width().at(state.blend))}%"
     ...
@@ -15,5 +15,3 @@ pub view Placed(span: Span, window: Span, children: view(), ...div) {
     children()
   </div>
 }
-
-pub fn percentage(position: F64) -> F64 { (position * 100_000.0).round() / 1000.0 }
