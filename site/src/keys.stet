@@ -8,8 +8,8 @@ pub type Action =
   | flip
   | previous_day
   | next_day
-  | previous_run
-  | next_run
+  | previous_stretch
+  | next_stretch
   | zoom_in
   | zoom_out
   | escape
@@ -18,8 +18,8 @@ pub const commands: List<Command<Action>> = [
   Command { id: :flip, label: "Flip the axis", keys: "f" },
   Command { id: :previous_day, label: "Previous day", keys: "left" },
   Command { id: :next_day, label: "Next day", keys: "right" },
-  Command { id: :previous_run, label: "Previous stretch", keys: "p" },
-  Command { id: :next_run, label: "Next stretch", keys: "n" },
+  Command { id: :previous_stretch, label: "Previous stretch", keys: "p" },
+  Command { id: :next_stretch, label: "Next stretch", keys: "n" },
   Command { id: :zoom_in, label: "Zoom in", keys: "plus" },
   Command { id: :zoom_out, label: "Zoom out", keys: "-" },
   Command { id: :escape, label: "Cancel a drag, or select all", keys: "escape" },
@@ -47,8 +47,9 @@ fn perform(chosen: Action) {
     :flip => state.flip()
     :previous_day => state.select_and_frame(state.looking.previous_day())
     :next_day => state.select_and_frame(state.looking.next_day())
-    :previous_run => state.select_and_frame(state.open.ledger.previous_run(state.looking.selection))
-    :next_run => state.select_and_frame(state.open.ledger.next_run(state.looking.selection))
+    :previous_stretch =>
+      state.select_and_frame(state.open.ledger.previous_stretch(state.looking.selection))
+    :next_stretch => state.select_and_frame(state.open.ledger.next_stretch(state.looking.selection))
     :zoom_in => state.zoom_in()
     :zoom_out => state.zoom_out()
     :escape => if pointer.is_dragging { pointer.cancel() } else { state.select_all() }

@@ -1,5 +1,5 @@
 // What a mouse or a finger is doing on a strip.
-import ./drawing/columns { Column, stretch_under }
+import ./drawing/columns { Column, segment_under }
 import ./drawing/scale { extent_of, moments_under }
 import ./rules/span { Span, day }
 import ./state
@@ -62,7 +62,7 @@ pub fn clicks_select_days(window: Span) -> Bool { window.seconds() > 3 * day }
 
 fn clicked(event: PointerEvent, window: Span, drawn: [Column]) -> Span {
   if clicks_select_days(window) { return Span.day_of(nearest_moment(event, window)) }
-  state.open.ledger.run_at(pointed_moment(event, window, drawn)).span
+  state.open.ledger.stretch_at(pointed_moment(event, window, drawn)).span
 }
 
 fn moments(event: PointerEvent, window: Span) -> Span {
@@ -74,11 +74,11 @@ fn nearest_moment(event: PointerEvent, window: Span) -> Int {
   min(moments(event, window).to, window.to - 1)
 }
 
-// The nearest minute or tenth of a mile can be in the stretch beside the one under the pointer.
+// The nearest minute or tenth of a mile can be in the segment beside the one under the pointer.
 fn pointed_moment(event: PointerEvent, window: Span, drawn: [Column]) -> Int {
   nearest = nearest_moment(event, window)
-  stretch = stretch_under(event.x / event.width, drawn, state.blend) else return nearest
-  nearest.clamp(stretch.from, stretch.to - 1)
+  segment = segment_under(event.x / event.width, drawn, state.blend) else return nearest
+  nearest.clamp(segment.from, segment.to - 1)
 }
 
 // If the press takes hold of one edge of the selection, this returns the part that stays put.

@@ -59,7 +59,7 @@ test "a drag past the last mile takes in the parking at the end" {
   expect selected(tab) == "Mon Jun 1, 09:00 to 11:20"
 }
 
-test "pointing tells of a whole run of shared rides, and a click selects it" {
+test "pointing tells of a whole stretch of shared rides, and a click selects it" {
   tab = open_morning()
   point(tab, 0.125)
   expect tab.texts(css("#whole .readout")) == ["Carrying 15.0 mi · Mon Jun 1, 08:25 · 1,012.5 mi"]

@@ -14,25 +14,25 @@ fn area(path: Str) -> F64 {
   total / (width * height)
 }
 
-test "a wide stretch has a column to itself, and parked time takes up no miles" {
+test "a wide segment has a column to itself, and parked time takes up no miles" {
   columns = columns_in(busy_morning(), minutes(50, 100), 0.0)
   expect outline(columns, :cruising, 0.0) == "M200.00 0.0H600.00V100.0H200.00Z"
   expect outline(columns, :cruising, 1.0) == "M333.33 0.0H1000.00V100.0H333.33Z"
 }
 
-test "a position has the stretch that's drawn there, if it's too wide to share a column" (
+test "a position has the segment that's drawn there, if it's too wide to share a column" (
   legs: List<Leg>,
   jobs: List<Job>,
 ) {
   (ledger, narrowest, blend) = (generated_ledger(legs, jobs), each(0.0, 0.2), each(0.0, 0.5, 1.0))
   columns = columns_in(ledger, ledger.span(), narrowest)
-  for stretch in ledger.stretches {
-    extent = extent_of(stretch.span, ledger.odometer, ledger.span())
+  for segment in ledger.segments {
+    extent = extent_of(segment.span, ledger.odometer, ledger.span())
     (left, right) = (extent.left.at(blend), extent.right.at(blend))
     if right - left < 0.000_002 { continue }
     for position in [left + 0.000_001, right - 0.000_001] {
-      found = stretch_under(position, columns, blend)
-      expect found == stretch.span or (found is none and right - left < narrowest + 0.000_001)
+      found = segment_under(position, columns, blend)
+      expect found == segment.span or (found is none and right - left < narrowest + 0.000_001)
     }
   }
 }

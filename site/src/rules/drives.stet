@@ -151,7 +151,7 @@ fn empty_spans(ledger: Ledger) -> List<Span> {
   claim are_apart(result)
   claim every moment: Int { has_moment(result, moment) == is_out_empty(ledger, moment) }
 
-  without(ledger.runs(it => it.category != :carrying), long_stops(ledger))
+  without(ledger.spans_where(it => it.category != :carrying), long_stops(ledger))
 }
 
 fn long_stops(ledger: Ledger) -> List<Span> {
@@ -160,7 +160,7 @@ fn long_stops(ledger: Ledger) -> List<Span> {
     has_moment(result, moment) == is_in_long_stop(ledger, moment)
   }
 
-  carrying = ledger.runs(it => it.category == :carrying)
+  carrying = ledger.spans_where(it => it.category == :carrying)
   standing = without(ledger.odometer.stops(long_stop), carrying)
 
   prove every moment: Int {

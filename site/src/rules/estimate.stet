@@ -98,7 +98,7 @@ fn find_shifts(ledger: Ledger) -> List<Span> {
         and true_category(ledger.trips, ledger.longest_wait, moment) != :unexplained)
   }
 
-  ledger.runs(it => it.category != :unexplained)
+  ledger.spans_where(it => it.category != :unexplained)
 }
 
 // If the gap is quiet, one of the readings has the car at its end after the short drive.

@@ -5,7 +5,7 @@ import ./odometer { Mileage }
 import ./span { Span }
 
 // Goes through the time a second at a time, and counts what the odometer gained in each second
-// that's in this category. It knows nothing of stretches, and can't count a second twice.
+// that's in this category. It knows nothing of segments, and can't count a second twice.
 pub spec fn true_distance(ledger: Ledger, category: Category, from: Int, to: Int) -> Int {
   decreases max(to - from, 0)
 
@@ -15,7 +15,7 @@ pub spec fn true_distance(ledger: Ledger, category: Category, from: Int, to: Int
   true_distance(ledger, category, from, to - 1) + if is_counted { gained } else { 0 }
 }
 
-proof fn distance_over_a_stretch(
+proof fn distance_over_a_segment(
   ledger: Ledger,
   category: Category,
   start: Int,
@@ -33,7 +33,7 @@ proof fn distance_over_a_stretch(
   decreases to - from
 
   if from < to {
-    distance_over_a_stretch(ledger, category, start, from, to - 1, found)
+    distance_over_a_segment(ledger, category, start, from, to - 1, found)
   }
 }
 
@@ -55,17 +55,17 @@ fn distance(ledger: Ledger, category: Category, span: Span) -> Int {
   claim result >= 0
 
   var tenths = 0
-  for index, stretch in ledger.stretches {
+  for index, segment in ledger.segments {
     invariant tenths == true_distance(
       ledger,
       category,
       span.from,
-      min(max(boundary(ledger.stretches, ledger.span().from, index), span.from), span.to),
+      min(max(boundary(ledger.segments, ledger.span().from, index), span.from), span.to),
     )
 
-    part = stretch.span.within(span)
-    proof distance_over_a_stretch(ledger, category, span.from, part.from, part.to, stretch.category)
-    if stretch.category == category and part.from < part.to {
+    part = segment.span.within(span)
+    proof distance_over_a_segment(ledger, category, span.from, part.from, part.to, segment.category)
+    if segment.category == category and part.from < part.to {
       tenths += ledger.odometer.distance(part)
     }
   }
@@ -159,7 +159,7 @@ pub proof fn shares_add_up(tally: Tally) {
 
 // The time that's spent in a category, apart from any that's spent parked.
 pub fn seconds_spent(ledger: Ledger, category: Category, span: Span) -> Int {
-  ledger.stretches.sum(it => if it.category == category and not it.is_parked {
+  ledger.segments.sum(it => if it.category == category and not it.is_parked {
     it.span.within(span).seconds()
   } else {
     0
@@ -167,7 +167,7 @@ pub fn seconds_spent(ledger: Ledger, category: Category, span: Span) -> Int {
 }
 
 pub fn seconds_parked(ledger: Ledger, span: Span) -> Int {
-  ledger.stretches.sum(it => if it.is_parked { it.span.within(span).seconds() } else { 0 })
+  ledger.segments.sum(it => if it.is_parked { it.span.within(span).seconds() } else { 0 })
 }
 
 // What a spreadsheet would get by adding up the rides, which counts shared miles more than once.

@@ -14,7 +14,7 @@ test "a busy morning adds up, with its shared miles counted once" {
   expect sum_of_rides(ledger, ledger.span()) == 350
 }
 
-test "a selection cuts through stretches" {
+test "a selection cuts through segments" {
   tally = Tally(busy_morning(), minutes(25, 90))
   expect (tally.start, tally.end) == (1125, 1400)
   expect Category.all.map(it => tally.tenths(it)) == [135, 40, 100, 0]

@@ -62,9 +62,9 @@ test "the sample states each ride's true miles, which change none of its figures
   }
 
   unstated = logged(5, false).ledger
-  expect opened.ledger.stretches == unstated.stretches
-  for stretch in unstated.stretches {
-    expect opened.ledger.odometer.at(stretch.span.to) == unstated.odometer.at(stretch.span.to)
+  expect opened.ledger.segments == unstated.segments
+  for segment in unstated.segments {
+    expect opened.ledger.odometer.at(segment.span.to) == unstated.odometer.at(segment.span.to)
   }
 
   expect opened.placed_distance(unstated.span()) == 0 and opened.cautions().is_empty()

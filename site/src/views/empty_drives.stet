@@ -64,9 +64,9 @@ view Makeup(part: Span) {
   ledger = state.open.ledger
 
   <span class="makeup">
-    for stretch in ledger.stretches_in(part) key stretch.span.from {
-      share = F64(ledger.odometer.distance(stretch.span)) / F64(longest.tenths)
-      <i class="is-{stretch.category.name}" style.width="{percentage(share)}%"></i>
+    for segment in ledger.segments_in(part) key segment.span.from {
+      share = F64(ledger.odometer.distance(segment.span)) / F64(longest.tenths)
+      <i class="is-{segment.category.name}" style.width="{percentage(share)}%"></i>
     }
   </span>
 }

@@ -27,16 +27,16 @@ pub view Readout(window: Span) {
   if not window.has(moment) { return }
 
   odometer = state.open.ledger.odometer
-  run = state.open.ledger.run_at(moment)
+  stretch = state.open.ledger.stretch_at(moment)
   left = percentage(extent_of(Span.at(moment), odometer, window).left.at(state.blend))
 
   <div class="hairline" style.left="{left}%"></div>
   <div class="readout" style.left="{left}%" style.translate="{-left}%">
-    if run.is_parked {
-      <b>"Parked {format.duration(run.span.seconds())}"</b>
+    if stretch.is_parked {
+      <b>"Parked {format.duration(stretch.span.seconds())}"</b>
     } else {
-      <b class="keyed is-{run.category.name}">
-        "{run.category.label} {format.miles(odometer.distance(run.span))}"
+      <b class="keyed is-{stretch.category.name}">
+        "{stretch.category.label} {format.miles(odometer.distance(stretch.span))}"
       </b>
     }
     " · {format.when(moment)} · {format.miles(odometer.at(moment))}"

@@ -10,7 +10,7 @@ import ./empty_drives { DrivePins }
 import ./overlay { Overlay }
 import ./selection { Readout, Selection }
 
-// `narrowest` is the share of the strip's width below which stretches share a column.
+// `narrowest` is the share of the strip's width below which segments share a column.
 pub view Strip(id: HtmlName, label: Str, window: Span, narrowest: F64, on.selected) {
   live drawn = columns_in(state.open.ledger, window, narrowest)
 
@@ -55,7 +55,7 @@ view Colors(label: Str, drawn: [Column]) {
 
 // Parked time has no width on the axis of miles, so these marks show where it has been folded away.
 view Parking(window: Span) {
-  live stops = state.open.ledger.stretches_in(window)
+  live stops = state.open.ledger.segments_in(window)
     .filter(it => it.is_parked and it.span.seconds() * 200 > window.seconds())
 
   for stop in @stops key stop.span.from {
