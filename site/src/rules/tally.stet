@@ -6,13 +6,13 @@ import ./span { Span }
 
 // Goes through the time a second at a time, and counts what the odometer gained in each second
 // that's in this category. It knows nothing of segments, and can't count a second twice.
-pub spec fn true_distance(ledger: Ledger, category: Category, from: Int, to: Int) -> Int {
+pub spec fn true_category_distance(ledger: Ledger, category: Category, from: Int, to: Int) -> Int {
   decreases max(to - from, 0)
 
   if to <= from { return 0 }
   is_counted = true_category(ledger.trips, ledger.longest_wait, to - 1) == category
   gained = ledger.odometer.at(to) - ledger.odometer.at(to - 1)
-  true_distance(ledger, category, from, to - 1) + if is_counted { gained } else { 0 }
+  true_category_distance(ledger, category, from, to - 1) + if is_counted { gained } else { 0 }
 }
 
 proof fn distance_over_a_segment(
@@ -28,7 +28,8 @@ proof fn distance_over_a_segment(
     true_category(ledger.trips, ledger.longest_wait, moment) == found
   }
 
-  claim true_distance(ledger, category, start, to) - true_distance(ledger, category, start, from)
+  claim true_category_distance(ledger, category, start, to)
+      - true_category_distance(ledger, category, start, from)
     == if found == category { ledger.odometer.at(to) - ledger.odometer.at(from) } else { 0 }
   decreases to - from
 
@@ -39,10 +40,10 @@ proof fn distance_over_a_segment(
 
 proof fn categories_add_up(ledger: Ledger, from: Int, to: Int) {
   require from <= to
-  claim true_distance(ledger, :carrying, from, to)
-      + true_distance(ledger, :fetching, from, to)
-      + true_distance(ledger, :cruising, from, to)
-      + true_distance(ledger, :unexplained, from, to)
+  claim true_category_distance(ledger, :carrying, from, to)
+      + true_category_distance(ledger, :fetching, from, to)
+      + true_category_distance(ledger, :cruising, from, to)
+      + true_category_distance(ledger, :unexplained, from, to)
     == ledger.odometer.at(to) - ledger.odometer.at(from)
   decreases to - from
 
@@ -51,12 +52,12 @@ proof fn categories_add_up(ledger: Ledger, from: Int, to: Int) {
 
 fn distance(ledger: Ledger, category: Category, span: Span) -> Int {
   require ledger.span().covers(span)
-  claim result == true_distance(ledger, category, span.from, span.to)
+  claim result == true_category_distance(ledger, category, span.from, span.to)
   claim result >= 0
 
   var tenths = 0
   for index, segment in ledger.segments {
-    invariant tenths == true_distance(
+    invariant tenths == true_category_distance(
       ledger,
       category,
       span.from,
@@ -89,7 +90,7 @@ pub fn Tally.new(ledger: Ledger, span: Span) -> Tally {
   require ledger.span().covers(span)
   claim result.start == ledger.odometer.at(span.from) and result.end == ledger.odometer.at(span.to)
   claim every category: Category {
-    result.tenths(category) == true_distance(ledger, category, span.from, span.to)
+    result.tenths(category) == true_category_distance(ledger, category, span.from, span.to)
   }
 
   proof categories_add_up(ledger, span.from, span.to)
