@@ -6,6 +6,7 @@
 @import "./styles/close_up.css";
 @import "./styles/drives.css";
 @import "./styles/trips.css";
+@import "./styles/destinations.css";
 @import "./styles/paste.css";
 
 @palette { color: #0f8f86; gray: cool; buttons: ink }

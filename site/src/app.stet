@@ -3,13 +3,15 @@ import widgets/tooltips
 import ./format
 import ./keys
 import ./state
+import ./views/cautions { Cautions }
 import ./views/close_up { CloseUp, Lens }
+import ./views/destination_list { DestinationList }
 import ./views/empty_drives { LongestDrives }
-import ./views/method { Cautions, Method }
+import ./views/method { Method }
 import ./views/overview { Overview }
 import ./views/paste
 import ./views/summary { Summary }
-import ./views/trip_table { Destinations, TripTable }
+import ./views/trip_table { TripTable }
 
 view Page() {
   <main on.keydown={keys.press(event)}>
@@ -22,7 +24,7 @@ view Page() {
       <CloseUp/>
       <LongestDrives/>
       <TripTable/>
-      <Destinations/>
+      <DestinationList/>
     </div>
     <Method/>
     <paste.PasteDialog/>

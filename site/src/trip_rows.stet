@@ -1,4 +1,4 @@
-// Works out the trips' table, and the places where empty drives begin.
+// Works out the trips' table.
 import fields
 import ./month { Month }
 import ./rules/odometer { Odometer }
@@ -104,21 +104,4 @@ fn kind_of(trip: Trip, trips: [Trip]) -> Text {
   if trips.any(other => other.ride().overlaps(trip.ride()) and other != trip) { return "Shared" }
   is_early = trips.any(other => other.job().has(trip.accepted) and other != trip)
   if is_early { "Accepted early" } else { "Solo" }
-}
-
-pub data Destination { key name: Text, drives: Int = 0, tenths: Int = 0 }
-
-// Adds up the selected miles of the drives that begin at each place, and puts the most first.
-pub fn destinations(month: Month, selection: Span) -> List<Destination> {
-  var places = Map<Text, Destination>()
-  for drive in month.drives {
-    name = drive.last_trip?.destination else continue
-    tenths = month.ledger.odometer.distance(drive.span.within(selection))
-    if name.is_empty() or tenths == 0 or not drive.starts_at_drop_off() { continue }
-    edit place = places.get_or_insert(name, Destination { name })
-    place.drives += 1
-    place.tenths += tenths
-  }
-
-  places.values().sorted_by(place => -place.tenths)
 }

@@ -1,4 +1,4 @@
-// Says how far the figures can be trusted, and how they were reached.
+// Says how the figures were reached.
 import widgets/shortcuts
 import ../format
 import ../keys
@@ -7,14 +7,6 @@ import ../rules/tally { sum_of_rides }
 import ../state
 
 const wait_choices: List<Int> = [15, 30, 60, 120, 240]
-
-pub view Cautions() {
-  live cautions = state.open.cautions()
-
-  if not @cautions.is_empty() {
-    <p class="alert warning cautions">{@cautions.join(" ")}</p>
-  }
-}
 
 pub view Method() {
   <section class="method" aria-label="How the miles are sorted">
