@@ -1,15 +1,11 @@
 // The dialog in which someone gives the page their own records.
 import storage
-import uploads
-import extra/code_view { CodeField, Mark }
 import widgets/dialog
 import ../format
-import ../records/records { Faults, Parsed, Records }
-import ../records/sheet { Problem }
+import ../records/records { Parsed, Records }
 import ../sample/sample
 import ../state
-
-const problems_listed = 50
+import ./sheet_field { SheetField }
 
 // The draft outlasts the dialog and a reload, so that a stray click or key loses nothing.
 live kept_draft = storage.slot("draft", Records {}, area: :session)
@@ -101,94 +97,6 @@ view PasteForm() {
       </button>
     </footer>
   </form>
-}
-
-view SheetField(label: Str, edit text: Text, found: Str, faults: Faults, children: view()) {
-  var is_unreadable = false
-  var has_refused_several = false
-
-  action open_files(files: List<File>) {
-    queue if running
-
-    if files.size > 1 {
-      @has_refused_several = true
-      @is_unreadable = false
-      return
-    }
-
-    file = files.first() else return
-    contents = await Files.read_text(file)
-    @is_unreadable = contents is none
-    read = contents else return
-
-    // The box shows a lone CR as a line break, so it has to be read as one too.
-    @text = read.replace("\r\n", "\n").replace("\r", "\n")
-    @has_refused_several = false
-  }
-
-  <uploads.DropZone class="sheet-field" on.files={open_files(value)}>
-    <div class="toolbar">
-      <h3>{label}</h3>
-      <uploads.FileButton
-        class="small"
-        aria-label="Open a file of {label.lower_ascii()}"
-        multiple={false}
-        on.files={open_files(value)}
-      >
-        "Open a file"
-      </uploads.FileButton>
-    </div>
-    // The field keeps Tab until Escape is pressed, so that mustn't close the dialog too.
-    <CodeField
-      on.keydown.escape={event.prevent_default()}
-      aria-label={label}
-      value={edit @text}
-      marks={marks(@text, faults.problems)}
-    />
-    <small class="muted">children()</small>
-    if @has_refused_several {
-      <p class="danger" role="alert">"A box takes one file at a time."</p>
-    }
-    if @is_unreadable {
-      <p class="danger" role="alert">"That file isn't text. Save it as CSV in UTF-8."</p>
-    }
-    if faults.two_cars is some(two) {
-      <p class="danger" role="alert">
-        "The “{two.heading}” column has more than one car, such as {two.first} and {two.second}. "
-        "Paste one car's records."
-      </p>
-    }
-    if not @text.is_blank() { <p class="found" role="status">{found}</p> }
-    <ProblemList problems={faults.problems}/>
-  </uploads.DropZone>
-}
-
-view ProblemList(problems: [Problem]) {
-  var shows_all = false
-  shown = if @shows_all { problems } else { listed(problems) }
-
-  <ul class="problems">
-    for problem in shown key problem.line {
-      <li class={if problem.is_left_out() { "danger" } else { "warning" }}>
-        "Line {problem.line}: {problem.message}"
-      </li>
-    }
-    if shown.size < problems.size {
-      <li>
-        <button type="button" class="link" on.click={@shows_all = true}>
-          "Show {(problems.size - shown.size).with_commas()} more"
-        </button>
-      </li>
-    }
-  </ul>
-}
-
-fn listed(problems: [Problem]) -> [Problem] { problems[..min(problems.size, problems_listed)] }
-
-fn marks(text: Str, problems: [Problem]) -> List<Mark> {
-  lines = text.lines()
-  listed(problems)
-    .filter_map(it => Mark { line: it.line, start: 0, end: (try lines.get(it.line - 1)).size })
 }
 
 fn readings_found(parsed: Parsed) -> Text {

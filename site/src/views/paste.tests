@@ -1,6 +1,6 @@
-import test_tabs { BrowserTab, css, open_tab }
-import ../driving { alerts, figures, open_morning, paste, select_times, selected }
-import ../records/pasting { airport_readings, dated, records_of, trip_a, trip_b, trip_c }
+import test_tabs { css, open_tab }
+import ../driving { figures, open_morning, paste, select_times, selected }
+import ../records/pasting { dated }
 
 with test_tabs
 
@@ -37,17 +37,6 @@ test "records in the wrong boxes can't be drawn, and the draft is kept for anoth
   expect figures(tab).starts_with("48.3%")
   tab.click("Paste records")
   expect tab.value("Trip records") == readings
-}
-
-test "a dropped file fills its box, unless it isn't text" {
-  tab = open_morning()
-  tab.click("Paste records")
-  tab.add_file("trips.csv", "text/csv", trips.bytes)
-  tab.add_file("trips.xlsx", "application/zip", [0xff, 0xfe])
-  tab.drop_files(css(".sheet-field:last-child"), ["trips.csv"])
-  tab.drop_files(css(".sheet-field:last-child"), ["trips.xlsx"])
-  expect tab.value("Trip records") == trips
-  expect tab.is_visible("That file isn't text. Save it as CSV in UTF-8.")
 }
 
 test "opening the sample keeps someone's own records, until they're forgotten" {
@@ -87,18 +76,6 @@ test "when a heading is missing, the button counts every line that would be lost
   tab.click("Paste records")
   tab.type("Trip records", tab.value("Trip records").replace("accepted", "requested"))
   expect tab.texts(css(".paste .primary")) == ["Draw it without 6 lines"]
-}
-
-test "a file is read however its lines end" {
-  tab = open_morning()
-  tab.click("Paste records")
-  for index, ending in ["\n", "\r\n", "\r"] {
-    name = "trips{index}.csv"
-    tab.add_file(name, "text/csv", "{trips}\nsoon\n".replace("\n", ending).bytes)
-    tab.drop_files(css(".sheet-field:last-child"), [name])
-    expect tab.texts(css(".sheet-field:last-child :is(.found, li)"))
-      == ["1 trip, 0 canceled", "Line 3: “soon” isn't a date and time."]
-  }
 }
 
 test "records that are being corrected outlast a reload" {
@@ -187,58 +164,4 @@ test "the dialog counts the stated rides, and warns of miles that it can't use" 
     == ["Line 3: “far” isn't a mileage, so the trip is kept without it."]
   tab.click("Draw the strip")
   expect tab.has_text(css(".cautions"), "1 line has trip miles that can't be used.")
-}
-
-const one_file_only = "A box takes one file at a time."
-
-test "of two files that are dropped together, neither is taken, and the box says why" {
-  set_time_limit(2m)
-  headings = "trip,accepted,pickup,dropoff"
-  records = records_of(airport_readings, [headings, trip_a])
-  tab = driving.open_records(records)
-  tab.click("Paste records")
-  tab.add_file("first.csv", "text/csv", dated([headings, trip_a, trip_b]).bytes)
-  tab.add_file("second.csv", "text/csv", dated([headings, trip_c]).bytes)
-  tab.drop_files(css(".sheet-field:last-child"), ["first.csv", "second.csv"])
-  expect tab.value("Trip records") == records.trips and tab.is_visible(one_file_only)
-  tab.drop_files(css(".sheet-field:last-child"), ["first.csv"])
-  expect tab.texts(css(".found"))[1] == "2 trips, 0 canceled" and not tab.is_visible(one_file_only)
-  tab.drop_files(css(".sheet-field:first-child"), ["first.csv", "second.csv"])
-  expect tab.value("Odometer readings") == records.readings and tab.is_visible(one_file_only)
-}
-
-// The harm would be a file that seems to have been taken, and isn't in the box.
-test "after any drop, a box has all that was dropped, or else is unchanged and says why" {
-  set_time_limit(2m)
-  tab = driving.open_records(Records { readings, trips })
-  tab.click("Paste records")
-  for name in ["a", "b", "c"] { tab.add_file(name, "text/csv", name.bytes) }
-  tab.add_file("zip", "application/zip", [0xff, 0xfe])
-
-  // Each kind of drop follows each other kind, and the boxes take turns.
-  drops = ["a b", "c b a", "a", "b", "zip", "zip", "zip c", "zip", "c", "a zip"]
-  labels = ["Odometer readings", "Trip records"]
-  var texts: List<Text> = [readings, trips], has_refused = [false, false]
-  var expected = List.filled(2, List<Text>())
-  for dropped in drops {
-    names = dropped.split(' ').list().map(name => Text(name))
-    for box in 0..2 {
-      tab.drop_files(css(".sheet-field:nth-child({box + 1})"), names)
-      if names.size > 1 {
-        has_refused[box] = true
-      } else if dropped != "zip" {
-        texts[box] = dropped
-        has_refused[box] = false
-      }
-
-      expected[box] = []
-      if has_refused[box] { expected[box].push(one_file_only) }
-      if dropped == "zip" {
-        expected[box].push("That file isn't text. Save it as CSV in UTF-8.")
-      }
-
-      expect labels.map(label => tab.value(label)) == texts
-      expect alerts(tab) == expected
-    }
-  }
 }
