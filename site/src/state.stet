@@ -50,7 +50,9 @@ pub fn open_sample() { open_month(sample_month(@open.ledger.longest_wait)) }
 // Returns false, and changes nothing, if the records have too few readings or more than one car.
 pub fn open_records(records: Records) -> Bool {
   open_month(Month.read(records, @open.ledger.longest_wait) else return false)
-  if records != sample.morning() { @own_records.set(records) }
+
+  // There's room for one set of records, and trying the example mustn't cost someone their own.
+  if not sample.is_example(records) { @own_records.set(records) }
   true
 }
 

@@ -67,3 +67,7 @@ pub fn morning() -> Records {
     """
   Records { car: "Example morning", readings, trips }
 }
+
+// The example goes through the dialog as anyone's records do, but it's only a demonstration, so it
+// mustn't take the place of theirs. Once they've edited it, it's theirs.
+pub fn is_example(records: Records) -> Bool { records == morning() }

@@ -21,7 +21,8 @@ task keep_draft {
 }
 
 pub fn open() {
-  if @draft.is_blank() or @draft == sample.morning() { @draft = state.saved_records }
+  // The example isn't anyone's work, and the dialog is the way back to the saved records.
+  if @draft.is_blank() or sample.is_example(@draft) { @draft = state.saved_records }
   @is_open = true
 }
 
