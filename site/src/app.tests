@@ -1,6 +1,6 @@
 import test_tabs { css, open_tab, wait }
-import ./driving { cautions, figures, open_morning, open_records, select_times, selected }
-import ./records/pasting { close_readings, records_of, zoo_trips }
+import ./driving { cautions, figures, open_morning, open_records, paste, select_times, selected }
+import ./records/pasting { close_readings, dated, records_of, zoo_trips }
 import ./records/records { Records }
 
 with test_tabs
@@ -12,6 +12,29 @@ test "a first visit opens the sample month, whose figures add up" {
   tenths =
     shown.filter_map(text => text.bytes.filter(byte => byte.is_digit()).utf8_lossy().to_int())
   expect tenths.all(it => it > 0) and tenths[..4].sum() == tenths[4]
+}
+
+test "the example in README.md gives the figures that it says" {
+  set_time_limit(2m)
+  tab = open_tab("/")
+  readings = dated([
+    "time,odometer", "@08:00,100", "@08:10,103", "@08:30,118", "@08:50,130", "@09:00,133",
+    "@09:20,139",
+  ])
+  trips = dated([
+    "trip,accepted,pickup,dropoff,from,to",
+    "A,@08:00,@08:10,@08:30,Downtown,Airport",
+    "B,@08:50,@09:00,@09:20,Harbor,Downtown",
+  ])
+  paste(tab, readings, trips)
+  tab.click("Draw the strip")
+  expect figures(tab) == "53.8% | 21.0 mi | 6.0 mi | 12.0 mi | 0.0 mi | 39.0 mi"
+  expect cautions(tab).ends_with("over 6 min apart, so their split is only a rough estimate.")
+  expect tab.texts(css(".cause, .drive strong"))[..2] == ["After A to Airport", "15.0 mi"]
+  tab.type("Search", "Airport")
+  wait(1s)
+  expect tab.texts(css(".trip-totals"))
+    == ["1 trip: 15.0 mi carrying, 15.0 mi empty after, 50.0% paid"]
 }
 
 test "the masthead has the car as it was typed, without the spaces around it" {
